@@ -1,0 +1,41 @@
+fn secrets_of(variables: [(Text, Text)], named: [Text] = []) -> Secrets {
+  Secrets([Launch { variables: Map.of_pairs(variables) }], named)
+}
+
+test has_secret_name {
+  "GITHUB_TOKEN"      => true
+  "PGPASSWORD"        => true
+  "aws_access_key_id" => true
+  "MYSQL_PWD"         => true
+  "PWD"               => false
+  "PATH"              => false
+  "GIT_AUTHOR_NAME"   => false
+  "KEYMAP"            => false
+}
+
+test "a secret variable is hidden however short it is, and so is one that the user names" {
+  secrets = secrets_of([("DB_PASS", "1"), ("PIN", "2468")], named: ["PIN"])
+  expect secrets.mask_variable("DB_PASS", "1") == "<secret>"
+  expect secrets.mask_variable("DB_PASS", "") == ""
+  expect secrets.mask_variable("PIN", "2468") == "<secret>"
+  expect secrets.mask_variable("FLAGS", "-n 1 --pin=2468") == "-n 1 --pin=<secret>"
+}
+
+test "a URL's password is hidden, there and where it's repeated" {
+  secrets = secrets_of([("DB", "postgres://ann:p@ss/word@db/orders")])
+  expect secrets.mask("postgres://ann:p@ss/word@db/orders") == "postgres://ann:<secret>@db/orders"
+  expect secrets.mask("bad login p@ss/word") == "bad login <secret>"
+  expect secrets.mask("http://bo:x@proxy:80 http://web:80/")
+    == "http://bo:<secret>@proxy:80 http://web:80/"
+}
+
+test "secrets that overlap, and each line of a long one, are hidden" {
+  secrets = secrets_of([("A_KEY", "abcdef"), ("B_KEY", "defghi"), ("C_KEY", "first\nsecond\n")])
+  expect secrets.mask("(abcdefghi)") == "(<secret>)"
+  expect secrets.mask("bad line: second") == "bad line: <secret>"
+}
+
+test "a secret never survives in the text around it" (before: Text, tail: Text, after: Text) {
+  token = "Zq7é{tail}"
+  expect not secrets_of([("TOKEN", token)]).mask("{before}{token}{after}").contains(token)
+}
