@@ -1,0 +1,40 @@
+fn same_words(a: Str, b: Str) -> Bool { Wording([], []).lines(a) == Wording([], []).lines(b) }
+
+test same_words {
+  "2027-01-06 09:15:02 no space", "2027-01-07 10:00:59 no space" => true
+  "[1799226902] no space", "[1799226999] no space"               => true
+  "gave up after 0.25s.", "gave up after 12s."                   => true
+  "gave up after 9 ms", "gave up after 10 ms"                    => true
+  "error 13", "error 24"                                         => false
+  "ORA-12541", "ORA-01017"                                       => false
+  "can't reach 127.0.0.1:5432", "can't reach 127.0.0.1:6379"     => false
+}
+
+test "a word that varies between repeats is left out, and the rest of its line still counts" {
+  wording = Wording([], ["[71] /tmp/a.QxT: error 24\n", "[83] /tmp/a.bZr: error 24\n"])
+  expect wording.lines("[102] /tmp/a.Mmm: error 24") == ["# # error 24"]
+  expect wording.lines("[102] /tmp/a.Mmm: error 13") == ["# # error 13"]
+}
+
+test "an ordinary word is never put down to chance" {
+  wording = Wording([], ["disk full\n", "disk gone\n"])
+  expect wording.lines("disk full") != wording.lines("disk gone")
+}
+
+test "a quoted value stands for its variable, and not for another" {
+  wording = Wording(
+    [
+      Variable { name: "USER", value: "ann" },
+      Variable { name: "USER", value: "batch" },
+      Variable { name: "OUT", value: "/srv/batch" },
+    ],
+    [],
+  )
+
+  expect wording.lines("ann: no space\nbatch: no space\n/srv/batch: no space")
+    == ["$USER: no space", "$USER: no space", "$OUT: no space"]
+}
+
+test "each line gives one line" (variables: List<Variable>, repeats: List<Text>, text: Text) {
+  expect Wording(variables, repeats + [text]).lines(text).size == text.lines().size
+}
