@@ -1,0 +1,110 @@
+// Decides whether a run failed the way the original did.
+import ./wording { Variable, Wording }
+
+pub type Ending = exited(Int) | killed(Int) | timed_out
+
+// How one run of the command ended, and the end of what it wrote to each stream.
+pub data Run { ending: Ending, output: Text = "", errors: Text = "" }
+
+pub fn Run.worked(self) -> Bool { @ending is :exited(0) }
+
+// The part of a run that's compared.
+pub data Symptom { ending: Ending, lines: Set<Text> }
+
+pub type Outcome = works | same_failure | other_failure
+
+// `harmless` has the lines that runs which worked have printed. Without it, a difference that only
+// adds a warning would seem to be part of the failure.
+pub fn outcome(seen: Symptom, original: Symptom, harmless: Set<Text>) -> Outcome {
+  claim (result == :works) == (seen.ending == :exited(0))
+  claim (result == :same_failure)
+    == (seen.ending != :exited(0) and seen.ending == original.ending and every line: Text {
+      harmless.has(line) or seen.lines.has(line) == original.lines.has(line)
+    })
+
+  if seen.ending is :exited(0) { return :works }
+  if seen.ending != original.ending { return :other_failure }
+  for line in seen.lines {
+    if not harmless.has(line) and not original.lines.has(line) { return :other_failure }
+  }
+
+  for line in original.lines {
+    if not harmless.has(line) and not seen.lines.has(line) { return :other_failure }
+  }
+
+  :same_failure
+}
+
+// What is compared besides the ending: both streams, standard error, or whether a text appears.
+pub type Focus = all_output | errors | text(Text)
+
+pub type Matcher {
+  pub readonly focus: Focus,
+  wording: Wording,
+  original: Symptom,
+  harmless: Set<Text>,
+}
+
+// Returns the strictest matcher under which the repeats of the failing launch are all one failure,
+// or none if there's no such matcher. `sought` is a text that the user knows the failure by.
+pub fn Matcher.for_runs(
+  working: [Run],
+  failing: [Run],
+  variables: [Variable],
+  sought: Text?,
+) -> Matcher? {
+  require not failing.is_empty()
+
+  choices: List<Focus> = if sought is some(text) { [:text(text)] } else { [:all_output, :errors] }
+  for focus in choices {
+    repeats = Wording(variables, failing.map(run => focus.text_of(run)))
+    original = focus.symptom(repeats, failing[0])
+    var matcher = Matcher { focus, wording: repeats, original, harmless: Set() }
+    for run in working { matcher.learn_from(matcher.symptom(run)) }
+
+    // A command that says nothing on standard error can't be known by it.
+    if focus is :errors and matcher.telling_lines(failing[0]).is_empty() { continue }
+    if failing.all(run => matcher.outcome(matcher.symptom(run)) is :same_failure) { return matcher }
+  }
+
+  none
+}
+
+fn Focus.text_of(self, run: Run) -> Text {
+  if self is :errors { run.errors } else { "{run.output}\n{run.errors}" }
+}
+
+fn Focus.symptom(self, repeats: Wording, run: Run) -> Symptom {
+  text = @text_of(run)
+  lines: List<Text> = match self {
+    :text(sought) => if text.contains(sought) { [sought] } else { [] }
+    :all_output | :errors => repeats.lines(text).filter(line => not line.is_empty())
+  }
+
+  Symptom { ending: run.ending, lines: Set.of(lines) }
+}
+
+pub fn Matcher.symptom(self, run: Run) -> Symptom { @focus.symptom(@wording, run) }
+
+pub fn Matcher.outcome(self, seen: Symptom) -> Outcome { outcome(seen, @original, @harmless) }
+
+// Notes the lines of a run that worked. The text that the user gave always counts.
+pub fn Matcher.learn_from(edit self, seen: Symptom) {
+  if seen.ending is :exited(0) and @focus is not :text(_) { @harmless.add_all(seen.lines) }
+}
+
+// Returns the lines that mark a run's failure, as they were printed.
+pub fn Matcher.telling_lines(self, run: Run) -> List<Text> {
+  text = @focus.text_of(run)
+  if @focus is :text(sought) {
+    return text.lines().filter(line => line.contains(sought)).map(line => "{line}")
+  }
+
+  general = @wording.lines(text)
+  var telling = List<Text>()
+  for at, line in text.lines() {
+    if not general[at].is_empty() and not @harmless.has(general[at]) { telling.push(line) }
+  }
+
+  telling
+}
