@@ -1,0 +1,134 @@
+const works = Run { ending: :exited(0) }
+const no_space = Run { ending: :exited(1), errors: "no space\n" }
+const no_memory = Run { ending: :exited(1), errors: "no memory\n" }
+
+fn v(number: Int) -> Setting { :variable("V{number}") }
+
+fn plan_of(size: Size) -> Plan {
+  Plan { differences: List.filled_by(size, at => v(at)), repeats: 3 }
+}
+
+fn explanation_of(finding: Finding) -> Explanation {
+  :explained(explanation) = finding else panic("nothing was blamed")
+  explanation
+}
+
+test "two of eighty that only fail together are found in a few dozen trials" {
+  first = v(each(0, 17, 39))
+  second = v(each(40, 62, 79))
+  var trials = 0
+  found = explanation_of(investigate(plan_of(80), mixture => {
+    trials += 1
+    if mixture.has(first) and mixture.has(second) { no_space } else { works }
+  }))
+
+  expect found.blame.settings == [first, second]
+  expect found.put_back.all(result => result.outcome == :works)
+  expect found.remainder.outcome == :works and found.original.telling_lines == ["no space"]
+  expect trials <= 50
+}
+
+test "a difference that causes another failure isn't blamed" {
+  (culprit, decoy) = each((v(1), v(6)), (v(6), v(1)))
+  found = explanation_of(investigate(plan_of(8), mixture => {
+    if mixture.has(culprit) { no_space } else if mixture.has(decoy) { no_memory } else { works }
+  }))
+
+  expect found.blame.settings == [culprit]
+  expect found.remainder.outcome == :other_failure
+}
+
+test "a difference that only adds a warning isn't blamed" {
+  culprit = v(each(0..6))
+  found = explanation_of(investigate(plan_of(6), mixture => {
+    warnings = mixture.map(setting => "odd {setting.name()}\n").join("")
+    run = if mixture.has(culprit) { no_space } else { works }
+    Run { ..run, errors: warnings + run.errors }
+  }))
+
+  expect found.blame.settings == [culprit]
+}
+
+test "a warning that's first seen to be harmless during the checks isn't blamed either" {
+  var trials = Map<List<Setting>, Int>()
+  found = explanation_of(investigate(plan_of(2), mixture => {
+    trials.increment(mixture)
+    if not mixture.has(v(0)) {
+      Run { ..works, errors: if trials[mixture] > 3 { "odd\n" } else { "" } }
+    } else {
+      Run { ..no_space, output: if mixture.has(v(1)) { "odd\n" } else { "" } }
+    }
+  }))
+
+  expect found.blame.settings == [v(0)]
+}
+
+test "a second cause shows in the remainder" {
+  found = explanation_of(investigate(plan_of(8), mixture => {
+    if mixture.has(v(2)) or mixture.has(v(5)) { no_space } else { works }
+  }))
+
+  expect found.blame.settings.size == 1 and found.remainder.outcome == :same_failure
+}
+
+test "launches that don't behave as described are told apart" {
+  expect investigate(plan_of(3), _ => works) is :failing_launch_works
+  expect investigate(plan_of(3), _ => no_space) is :working_launch_fails(_)
+  expect investigate(Plan { ..plan_of(3), sought: "memory" }, mixture => {
+    if mixture.is_empty() { works } else { no_space }
+  }) is :sought_text_missing(_)
+}
+
+test "a command that's flaky under either launch, or only under a mixture, is reported as flaky" {
+  unsteady: List<Setting> = each([], [v(0), v(1), v(2)], [v(0), v(2)], [v(2)])
+  var turns = each(0, 1)
+  finding = investigate(plan_of(3), mixture => {
+    if mixture == unsteady {
+      turns += 1
+      if turns % 2 == 0 { return no_memory }
+    }
+
+    if mixture.has(v(0)) and mixture.has(v(2)) { no_space } else { works }
+  })
+
+  expect finding is :flaky(mixture, _) and mixture == unsteady
+}
+
+test "an outage that begins during the search isn't blamed on a difference" {
+  begins = each(1..14)
+  var trials = 0
+  finding = investigate(plan_of(8), mixture => {
+    trials += 1
+    if trials > begins or mixture.has(v(5)) { no_space } else { works }
+  })
+
+  expect finding is :flaky(_, _)
+}
+
+// A command is a table of what it does under each of the 32 mixtures of five differences.
+fn look_up(command: [Outcome; 32], mixture: [Setting]) -> Outcome {
+  if mixture.is_empty() { return :works }
+  if mixture.size == 5 { return :same_failure }
+
+  var row = 0
+  for at in 0..5 {
+    if mixture.has(v(at)) { row += 1 << at }
+  }
+
+  command[row]
+}
+
+test "whatever a steady command does, each blamed difference is needed" (command: [Outcome; 32]) {
+  found = explanation_of(investigate(plan_of(5), mixture => match look_up(command, mixture) {
+    :works => works
+    :same_failure => no_space
+    :other_failure => no_memory
+  }))
+
+  blamed = found.blame.settings
+  expect look_up(command, blamed) == :same_failure
+  for at in 0..blamed.size {
+    outcome = look_up(command, blamed[..at] + blamed[at + 1..])
+    expect outcome != :same_failure and found.put_back[at].outcome == outcome
+  }
+}
