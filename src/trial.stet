@@ -1,0 +1,134 @@
+// Runs the command once, under a launch, and leaves none of its processes behind.
+import children { Children }
+import error
+import exec { Exec }
+import system
+import tasks
+import unix { ProcessControl }
+import ./failure { Ending, Run }
+import ./launch { Launch }
+import ./launcher
+
+// How much of the end of each stream is kept.
+const kept_bytes = 64 << 10
+
+// How long to go on reading once the command has exited, if a straggler holds its streams open.
+const last_words = 250ms
+
+// How long a killed process gets to disappear.
+const kill_patience = 10s
+
+pub type Runner {
+  command: List<Text>,
+  deadline: Duration,
+  bystanders: List<Int>,  // children that this process began with, as after `> >(tee log)`
+}
+
+pub fn Runner.new(command: [Text], deadline: Duration) -> Runner {
+  // From now on, a process that a trial orphans becomes this one's child, wherever it has hidden.
+  if Exec.adopt_orphans() is :failed(reason) {
+    fail error.other("can't keep track of stragglers: {reason}")
+  }
+
+  Runner { command, deadline, bystanders: adopted() }
+}
+
+pub fn Runner.run(self, under: Launch, folder: Path) -> Run {
+  var running = Children<Int>.new(max_queued_bytes: 0)
+  stop = exec.StopOptions { signal: :kill, read_after: last_words, error_bytes: 0 }
+  _ = running.add(0, @start(under, folder), timeout: @deadline, stop: stop)
+
+  var output = Tail {}, errors = Tail {}, status = exec.ExitStatus.canceled
+  while not running.is_empty() and not tasks.is_canceled() {
+    running.wait()
+    while running.next() is some(event) {
+      match event {
+        :output(_, bytes) => output.add(bytes)
+        :error(_, bytes) => errors.add(bytes)
+        :exited(_, result) => status = result.status
+        :writable(_) => {}
+      }
+    }
+  }
+
+  running.stop_all()
+  as_cleanup(() => @kill_stragglers())
+  Run { ending: ending_of(status), output: output.text(), errors: errors.text() }
+}
+
+fn Runner.start(self, under: Launch, folder: Path) -> exec.StartResult {
+  invocation = launcher.invocation(under, @command)
+  options = exec.Start {
+    input: :discard,
+    output: :pipe,
+    error: :pipe,
+    folder: folder.any_links(),
+    // This is a new session, so the user's terminal is out of reach. It dies with this program.
+    group: :tree_until_exit,
+    settings: [exec.unset("*"), exec.unset("PATH")],
+    env: invocation.variables.map(each => {
+      exec.Variable { name: system.any_setting(each.name), value: each.value }
+    }),
+  }
+
+  // A child can only get its umask by inheriting it.
+  own_umask = ProcessControl.umask(under.umask)
+  started = exec.start(exec.any_program(launcher.prlimit, invocation.arguments), options)
+  _ = ProcessControl.umask(own_umask)
+  started
+}
+
+fn ending_of(status: exec.ExitStatus) -> Ending {
+  match status {
+    :exited(code) => :exited(code)
+    :killed(signal) => :killed(signal)
+    :timed_out => :timed_out
+    :canceled => fail error.other("interrupted")
+    :failed(reason) => fail error.other("can't start {launcher.prlimit}: {reason}")
+    :not_runnable | :needs_terminal | :too_large => {
+      fail error.other("can't run {launcher.prlimit}: {status}")
+    }
+  }
+}
+
+// Killing a straggler orphans its own children, so this goes on until there are none.
+fn Runner.kill_stragglers(self) {
+  began = Clock.monotonic()
+  loop {
+    stragglers = adopted().filter(pid => not @bystanders.has(pid))
+    for pid in stragglers { _ = Exec.signal_adopted(pid, :kill) }
+
+    // Until they're reaped, they count against the next trial's limit on processes.
+    var has_reaped = false
+    while Exec.reap() is :exited(_, _) | :killed(_, _) { has_reaped = true }
+    if stragglers.is_empty() and not has_reaped { return }
+    if Clock.monotonic() - began > kill_patience or tasks.sleep(1ms) is not :woke {
+      fail error.other("a trial left processes that can't be killed: {stragglers}")
+    }
+  }
+}
+
+fn adopted() -> List<Int> {
+  match Exec.adopted() {
+    :ok(pids) => pids
+    :failed(reason) => fail error.other("can't list stragglers: {reason}")
+  }
+}
+
+// The end of a stream that may be endless.
+type Tail { bytes: List<u8> = [] }
+
+fn Tail.add(edit self, chunk: [u8]) {
+  @bytes.extend(chunk)
+  if @bytes.size > 4 * kept_bytes { @bytes.remove_range(0, @bytes.size - 2 * kept_bytes) }
+}
+
+// Leaves out a line whose start was lost, unless it's the only one.
+fn Tail.text(self) -> Text {
+  kept = @bytes.last_items(kept_bytes)
+  if kept.size < @bytes.size and kept.cut('\n').1 is some(rest) and not rest.is_empty() {
+    return system.decode_file_name(rest)
+  }
+
+  system.decode_file_name(kept)
+}

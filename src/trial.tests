@@ -1,0 +1,30 @@
+import exec { FakeExec, FakeStreams, Script, Scripts }
+import system { Disks, FakeDisk }
+import unix { FakeProcess }
+
+with Disks = FakeDisk.new(),
+  ProcessControl = FakeProcess.new(),
+  Exec, Scripts = FakeExec.new(),
+  Net = FakeStreams.new()
+
+test "a run has the command's ending and both of its streams" {
+  Exec.register(launcher.prlimit, Script { code: 3, steps: [:stdout("a\n"), :stderr("b\n")] })
+  expect Runner(["job"], 1m).run(Launch { umask: 0o027 }, "/tmp")
+    == Run { ending: :exited(3), output: "a\n", errors: "b\n" }
+  expect ProcessControl.umask.calls[0].args.mask == 0o027
+}
+
+test "a command that hangs is stopped at its deadline" {
+  Exec.register(launcher.prlimit, Script { steps: [:stderr("waiting\n"), :sleep(1h)] })
+  began = Clock.monotonic()
+  expect Runner(["job"], 1m).run(Launch {}, "/tmp")
+    == Run { ending: :timed_out, errors: "waiting\n" }
+  expect 60s <= Clock.monotonic() - began < 61s
+}
+
+test "a long stream keeps its last whole lines, however it arrives" {
+  stream = "0123456789\n".repeat(50_000) + "no memory\n"
+  var tail = Tail {}
+  for chunk in stream.bytes.chunks(each(1000, 65_536, 1_000_000)) { tail.add(chunk) }
+  expect tail.text() == "0123456789\n".repeat(5956) + "no memory\n"
+}
