@@ -1,0 +1,93 @@
+// Gives each trial a fresh copy of the sample folder, always at the same path.
+import error
+import exec { any_argument }
+import file_changes
+import file_details
+import io
+import system
+
+// `top` holds the snapshot of the sample, and trial/, which holds the copy and anything that a
+// command writes beside it. The copy has the sample's name, since some commands go by that.
+pub type Workspace { top: Path, sample_name: Text }
+
+// The sample is read just once, so every trial starts alike even if it changes meanwhile.
+pub fn with_workspace<T: Owned, E>(
+  scratch: Path,
+  sample: Path,
+  work: fn(Workspace) -> T fails E,
+) -> T {
+  check_sample(sample, scratch)
+  sample_name = io.real_path(sample).cut_last('/').1 else panic("a real path is absolute")
+  file_changes.with_temp_folder_in(scratch, (name, _) => {
+    workspace = Workspace { top: "{scratch}/{name}", sample_name }
+    result = {
+      copy_folder(sample, workspace.snapshot())
+      work(workspace)
+    } catch e {
+      as_cleanup(() => workspace.empty()) catch _ {}  // `e` is the failure to report.
+      fail e
+    }
+
+    workspace.empty()
+    result
+  })
+}
+
+fn check_sample(sample: Path, scratch: Path) {
+  if io.is_within(scratch, sample) {
+    fail error.other("{scratch} is inside the sample, so name another folder with --scratch")
+  }
+
+  for entry in io.walk(sample, _ => true) {
+    if entry.stat.kind is not :link { continue }
+
+    target = system.decode_file_name(file_details.link_target(entry.path))
+    if target.starts_with("/") and is_below(target, io.real_path(sample)) {
+      fail error.other(
+        "the link {entry.name} would lead a trial back into the sample: make it relative"
+      )
+    }
+  }
+}
+
+fn is_below(path: Str, folder: Str) -> Bool { path == folder or path.starts_with("{folder}/") }
+
+fn Workspace.snapshot(self) -> Path { "{@top}/snapshot" }
+
+// Where the command runs.
+pub fn Workspace.folder(self) -> Path { "{@top}/trial/{@sample_name}" }
+
+pub fn Workspace.folder_text(self) -> Text { "{io.real_path(@top)}/trial/{@sample_name}" }
+
+pub fn Workspace.refresh(self) {
+  discard("{@top}/trial")
+  io.make_folders("{@top}/trial", durable: false)
+  copy_folder(@snapshot(), @folder())
+}
+
+fn Workspace.empty(self) {
+  discard("{@top}/trial")
+  discard(@snapshot())
+}
+
+// Keeps modes, times and links as they are, whatever the umask.
+fn copy_folder(from: Path, to: Path) {
+  source = "{exec.path_argument(from)}/."
+  run_helper("/bin/cp -a --reflink=auto -- {any_argument(source)} {any_argument(to)}")
+}
+
+fn discard(folder: Path) {
+  io.remove_tree(folder, durable: false) catch io.Error { reason: :denied, .. } {
+    // A sample may have read-only folders, and a trial with an odd umask makes unreadable ones.
+    run_helper("/bin/chmod -R u+rwx -- {any_argument(folder)}")
+    io.remove_tree(folder, durable: false)
+  }
+}
+
+fn run_helper(command: Command) {
+  result = exec.run(command, exec.Start { settings: [exec.unset("*")] })
+  if result.status is not :exited(0) {
+    message = result.error.utf8_lossy().cut('\n').0
+    fail error.other("can't prepare a trial's folder: {system.unquoted_line(message)}")
+  }
+}

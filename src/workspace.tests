@@ -1,0 +1,25 @@
+import system { Disks, FakeDisk }
+
+fn disk_with_sample() -> FakeDisk {
+  var disk = FakeDisk.new()
+  disk.files["/work/sample/data/rows.csv"] = []
+  disk.files["/work/sample2/rows.csv"] = []
+  disk.files["/tmp/other"] = []
+  disk
+}
+
+with Fs, Disk, Disks, FileInfo, FileControl = disk_with_sample()
+
+test "a sample can't hold the folder that it's copied to" {
+  expect check_sample("/work/sample", "/tmp") succeeds
+  expect check_sample("/work/sample", "/work/sample/data") fails error.Error { .. }
+}
+
+test "a link may lead anywhere but back into the original" {
+  file_details.make_symlink("data/rows.csv", "/work/sample/relative")
+  file_details.make_symlink("/work/sample2/rows.csv", "/work/sample/outside")
+  expect check_sample("/work/sample", "/tmp") succeeds
+
+  file_details.make_symlink("/work/sample/data", "/work/sample/data/absolute")
+  expect check_sample("/work/sample", "/tmp") fails error.Error { .. }
+}
