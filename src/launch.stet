@@ -96,11 +96,13 @@ pub fn Setting.name(self) -> Text {
     :variable(name) => name
     :limit(resource) => resource.name
     :umask => "umask"
-    :signal(number) => match unix.SignalKind.of_number(number) {
-      some(kind) => "SIG{kind.name.upper_ascii()}"
-      none => "SIG{number}"
-    }
+    :signal(number) => signal_name(number)
   }
+}
+
+pub fn signal_name(number: Int) -> Text {
+  kind = unix.SignalKind.of_number(number) else return "SIG{number}"
+  "SIG{kind.name.upper_ascii()}"
 }
 
 // SOFT:HARD, as prlimit reads it.

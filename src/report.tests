@@ -1,0 +1,76 @@
+const token = Setting.variable("TOKEN")
+const works = Run { ending: :exited(0) }
+
+// Reports on a command, given what it does under each mixture of three differences.
+fn report_on(command: fn([Setting]) -> Run) -> Text {
+  working = Launch { variables: Map.of_pairs([("TOKEN", "hunter22")]) }
+  failing = Launch {
+    variables: Map.of_pairs([("TOKEN", "swordfish")]),
+    umask: 0o077,
+    ignored: Set.of([13]),
+  }
+
+  plan = Plan { differences: launch.differences(working, failing), repeats: 2 }
+  report = Report { working, failing, secrets: Secrets([working, failing], []) }
+  report.finding(plan, search.investigate(plan, command))
+}
+
+test "an explanation shows the failure, and what putting back each difference did" {
+  text = report_on(mixture => {
+    if not mixture.has(token) { return works }
+    if not mixture.has(:umask) { return Run { ending: :killed(11) } }
+    Run { ending: :exited(4), errors: "bad token swordfish\n" }
+  })
+
+  expect text == """
+    Under the failing launch, the command fails like this:
+      exit code 4
+      | bad token <secret>
+
+    Out of 3 differences, that failure needs these 2 together:
+
+      variable TOKEN
+        working:  '<secret>'
+        failing:  '<secret>'
+        put back: the command works
+
+      umask
+        working:  0022
+        failing:  0077
+        put back: this failure goes away, but the command fails another way:
+          killed by SIGSEGV
+
+    With only that changed, the working launch failed this way all 2 times,
+    and each put-back gave its result all 2 times.
+    With all of that put back, the failing launch works.
+
+    """
+}
+
+test "a flaky command's runs are tallied" {
+  var runs = 0
+  text = report_on(_ => {
+    runs += 1
+    if runs == 2 { Run { ending: :timed_out, output: "using hunter22\n" } } else { works }
+  })
+
+  expect text == """
+    The command is flaky, so nothing is blamed.
+    These runs were all under the working launch.
+
+    1 of 2:
+      it worked
+
+    1 of 2:
+      still running at the deadline
+      | using <secret>
+
+    """
+}
+
+test "no part of a secret is left where a long line is cut" {
+  line = "hunter22" + "x".repeat(each(285..305))
+  text = report_on(_ => Run { ending: :exited(1), errors: line })
+  expect text.starts_with("The command fails under the working launch too")
+    and not text.contains("2x")
+}
