@@ -1,8 +1,11 @@
 stet 55 sha384:26ddffcae810c9e652173bd82c143449b901fbec22662ef3d37be99e9c436ea6b13803723d2f2c6d0cbd96cded67af8a
 
-// All that this program may access. If its code needs more, stet check says what to add.
+// All that each program may access.
 limits src/main.stet
-  may read args, /proc
-  may edit args
+  may read args
+
+limits src/record/main.stet
+  may read /proc
+  may edit $1
   may run /usr/bin/env *
-  only src/recorder may use exec.any_program
+  only src/record/main may use exec.any_program

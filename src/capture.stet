@@ -1,5 +1,6 @@
 // A capture is a process's environ, status and limits files from /proc, one after the other. So
 // where this program isn't installed, `cat` can make one.
+import io
 import system
 import ./launch { Launch, Limit, Resource, Signal, Umask, unlimited }
 
@@ -25,6 +26,11 @@ pub fn parse(capture: [u8]) -> Launch {
   }
 
   parsed
+}
+
+// This process's limits, umask and ignored signals, as they are now.
+pub fn of_this_process() -> Launch {
+  parse(concat([io.read("/proc/self/status"), io.read("/proc/self/limits")]))
 }
 
 // Reads them as getenv does: the first of two with one name wins, and an entry needs a name.

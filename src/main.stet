@@ -3,25 +3,18 @@ import error
 import io
 import ./capture
 import ./launch { Launch }
-import ./recorder
 import ./report { Report }
 import ./secrets { Secrets }
 
 // Finds the differences between two launches of a command that make it fail.
 type Command =
-  | record(file: cli.File, Record)                    // capture this launch, or a running process's
   | diff(working: cli.File, failing: cli.File, Diff)  // list how two captures differ
-
-data Record {
-  pid: recorder.Pid?,  // read this process of yours from /proc
-}
 
 data Diff {
   secret: List<Text>,  // also hide this variable's value
 }
 
 Command is cli.Cli
-Record is cli.Cli { pid as "--pid PID" }
 Diff is cli.Cli { secret as "--secret NAME" }
 
 fn load(file: Path) -> Launch {
@@ -37,14 +30,6 @@ fn load_both(working_file: Path, failing_file: Path, secret_names: [Text]) -> Re
 
 fn run(command: Command) -> u8 {
   match command {
-    :record(file, options) => {
-      match options.pid {
-        some(pid) => recorder.record_process(pid, file.path())
-        none => recorder.record_self(file.path())
-      }
-
-      0
-    }
     :diff(working, failing, options) => {
       both = load_both(working.path(), failing.path(), options.secret)
       io.write_stdout(both.differences(launch.differences(both.working, both.failing)))

@@ -12,7 +12,7 @@ odd_launch() {
 
 (odd_launch cat /proc/self/environ /proc/self/status /proc/self/limits) > by-cat
 
-(odd_launch "$PROGRAM" record by-recorder)
+(odd_launch "$BIN/record" by-recorder)
 expect_exit 0 "$PROGRAM" diff by-cat by-recorder
 expect_text out 'have 0 differences'
 
@@ -20,14 +20,14 @@ expect_text out 'have 0 differences'
 pid=$!
 trap 'kill -KILL $pid' EXIT
 eventually grep -qx sleep /proc/$pid/comm
-expect_exit 0 "$PROGRAM" record by-pid --pid $pid
+expect_exit 0 "$BIN/record" by-pid --pid $pid
 expect_exit 0 "$PROGRAM" diff by-cat by-pid
 expect_text out 'have 0 differences'
 [ "$(stat -c %a by-recorder by-pid | sort -u)" = 600 ] || fail "a capture isn't private"
 
 # With nothing ignored, the recorder adds nothing.
 env -i --default-signal cat /proc/self/environ /proc/self/status /proc/self/limits > plain-by-cat
-env -i --default-signal "$PROGRAM" record plain
+env -i --default-signal "$BIN/record" plain
 expect_exit 0 "$PROGRAM" diff plain-by-cat plain
 expect_text out 'have 0 differences'
 
@@ -36,6 +36,6 @@ for text in 'variable STET_NOTE' 'soft 50, hard 500' 'soft 7, hard 9' SIGCHLD SI
   expect_text out "$text"
 done
 
-expect_exit 2 "$PROGRAM" record gone --pid 99999999
+expect_exit 2 "$BIN/record" gone --pid 99999999
 expect_text err "isn't running"
 [ ! -e gone ]

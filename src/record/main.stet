@@ -1,16 +1,39 @@
-// Makes captures from /proc. They hold secrets, so only their owner may read them.
+// The recorder, which makes captures from /proc. They hold secrets, so only their owner may read
+// them. It has to stay a program of its own that starts no children, because the runtime of one
+// that does forgets whether SIGCHLD was ignored.
+import cli
 import error
 import exec
 import io
 import unix { Machine, Process }
-import ./capture
-import ./launch { Launch }
+import /src/capture
 
-pub type Pid = Int where it >= 1
+type Pid = Int where it >= 1
+
+// Captures the variables, limits, umask and ignored signals that it's started with.
+data Options {
+  file: cli.File,
+  pid: Pid?,  // capture this process of yours instead
+}
+
+Options is cli.Cli { file as "FILE", pid as "--pid PID" }
+
+fn main() -> u8 {
+  options = cli.read<Options>("record") catch e { return cli.report(e) }
+  record(options) catch e { return io.report(2, "record: {e}") }
+  0
+}
+
+fn record(options: Options) {
+  match options.pid {
+    some(pid) => record_process(pid, options.file.path())
+    none => record_self(options.file.path())
+  }
+}
 
 // Records a process of this user's. Anyone else's is refused even for root, since a trial would
 // then run with root's rights under variables, such as LD_PRELOAD, that the other user chose.
-pub fn record_process(pid: Pid, file: Path) {
+fn record_process(pid: Pid, file: Path) {
   started = start_time(pid)
   contents = read_process(pid)
 
@@ -60,8 +83,8 @@ fn is_intact(environ: [u8]) -> Bool {
 // The runtime has by now raised the open-file limit and stopped ignoring SIGCHLD, and it only
 // undoes that for a program that takes this one's place. So cat reads the status and the limits.
 // The runtime also clears an ignored SIGXFSZ on the way there, which env puts back.
-pub fn record_self(file: Path) {
-  signals = own_launch().ignored.keys().map(signal => "{signal}").join(",")
+fn record_self(file: Path) {
+  signals = capture.of_this_process().ignored.keys().map(signal => "{signal}").join(",")
   io.save_private(file, io.read("/proc/self/environ"))
   reader = exec.any_program("/usr/bin/env", [
     "--ignore-signal={signals}",
@@ -71,10 +94,5 @@ pub fn record_self(file: Path) {
   ])
 
   options = exec.Start { output: :file(file, :append), settings: [exec.unset("*")] }
-  fail io.error("/usr/bin/env", exec.replace(reader, options))
-}
-
-// This process's limits, umask and ignored signals, as they are now.
-pub fn own_launch() -> Launch {
-  capture.parse(concat([io.read("/proc/self/status"), io.read("/proc/self/limits")]))
+  fail error.other("can't run /usr/bin/env: {exec.replace(reader, options)}")
 }
