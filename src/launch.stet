@@ -90,6 +90,13 @@ fn Launch.take_setting(edit self, other: Launch, setting: Setting) {
   }
 }
 
+// Points PWD at `folder`, if the launch has a PWD. Programs such as make believe it, and would
+// otherwise work on the folder that the capture was made in.
+pub fn Launch.in_folder(take self, folder: Str) -> Launch {
+  if @variables.has("PWD") { @variables["PWD"] = folder }
+  self
+}
+
 // What the user calls it, as in LANG, nofile, umask or SIGPIPE.
 pub fn Setting.name(self) -> Text {
   match self {

@@ -1,21 +1,53 @@
 import cli
 import error
 import io
+import sockets { Signals }
 import ./capture
+import ./evidence { Repeats }
+import ./investigation { Job }
 import ./launch { Launch }
 import ./report { Report }
+import ./search
 import ./secrets { Secrets }
 
 // Finds the differences between two launches of a command that make it fail.
 type Command =
   | diff(working: cli.File, failing: cli.File, Diff)  // list how two captures differ
+  // find the differences that break a command
+  | narrow(working: cli.File, failing: cli.File, command: Words, Narrow)
+
+type Words = List<Text> where it.size > 0
 
 data Diff {
   secret: List<Text>,  // also hide this variable's value
 }
 
+data Narrow {
+  sample: cli.File,          // each trial runs in a fresh copy of this folder
+  deadline: Duration = 60s,  // how long one trial may take
+  repeats: Repeats = 5,      // how often to run each trial that the answer rests on
+  sought: Text?,             // know the failure by this text, and ignore its other output
+  secret: List<Text>,        // also hide this variable's value
+  scratch: cli.File?,        // make the copies here, and not in /tmp
+} where deadline > 0s, "--deadline has to be above zero"
+
 Command is cli.Cli
 Diff is cli.Cli { secret as "--secret NAME" }
+
+Narrow is cli.Cli {
+  sample as "--sample FOLDER",
+  repeats as "--repeats N",
+  sought as "--match TEXT",
+  secret as "--secret NAME",
+  scratch as "--scratch FOLDER"
+}
+
+// Exit code 2 is for a wrong command line, or any trouble of this program's own.
+table exit_code(finding: search.Finding) -> u8 {
+  :explained(_) => 0
+  :working_launch_fails(_) or :failing_launch_works or :sought_text_missing(_) => 1
+  :flaky(_, _)  => 3
+}
 
 fn load(file: Path) -> Launch {
   contents = io.read(file)
@@ -28,12 +60,46 @@ fn load_both(working_file: Path, failing_file: Path, secret_names: [Text]) -> Re
   Report { working, failing, secrets: Secrets([working, failing], secret_names) }
 }
 
+fn narrow(both: Report, command: [Text], options: Narrow) -> u8 {
+  job = Job {
+    // Every trial has the same folder, so which one a capture was made in is no difference.
+    working: both.working.in_folder("."),
+    failing: both.failing.in_folder("."),
+    command,
+    deadline: options.deadline,
+    repeats: options.repeats,
+    sought: options.sought,
+  }
+
+  plan = job.plan()
+  if plan.differences.is_empty() {
+    io.write_stdout("The launches have no differences to try.\n")
+    return 1
+  }
+
+  scratch: Path = options.scratch?.path() else "/tmp"
+  finding = job.investigate(options.sample.path(), scratch)
+  io.write_stdout(both.finding(plan, finding))
+  exit_code(finding)
+}
+
+// Lets a signal stop the trial that's running and remove the copies, before it ends the program.
+fn interruptibly<E>(work: fn() -> u8 fails E) -> u8 {
+  (code, received) = sockets.until_signal([:int, :term, :hup], 10s, work)
+  if received is some(signal) { Signals.exit_with_signal(signal) }
+  code
+}
+
 fn run(command: Command) -> u8 {
   match command {
     :diff(working, failing, options) => {
       both = load_both(working.path(), failing.path(), options.secret)
       io.write_stdout(both.differences(launch.differences(both.working, both.failing)))
       0
+    }
+    :narrow(working, failing, words, options) => {
+      both = load_both(working.path(), failing.path(), options.secret)
+      interruptibly(() => narrow(both, words, options))
     }
   }
 }

@@ -26,3 +26,16 @@ eventually() {
   done
   fail "never happened: $*"
 }
+
+# record FILE [NAME=VALUE]... records this shell's limits and umask, with those variables and a PATH.
+record() {
+  file=$1
+  shift
+  env -i --default-signal PATH=/usr/bin:/bin "$@" "$BIN/record" "$file"
+}
+
+# Checks that the report in out blames exactly these, as in "variable LANG,umask".
+expect_blamed() {
+  blamed=$(sed -nE 's/^  (variable .*|limit [a-z]+|umask|signal .*)( \(.*)?$/\1/p' out | paste -sd,)
+  [ "$blamed" = "$1" ] || fail "expected it to blame '$1', but got: $(cat out)"
+}
