@@ -1,8 +1,9 @@
 // Runs the search on real processes.
+import error
 import io
 import unix { ProcessControl, Terminal }
 import ./evidence { Repeats }
-import ./launch { Launch, Setting }
+import ./launch { Launch, Resource, Setting }
 import ./search { Finding, Plan }
 import ./trial { Runner }
 import ./wording { Variable }
@@ -30,6 +31,8 @@ pub fn Job.plan(self) -> Plan {
 }
 
 pub fn Job.investigate(self, sample: Path, scratch: Path) -> Finding {
+  @check_limits()
+
   // The user's own umask could otherwise lock this program out of its folders.
   _ = ProcessControl.umask(0o077)
   runner = Runner(@command, @deadline)
@@ -43,6 +46,37 @@ pub fn Job.investigate(self, sample: Path, scratch: Path) -> Finding {
       runner.run(launch.mix(@working, @failing, mixture).in_folder(folder_text), folders.folder())
     })
   })
+}
+
+// Making do with this session's lower bound would let that bound into the trials.
+fn Job.check_limits(self) {
+  if trial.unreachable_limits(@working).first() is some(resource) {
+    fail error.other(out_of_reach("working", resource))
+  }
+
+  if trial.unreachable_limits(@failing).first() is some(resource) {
+    var message = out_of_reach("failing", resource)
+    message.add(", or leave it out with --hold {resource.name}")
+    fail error.other(message)
+  }
+}
+
+fn out_of_reach(which: Str, resource: Resource) -> LogLine {
+  var message: LogLine = "the {which} launch's hard {resource.name} limit is above this session's"
+  message.add(". Run this where that launch was captured")
+  message
+}
+
+// Returns the failing launch, with the differences that have these names put back.
+pub fn hold(working: Launch, failing: Launch, names: [Text]) -> Launch {
+  differences = launch.differences(working, failing)
+  for name in names {
+    if not differences.any(setting => setting.name() == name) {
+      fail error.other("--hold: the launches have no difference named {name}")
+    }
+  }
+
+  launch.mix(failing, working, differences.filter(setting => names.has(setting.name())))
 }
 
 fn show_progress(trial_number: Int, mixture: [Setting]) {

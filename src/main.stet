@@ -27,6 +27,7 @@ data Narrow {
   deadline: Duration = 60s,  // how long one trial may take
   repeats: Repeats = 5,      // how often to run each trial that the answer rests on
   sought: Text?,             // know the failure by this text, and ignore its other output
+  hold: List<Text>,          // keep this difference as it is in the working launch
   secret: List<Text>,        // also hide this variable's value
   scratch: cli.File?,        // make the copies here, and not in /tmp
 } where deadline > 0s, "--deadline has to be above zero"
@@ -38,6 +39,7 @@ Narrow is cli.Cli {
   sample as "--sample FOLDER",
   repeats as "--repeats N",
   sought as "--match TEXT",
+  hold as "--hold NAME",
   secret as "--secret NAME",
   scratch as "--scratch FOLDER"
 }
@@ -64,7 +66,7 @@ fn narrow(both: Report, command: [Text], options: Narrow) -> u8 {
   job = Job {
     // Every trial has the same folder, so which one a capture was made in is no difference.
     working: both.working.in_folder("."),
-    failing: both.failing.in_folder("."),
+    failing: investigation.hold(both.working, both.failing, options.hold).in_folder("."),
     command,
     deadline: options.deadline,
     repeats: options.repeats,

@@ -56,3 +56,19 @@ test "a file that's missing or isn't a capture is named" with scenarios {
     }
   })
 }
+
+test "narrow runs nothing if it has nothing to try, or is asked for the impossible" with scenarios {
+  with_captures(() => {
+    expect run_command("narrow job job --sample . -- make")
+      == CommandResult { exit_code: 1, stdout: "The launches have no differences to try.\n" }
+    expect run_command("narrow shell job --sample . --hold HOME -- make") == CommandResult {
+      exit_code: 2,
+      stderr: "why-it-fails: --hold: the launches have no difference named HOME\n",
+    }
+
+    for (option, complaint) in [("--repeats 1", "--repeats"), ("--deadline 0s", "above zero")] {
+      result = run_command("narrow shell job --sample . {option} -- make")
+      expect result.exit_code == 2 and result.stderr.contains(complaint)
+    }
+  })
+}

@@ -66,7 +66,10 @@ fn Report.put_back(self, result: Result) -> Text {
 fn Report.remainder(self, result: Result) -> Text {
   rest = match result.outcome {
     :works => "works.\n"
-    :same_failure => "still fails this way,\nso it has a second cause.\n"
+    :same_failure => {
+      "still fails this way,\nso it has a second cause. "
+        + "To find that, run this again with --hold for each one above.\n"
+    }
     :other_failure => "fails another way:\n{@quote(result.run.ending, result.telling_lines)}"
   }
 

@@ -5,8 +5,9 @@ import exec { Exec }
 import system
 import tasks
 import unix { ProcessControl }
+import ./capture
 import ./failure { Ending, Run }
-import ./launch { Launch }
+import ./launch { Launch, Resource }
 import ./launcher
 
 // How much of the end of each stream is kept.
@@ -31,6 +32,23 @@ pub fn Runner.new(command: [Text], deadline: Duration) -> Runner {
   }
 
   Runner { command, deadline, bystanders: adopted() }
+}
+
+// Returns the limits whose hard bound is above this session's, and can't be raised from here.
+pub fn unreachable_limits(under: Launch) -> List<Resource> {
+  own = capture.of_this_process()
+  var unreachable = List<Resource>()
+  for resource in Resource.all {
+    hard = under.limit(resource).hard
+    if hard <= own.limit(resource).hard { continue }
+
+    // Only the kernel knows whether this user has the privilege.
+    probe = exec.any_program(launcher.prlimit, ["--{resource.name}=:{launch.bound_text(hard)}"])
+    result = exec.run(probe, exec.Start { settings: [exec.unset("*")] })
+    if result.status is not :exited(0) { unreachable.push(resource) }
+  }
+
+  unreachable
 }
 
 pub fn Runner.run(self, under: Launch, folder: Path) -> Run {

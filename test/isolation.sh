@@ -45,6 +45,25 @@ expect_exit 1 in_odd_session narrow shell job --sample sample --repeats 2 -- \
   sh -c '[ -z "$(cat)" ] && [ "$(cut -d" " -f6,7 /proc/$$/stat)" = "$$ 0" ]'
 expect_text out 'worked all 2 times'
 
+# A hard limit that this session can't reach is refused, and not replaced by the session's own.
+(ulimit -n 100; record shell)
+(ulimit -n 300; record job BROKEN=1)
+(
+  ulimit -n 200
+  if prlimit --nofile=:300 2> /dev/null; then
+    expect_exit 0 narrow -- sh -c '[ "$(ulimit -Hn)" != 300 ]'
+    expect_blamed 'limit nofile'
+  else
+    expect_exit 2 narrow -- true
+    expect_text err 'leave it out with --hold nofile'
+    expect_exit 2 "$PROGRAM" narrow job shell --sample sample -- true
+    expect_text err "the working launch's hard nofile limit"
+  fi
+
+  expect_exit 0 narrow --hold nofile -- sh -c '[ -z "$BROKEN" ] && [ "$(ulimit -Hn)" = 100 ]'
+  expect_blamed 'variable BROKEN'
+)
+
 # Every trial starts from the sample as it was, whatever the last one did to its copy.
 record shell PWD=/home/ann
 record job PWD=/var/spool BROKEN=1

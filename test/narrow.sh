@@ -46,6 +46,14 @@ expect_exit 0 narrow -- sh -c '
 expect_blamed 'variable QUEUE_9'
 expect_text out 'error 13'
 
+# Either of two differences is enough, and holding the one that's found reveals the other.
+expect_exit 0 narrow -- sh -c '[ -z "$QUEUE_2$QUEUE_8" ]'
+expect_blamed 'variable QUEUE_8'
+expect_text out 'it has a second cause'
+expect_exit 0 narrow --hold QUEUE_8 -- sh -c '[ -z "$QUEUE_2$QUEUE_8" ]'
+expect_blamed 'variable QUEUE_2'
+expect_text out 'the failing launch works'
+
 # This one fails in new words every time, and is known by --match.
 babble='[ -z "$QUEUE_3" ] || { echo "no quota $(base32 /dev/urandom | tr -d 0-9 | head -c 20)"; exit 1; }'
 expect_exit 3 narrow -- sh -c "$babble"
