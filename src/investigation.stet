@@ -23,8 +23,9 @@ pub fn Job.plan(self) -> Plan {
   var variables = List<Variable>()
   for setting in differences {
     :variable(name) = setting else continue
-    if @working.variables.get(name) is some(value) { variables.push(Variable { name, value }) }
-    if @failing.variables.get(name) is some(value) { variables.push(Variable { name, value }) }
+    working = @working.variables.get(name) else ""
+    failing = @failing.variables.get(name) else ""
+    variables.push(Variable { name, working, failing })
   }
 
   Plan { differences, repeats: @repeats, variables, sought: @sought }

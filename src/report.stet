@@ -54,7 +54,12 @@ fn Report.explanation(self, plan: Plan, found: Explanation) -> Text {
     "\nWith only that changed, the working launch failed this way all {plan.repeats} times,\n"
   )
   text.add("and each put-back gave its result all {plan.repeats} times.\n")
-  text + @remainder(found.remainder)
+  text.add(@remainder(found.remainder))
+  if found.put_back.any(result => result.run.ending == found.original.run.ending) {
+    text.add("If a put-back only changed the failure's wording, name its text with --match.\n")
+  }
+
+  text
 }
 
 fn Report.put_back(self, result: Result) -> Text {

@@ -8,7 +8,7 @@ import ./wording { Variable }
 pub data Plan {
   differences: List<Setting>,
   repeats: Repeats,
-  variables: List<Variable> = [],  // both launches' values of the variables that differ
+  variables: List<Variable> = [],  // the variables that differ
   sought: Text? = none,            // a text that marks the failure
 }
 

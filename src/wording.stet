@@ -7,31 +7,49 @@ const min_value_bytes = 3
 
 const time_units = ["s", "ms", "sec", "secs", "seconds"]
 
-pub data Variable { name: Text, value: Text }
+// A variable that differs between the launches. Where it's unset its value is empty, which is how a
+// message would quote it.
+pub data Variable { name: Text, working: Text = "", failing: Text = "" }
+
+type Quotation { value: Text, stand_in: Text }
 
 pub type Wording {
-  variables: List<Variable>,      // longest value first
+  quotations: List<Quotation>,    // longest value first
   varying: Map<Text, Set<Size>>,  // for each shape of line, the words that change from run to run
 }
 
-// `variables` are the values that a message may quote. `repeats` is the output of runs that had the
-// same settings, so whatever differs between them is chance.
+// `repeats` is the output of runs of the failing launch, so whatever differs among them is chance.
 pub fn Wording.new(variables: [Variable], repeats: [Text]) -> Wording {
-  quotable = variables
-    .map(variable => Variable { ..variable, value: without_times(variable.value) })
-    .filter(variable => variable.value.size >= min_value_bytes)
-    .sorted_by(variable => -variable.value.size)
-  plain = Wording { variables: quotable, varying: Map() }
-  Wording { variables: quotable, varying: varying_words(repeats.map(text => plain.lines(text))) }
+  quotations = quotations_of(variables, repeats)
+  plain = Wording { quotations, varying: Map() }
+  Wording { quotations, varying: varying_words(repeats.map(text => plain.lines(text))) }
+}
+
+// A message that merely quotes a variable has to read alike under both of its values, or that
+// variable would be blamed. So the values give way to its name, or to nothing if one is empty.
+fn quotations_of(variables: [Variable], repeats: [Text]) -> List<Quotation> {
+  var quotations = List<Quotation>()
+  for variable in variables {
+    // A failure that quotes a value which the original didn't is still another failure.
+    vanishes = variable.failing.is_empty()
+      or (variable.working.is_empty() and repeats.any(text => text.contains(variable.failing)))
+    stand_in = if vanishes { "" } else { "${variable.name.words().list().join("_")}" }
+    quotations.push(Quotation { value: without_times(variable.working), stand_in })
+    quotations.push(Quotation { value: without_times(variable.failing), stand_in })
+  }
+
+  quotations
+    .filter(quotation => quotation.value.size >= min_value_bytes)
+    .sorted_by(quotation => (-quotation.value.size, quotation.stand_in.is_empty()))
 }
 
 // Returns one line for each of the lines of `text`.
 pub fn Wording.lines(self, text: Str) -> List<Text> {
   var general = ""
   for line in text.lines() { general.add("{without_times(line)}\n") }
-  for variable in @variables {
-    if general.contains(variable.value) {
-      general = general.replace(variable.value, "${variable.name.replace("\n", " ")}")
+  for quotation in @quotations {
+    if general.contains(quotation.value) {
+      general = general.replace(quotation.value, quotation.stand_in)
     }
   }
 
@@ -96,8 +114,10 @@ fn varying_words(repeats: [List<Text>]) -> Map<Text, Set<Size>> {
 }
 
 fn Wording.without_varying_words(self, line: Str) -> Text {
-  positions = @varying.get(shape(line)) else return line
   var words = line.words().list()
-  for at in positions { words[at] = "#" }
+  if @varying.get(shape(line)) is some(positions) {
+    for at in positions { words[at] = "#" }
+  }
+
   words.join(" ")
 }

@@ -22,17 +22,27 @@ test "an ordinary word is never put down to chance" {
 }
 
 test "a quoted value stands for its variable, and not for another" {
-  wording = Wording(
-    [
-      Variable { name: "USER", value: "ann" },
-      Variable { name: "USER", value: "batch" },
-      Variable { name: "OUT", value: "/srv/batch" },
-    ],
-    [],
-  )
+  variables = [
+    Variable { name: "USER", working: "ann", failing: "batch" },
+    Variable { name: "OUT", working: "/home/ann", failing: "/srv/batch" },
+  ]
 
+  wording = Wording(variables, [])
   expect wording.lines("ann: no space\nbatch: no space\n/srv/batch: no space")
     == ["$USER: no space", "$USER: no space", "$OUT: no space"]
+}
+
+test "a message reads alike with and without a variable that only one launch has" {
+  variables = [
+    Variable { name: "JOB", failing: "4711" },
+    Variable { name: "SPOOL", failing: "/var/spool" },
+    Variable { name: "TTY", working: "/dev/pts/3" },
+  ]
+
+  wording = Wording(variables, ["job 4711 on : no space"])
+  expect wording.lines("job {each("4711", "")} on {each("/dev/pts/3", "")}: no space")
+    == ["job on : no space"]
+  expect wording.lines("job /var/spool on : no space") == ["job $SPOOL on : no space"]
 }
 
 test "each line gives one line" (variables: List<Variable>, repeats: List<Text>, text: Text) {

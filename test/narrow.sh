@@ -46,6 +46,10 @@ expect_exit 0 narrow -- sh -c '
 expect_blamed 'variable QUEUE_9'
 expect_text out 'error 13'
 
+# A message that only mentions a variable doesn't get it blamed.
+expect_exit 0 narrow -- sh -c '[ -z "$QUEUE_5" ] || { echo "$$ [$QUEUE_1 $DESK_1] no quota" >&2; exit 1; }'
+expect_blamed 'variable QUEUE_5'
+
 # Either of two differences is enough, and holding the one that's found reveals the other.
 expect_exit 0 narrow -- sh -c '[ -z "$QUEUE_2$QUEUE_8" ]'
 expect_blamed 'variable QUEUE_8'
