@@ -3,7 +3,8 @@ stet 55 sha384:26ddffcae810c9e652173bd82c143449b901fbec22662ef3d37be99e9c436ea6b
 // All that each program may access.
 limits src/main.stet
   may read args, /proc/self/status, /proc/self/limits
-  may edit args, /tmp
+  // A script's secrets go beside it, wherever --script puts that.
+  may edit anything
   may run /usr/bin/prlimit *, /bin/cp -a --reflink=auto -- *, /bin/chmod -R u+rwx -- *
   only src/trial may use exec.any_program
 

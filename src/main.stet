@@ -1,12 +1,15 @@
 import cli
 import error
+import file_details
 import io
 import sockets { Signals }
+import system
 import ./capture
 import ./evidence { Repeats }
 import ./investigation { Job }
 import ./launch { Launch }
 import ./report { Report }
+import ./script { Reproduction, Script }
 import ./search
 import ./secrets { Secrets }
 
@@ -24,6 +27,7 @@ data Diff {
 
 data Narrow {
   sample: cli.File,          // each trial runs in a fresh copy of this folder
+  script: cli.File?,         // write the reproduction here, and not to reproduce.sh
   deadline: Duration = 60s,  // how long one trial may take
   repeats: Repeats = 5,      // how often to run each trial that the answer rests on
   sought: Text?,             // know the failure by this text, and ignore its other output
@@ -79,10 +83,49 @@ fn narrow(both: Report, command: [Text], options: Narrow) -> u8 {
     return 1
   }
 
+  script_file: Path = options.script?.path() else "reproduce.sh"
+  check_script_file(script_file)
   scratch: Path = options.scratch?.path() else "/tmp"
   finding = job.investigate(options.sample.path(), scratch)
   io.write_stdout(both.finding(plan, finding))
+  if finding is :explained(found) {
+    reproduction = Reproduction {
+      under: launch.mix(job.working, job.failing, found.blame.settings),
+      blamed: found.blame.settings,
+      command,
+      sample: io.real_path(options.sample.path()),
+      ending: found.original.run.ending,
+      deadline: options.deadline,
+    }
+
+    save_script(script_file, reproduction.script(both.secrets))
+  }
+
   exit_code(finding)
+}
+
+// This comes before the search, which may be long.
+fn check_script_file(file: Path) {
+  contents = io.read(file) catch io.Error { reason: :missing, .. } { return }
+  if not contents.starts_with(script.header) {
+    fail error.other("{file} isn't a script of this program's, so name another with --script")
+  }
+}
+
+fn save_script(file: Path, written: Script) {
+  secrets_file: Path = "{file}.secrets"
+  if written.secrets.is_empty() {
+    io.remove(secrets_file)
+  } else {
+    io.save_private(secrets_file, system.raw_name_bytes(written.secrets))
+  }
+
+  io.save_private(file, system.raw_name_bytes(written.text))
+  file_details.chmod(file, 0o700)
+  io.write_stdout("\nTo reproduce it, run the script {file.display()}\n")
+  if not written.secrets.is_empty() {
+    io.write_stdout("It reads secret values from {secrets_file.display()}, so keep that private.\n")
+  }
 }
 
 // Lets a signal stop the trial that's running and remove the copies, before it ends the program.

@@ -1,0 +1,55 @@
+#!/bin/sh
+set -e
+# The script that a search writes fails as the trials did, and gives away no secret.
+. "$(dirname "$0")/helpers.sh"
+here=$PWD
+mkdir "it's a sample" scripts
+cat > "it's a sample/job" <<'END'
+#!/bin/sh
+[ ! -e ran ] || exit 9
+touch ran
+cat /proc/$$/environ /proc/$$/status /proc/$$/limits > "$2"
+if [ "$API_TOKEN" = swordfish ] && [ "$(ulimit -n)" = 40 ]; then
+  echo "$API_TOKEN and $1 were refused by $DB" >&2
+  exit 7
+fi
+END
+chmod +x "it's a sample/job"
+
+odd="ODD=$(printf 'a\377\n${b} "c'\''`d`')"
+record shell API_TOKEN=hunter22 DB=postgres://ann:letmein@db/x PIN=2468 "$odd" "PWD=$here"
+(ulimit -Sn 40; record job API_TOKEN=swordfish PIN=2468 PWD=/)
+narrow() { "$PROGRAM" narrow shell job --sample "it's a sample" --repeats 2 "$@"; }
+
+expect_exit 0 narrow --secret PIN --script scripts/again -- ./job 2468 "$here/seen"
+expect_blamed 'variable API_TOKEN,limit nofile'
+for secret in hunter22 swordfish letmein 2468; do
+  for file in out err scripts/again; do expect_no_text $file $secret; done
+done
+[ "$(stat -c %a scripts/again.secrets)" = 600 ] || fail "the secrets aren't private"
+
+# It gives the command the blamed mixture and a fresh folder, whatever session it's run from.
+(ulimit -Sn 40; record expected API_TOKEN=swordfish DB=postgres://ann:letmein@db/x PIN=2468 "$odd")
+for script in scripts/again "$here/scripts/again"; do
+  rm seen
+  (umask 077; expect_exit 7 env --ignore-signal=USR1 LEAK=1 API_TOKEN=other "$script")
+  expect_text err 'swordfish and 2468 were refused by postgres://ann:letmein@db/x'
+  expect_exit 0 "$PROGRAM" diff expected seen
+  expect_text out 'have 1 difference.'
+  expect_text out 'variable PWD'
+  scratch=$(grep -o '/tmp/why-it-fails\.[A-Za-z0-9]*' out)
+  [ ! -e "$scratch" ] || fail "the script left its copy behind"
+done
+
+# A hang is cut short at the same deadline, and a crash keeps its signal.
+record shell
+record job BROKEN=1
+expect_exit 0 narrow --deadline 1s -- sh -c '[ -z "$BROKEN" ] || sleep 300'
+expect_exit 137 ./reproduce.sh
+expect_exit 0 narrow -- sh -c '[ -z "$BROKEN" ] || kill -SEGV $$'
+expect_exit 139 ./reproduce.sh
+[ ! -e reproduce.sh.secrets ]
+
+# Only a script of its own is replaced.
+expect_exit 2 narrow --script shell -- true
+expect_text err "isn't a script of this program's"
