@@ -37,5 +37,10 @@ test "secrets that overlap, and each line of a long one, are hidden" {
 
 test "a secret never survives in the text around it" (before: Text, tail: Text, after: Text) {
   token = "Zq7é{tail}"
-  expect not secrets_of([("TOKEN", token)]).mask("{before}{token}{after}").contains(token)
+  masked = secrets_of([("TOKEN", token)]).mask("{before}{token}{after}")
+  expect masked.split_text(placeholder).all(shown => not shown.contains(token))
+}
+
+test "a secret that ends as the placeholder begins is hidden too" {
+  expect secrets_of([("TOKEN", "Zq7é<")]).mask("Zq7éZq7é<") == "Zq7é<secret>"
 }
