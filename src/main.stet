@@ -60,10 +60,15 @@ fn load(file: Path) -> Launch {
   capture.parse(contents) catch e { fail error.other("{file}: {e}") }
 }
 
-fn load_both(working_file: Path, failing_file: Path, secret_names: [Text]) -> Report {
+fn load_both(
+  working_file: Path,
+  failing_file: Path,
+  secret_names: [Text],
+  command: [Text] = [],
+) -> Report {
   working = load(working_file)
   failing = load(failing_file)
-  Report { working, failing, secrets: Secrets([working, failing], secret_names) }
+  Report { working, failing, secrets: Secrets([working, failing], secret_names, command) }
 }
 
 fn narrow(both: Report, command: [Text], options: Narrow) -> u8 {
@@ -143,7 +148,7 @@ fn run(command: Command) -> u8 {
       0
     }
     :narrow(working, failing, words, options) => {
-      both = load_both(working.path(), failing.path(), options.secret)
+      both = load_both(working.path(), failing.path(), options.secret, words)
       interruptibly(() => narrow(both, words, options))
     }
   }
