@@ -5,7 +5,7 @@ set -e
 
 # Runs a command with every signal ignored, and with odd limits, umask and variables.
 odd_launch() {
-  umask 027
+  umask 277
   exec prlimit --nofile=50:500 --rttime=7:9 --core=0:0 \
     env -i --ignore-signal STET_NOTE=kept 'odd name=a=b' EMPTY= "RAW=$(printf 'a\377\nb')" "$@"
 }
@@ -39,3 +39,6 @@ done
 expect_exit 2 "$BIN/record" gone --pid 99999999
 expect_text err "isn't running"
 [ ! -e gone ]
+
+expect_exit 2 "$BIN/record" /dev/stdout
+[ ! -s out ] || fail "variables were printed"

@@ -4,6 +4,7 @@
 import cli
 import error
 import exec
+import file_details
 import io
 import unix { Machine, Process }
 import /src/capture
@@ -39,7 +40,17 @@ fn record_process(pid: Pid, file: Path) {
 
   // Had the ID passed to a new process between two reads, the capture would mix the two.
   if start_time(pid) != started { fail error.other("process {pid} has ended") }
+  save(file, contents)
+}
+
+fn save(file: Path, contents: [u8]) {
+  // Secrets mustn't land in a job's log by way of /dev/stdout.
+  if io.stat_no_follow(file) is some(stat) and stat.kind is not :file {
+    fail io.error(file, :not_file)
+  }
+
   io.save_private(file, contents)
+  file_details.chmod(file, 0o600)  // The umask that's being recorded may have taken these away.
 }
 
 fn start_time(pid: Pid) -> Int? {
@@ -85,7 +96,7 @@ fn is_intact(environ: [u8]) -> Bool {
 // The runtime also clears an ignored SIGXFSZ on the way there, which env puts back.
 fn record_self(file: Path) {
   signals = capture.of_this_process().ignored.keys().map(signal => "{signal}").join(",")
-  io.save_private(file, io.read("/proc/self/environ"))
+  save(file, io.read("/proc/self/environ"))
   reader = exec.any_program("/usr/bin/env", [
     "--ignore-signal={signals}",
     "/bin/cat",
