@@ -71,7 +71,9 @@ pub fn Runner.run(self, under: Launch, folder: Path) -> Run {
 
   running.stop_all()
   as_cleanup(() => @kill_stragglers())
-  Run { ending: ending_of(status), output: output.text(), errors: errors.text() }
+  ending = ending_of(status)
+  was_cut_off = ending is not :exited(_)
+  Run { ending, output: output.text(was_cut_off), errors: errors.text(was_cut_off) }
 }
 
 fn Runner.start(self, under: Launch, folder: Path) -> exec.StartResult {
@@ -141,12 +143,14 @@ fn Tail.add(edit self, chunk: [u8]) {
   if @bytes.size > 4 * kept_bytes { @bytes.remove_range(0, @bytes.size - 2 * kept_bytes) }
 }
 
-// Leaves out a line whose start was lost, unless it's the only one.
-fn Tail.text(self) -> Text {
-  kept = @bytes.last_items(kept_bytes)
+// Leaves out a line whose start was lost, or whose end a kill may have cut off, unless it's the
+// only one. Such a line would read differently in each run.
+fn Tail.text(self, was_cut_off: Bool) -> Text {
+  var kept = @bytes.last_items(kept_bytes)
   if kept.size < @bytes.size and kept.cut('\n').1 is some(rest) and not rest.is_empty() {
-    return system.decode_file_name(rest)
+    kept = rest
   }
 
+  if was_cut_off and kept.find_last('\n') is some(at) { kept = kept[..at + 1] }
   system.decode_file_name(kept)
 }

@@ -22,9 +22,18 @@ test "a command that hangs is stopped at its deadline" {
   expect 60s <= Clock.monotonic() - began < 61s
 }
 
+test "a line that the deadline cut in two is left out" {
+  Exec.register(launcher.prlimit, Script {
+    steps: [:stdout("spinning\nspi"), :stderr("Login: "), :sleep(1h)],
+  })
+
+  expect Runner(["job"], 1m).run(Launch {}, "/tmp")
+    == Run { ending: :timed_out, output: "spinning\n", errors: "Login: " }
+}
+
 test "a long stream keeps its last whole lines, however it arrives" {
   stream = "0123456789\n".repeat(50_000) + "no memory\n"
   var tail = Tail {}
   for chunk in stream.bytes.chunks(each(1000, 65_536, 1_000_000)) { tail.add(chunk) }
-  expect tail.text() == "0123456789\n".repeat(5956) + "no memory\n"
+  expect tail.text(was_cut_off: false) == "0123456789\n".repeat(5956) + "no memory\n"
 }

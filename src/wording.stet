@@ -95,18 +95,26 @@ fn shape(line: Str) -> Text {
   line.words().map(word => if may_vary(word) { "#" } else { word }).join(" ")
 }
 
+// Compares each line that some repeat lacks with another of its shape.
 fn varying_words(repeats: [List<Text>]) -> Map<Text, Set<Size>> {
   line_sets = repeats.map(lines => Set.of(lines))
-  var first_of_shape = Map<Text, Text>(), varying = Map<Text, Set<Size>>()
+  var examples = Map<Text, Text>(), unsteady = List<Text>()
   for lines in repeats {
     for line in lines {
-      if line_sets.all(others => others.has(line)) { continue }
-
-      line_shape = shape(line)
-      first_words = first_of_shape.get_or_insert(line_shape, line).words().list()
-      for at, word in line.words().list() {
-        if word != first_words[at] { varying.get_or_insert(line_shape, Set()).add(at) }
+      if line_sets.all(others => others.has(line)) {
+        examples[shape(line)] = line
+      } else {
+        unsteady.push(line)
       }
+    }
+  }
+
+  var varying = Map<Text, Set<Size>>()
+  for line in unsteady {
+    line_shape = shape(line)
+    example = examples.get_or_insert(line_shape, line).words().list()
+    for at, word in line.words().list() {
+      if word != example[at] { varying.get_or_insert(line_shape, Set()).add(at) }
     }
   }
 

@@ -16,6 +16,11 @@ test "a word that varies between repeats is left out, and the rest of its line s
   expect wording.lines("[102] /tmp/a.Mmm: error 13") == ["# # error 13"]
 }
 
+test "a counter that gets further in one repeat is left out" {
+  wording = Wording([], ["try 1: busy\ntry 2: busy\n", "try 1: busy\ntry 2: busy\ntry 3: busy\n"])
+  expect wording.lines("try 1: busy\ntry 4: busy") == ["try # busy", "try # busy"]
+}
+
 test "an ordinary word is never put down to chance" {
   wording = Wording([], ["disk full\n", "disk gone\n"])
   expect wording.lines("disk full") != wording.lines("disk gone")
