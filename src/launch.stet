@@ -53,12 +53,33 @@ pub fn Launch.agrees_with(self, other: Launch, setting: Setting) -> Bool {
 
 // Lists the variables by name, and then the limits, the umask and the signals.
 pub fn differences(working: Launch, failing: Launch) -> List<Setting> {
+  claim every setting: Setting {
+    result.has(setting) == not working.agrees_with(failing, setting)
+  }
+
   names = Set.of(working.variables.keys() + failing.variables.keys()).keys().sorted()
   signals = working.ignored.union(failing.ignored).keys().sorted()
-  settings = names.map(name => Setting.variable(name))
-    + Resource.all.map(resource => Setting.limit(resource))
-    + [Setting.umask]
-    + signals.map(signal => Setting.signal(signal))
+  variables = names.map(name => Setting.variable(name))
+  limits = Resource.all.map(resource => Setting.limit(resource))
+  ignored = signals.map(signal => Setting.signal(signal))
+  prove every name: Text {
+    if working.variables.has(name) or failing.variables.has(name) { names.has(name) }
+  }
+
+  prove every name in names { variables.has(:variable(name)) }
+  prove every resource: Resource { limits.has(:limit(resource)) }
+  prove every signal: Signal {
+    if working.ignored.has(signal) or failing.ignored.has(signal) { signals.has(signal) }
+  }
+
+  prove every signal in signals { ignored.has(:signal(signal)) }
+  settings = variables + limits + [Setting.umask] + ignored
+  prove every setting: Setting {
+    working.agrees_with(failing, setting) or settings.has(setting)
+  } by {
+    cases setting
+  }
+
   settings.filter(setting => not working.agrees_with(failing, setting))
 }
 
