@@ -66,8 +66,6 @@ pub fn differences(working: Launch, failing: Launch) -> List<Setting> {
     if working.variables.has(name) or failing.variables.has(name) { names.has(name) }
   }
 
-  prove every name in names { variables.has(:variable(name)) }
-  prove every resource: Resource { limits.has(:limit(resource)) }
   prove every signal: Signal {
     if working.ignored.has(signal) or failing.ignored.has(signal) { signals.has(signal) }
   }
@@ -76,8 +74,6 @@ pub fn differences(working: Launch, failing: Launch) -> List<Setting> {
   settings = variables + limits + [Setting.umask] + ignored
   prove every setting: Setting {
     working.agrees_with(failing, setting) or settings.has(setting)
-  } by {
-    cases setting
   }
 
   settings.filter(setting => not working.agrees_with(failing, setting))
