@@ -8,7 +8,7 @@ import ./report
 import ./secrets { Secrets }
 
 // Every script begins with this, which tells it from a file that mustn't be replaced.
-pub const header = "#!/bin/sh\n# Written by why-it-fails.\n"
+pub const header = "#!/bin/bash\n# Written by why-it-fails.\n"
 
 pub data Reproduction {
   under: Launch,
@@ -24,7 +24,7 @@ pub data Script { text: Text, secrets: Text }
 
 pub fn Reproduction.script(self, secrets: Secrets) -> Script {
   var hidden = Hidden {}
-  start = @start_lines(secrets, edit hidden).join(" \\\n  ")
+  start = @start_lines(secrets, edit hidden).join(" \\\n    ")
   load_secrets = """
     case $0 in /*) . "$0.secrets" ;; *) . "./$0.secrets" ;; esac
 
@@ -44,8 +44,9 @@ pub fn Reproduction.script(self, secrets: Secrets) -> Script {
 
     umask 0077
     scratch=$(mktemp -d /tmp/why-it-fails.XXXXXX)
+    leader=
     clean_up() \{
-      [ -z "$\{!:-}" ] || kill -KILL "-$!" 2> /dev/null || true
+      [ -z "$leader" ] || kill -KILL -- "-$leader" 2> /dev/null || true
       chmod -R u+rwx "$scratch"
       rm -rf "$scratch"
     }
@@ -55,9 +56,18 @@ pub fn Reproduction.script(self, secrets: Secrets) -> Script {
     cp -a -- "$sample/." "$copy"
     cd "$copy"
 
-    umask {@under.umask.to_radix(8, 4)}
-    {start} < /dev/null &
-    wait $!
+    start() \{
+      # Descriptors that the caller left open would count against the open-file limit.
+      for open in /proc/self/fd/*; do
+        number=$\{open##*/}
+        [ "$number" -le 2 ] || exec \{number}>&-
+      done
+      umask {@under.umask.to_radix(8, 4)}
+      exec {start}
+    }
+    start < /dev/null &
+    leader=$!
+    wait "$leader"
 
     """
 

@@ -14,14 +14,8 @@ test "a script with no secrets stands alone" {
   written = script_for([("NOTE", "it's $HOME"), ("PWD", ".")], ["make", "a b"])
   expect written.secrets == "" and not written.text.contains("secret")
   expect written.text.starts_with(header)
-  expect written.text.ends_with("""
-      -S '--' \\
-      {shlex.quote("NOTE=it's $HOME")} \\
-      "PWD=$PWD" \\
-      make 'a b' < /dev/null &
-    wait $!
-
-    """)
+  lines = ["-S '--'", shlex.quote("NOTE=it's $HOME"), `"PWD=$PWD"`, "make 'a b'\n}\n"]
+  expect written.text.contains(lines.join(" \\\n    "))
 }
 
 test "a secret is kept out of the script, wherever it appears" (tail: Text) {

@@ -50,6 +50,11 @@ expect_exit 0 narrow -- sh -c '[ -z "$BROKEN" ] || kill -SEGV $$'
 expect_exit 139 ./reproduce.sh
 [ ! -e reproduce.sh.secrets ]
 
+# Neither a trial nor the script passes on a descriptor that the caller left open.
+expect_exit 0 narrow -- sh -c '[ ! -e /proc/$$/fd/7 ] && [ -z "$BROKEN" ] || { ls /proc/self/fd; exit 4; }' 7< job
+expect_exit 4 bash -c './reproduce.sh 7< job 12< job'
+[ "$(paste -s out)" = "$(printf '0\t1\t2\t3')" ] || fail "descriptors leaked: $(cat out)"
+
 # Only a script of its own is replaced.
 expect_exit 2 narrow --script shell -- true
 expect_text err "isn't a script of this program's"
