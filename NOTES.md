@@ -13,3 +13,17 @@
 5. Every trial starts in a fresh copy of my sample folder, ends by its deadline, and leaves no process behind.
 6. My secrets don't appear in the report or in the script.
 7. The script fails as the trials did.
+
+## Other rules
+- Two runs are the same failure if they end alike and print the same lines, in any order, in the last 64 KB of each stream.
+- That comparison leaves out times, numbers and temporary names that varied between repeats of the failing launch, quoted values of the variables that differ, and lines that a run which worked also printed.
+- A quoted value of under three bytes, or a default printed in its place, isn't recognized. Its variable is then listed, with a put-back that "fails another way" and a hint to use `--match`.
+- If standard output is never the same twice, only standard error is compared, and the report says so. `--match ''` compares just the ending.
+- The blamed set has nothing to spare, but a smaller one may exist elsewhere. Flakiness rarer than about one run in `--repeats` may be missed.
+- A limit's soft and hard bounds are one difference. A hard bound that this session can't raise itself to stops the search before it starts.
+- PWD, if a launch has it, names the trial's folder, so its value is never blamed. Other paths to the real sample aren't redirected, and a sample with an absolute link into itself is refused.
+- What a capture doesn't hold, such as the user, niceness, CPUs, cgroup and mounts, is the same in every trial, and is that of the search. Signals 32 and 33 belong to the C library, and are neither compared nor set.
+- Variables reach a trial sorted by name. Of two with one name, the first is kept. A mixture of more than about 14,000 can't be started, and stops the search.
+- `record --pid` refuses another user's process, even for root, and one that has overwritten its variables. A capture is only written to a regular file.
+- A secret of under four bytes is hidden as its variable's value, but isn't looked for in other text. Nor is a secret that the command prints encoded.
+- The script only replaces one that this program wrote. It kills what's left of its process group, but doesn't hunt stragglers as a trial does.
