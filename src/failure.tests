@@ -52,3 +52,15 @@ test "the user's text decides, even if a run that worked has printed it" {
   expect matcher.judge(failed("", output: "restarting")) == :same_failure
   expect matcher.judge(failed("x")) == :other_failure
 }
+
+test "a time doesn't hide the error in a line without spaces" {
+  line = each(
+    `{"time":"2027-01-06T01:46:40+00:00","error":"WHY"}`,
+    "2027-01-06T01:46:40+00:00,ERROR,WHY",
+  )
+
+  full = failed(line.replace("WHY", "disk_full"))
+  denied = failed(line.replace("WHY", "denied"))
+  expect matcher_for([full, full]).judge(denied) == :other_failure
+  expect Matcher.for_runs([], [full, denied], [], none) is none
+}

@@ -1,0 +1,47 @@
+#!/bin/sh
+set -e
+# Which differences in a real command's output make another failure, and which don't.
+. "$(dirname "$0")/helpers.sh"
+mkdir sample
+
+# narrow CODE JOB searches with JOB as the command's text, and expects that exit code.
+narrow() {
+  printf '%s\n' "$2" > sample/run
+  expect_exit "$1" "$PROGRAM" narrow shell job --sample sample -- sh run
+}
+
+# Checks that the script fails with this error, and that the report in out shows it first.
+expect_error() {
+  sed -n 3p out > shown
+  expect_text shown "$1"
+  expect_exit 1 ./reproduce.sh
+  expect_text err "$1"
+}
+
+# quota_or_role LINE FIRST SECOND: both variables break the job, which prints LINE with its $error.
+quota_or_role() {
+  narrow 0 "[ -z \"\$ROLE\" ] || error='$3'
+    [ -z \"\$QUOTA\" ] || error='$2'
+    [ -z \"\$error\" ] || { echo $1 >&2; exit 1; }"
+  expect_blamed 'variable QUOTA'
+  expect_text out 'the failing launch fails another way'
+  expect_error "$2"
+}
+
+# in_turns LINE FIRST SECOND: the failing job prints LINE with each $error in turn.
+in_turns() {
+  narrow 3 "[ -n \"\$QUOTA\" ] || exit 0
+    if rm '$PWD/turn' 2> /dev/null; then error='$2'; else error='$3'; touch '$PWD/turn'; fi
+    echo $1 >&2; exit 1"
+  expect_text out 'The command is flaky'
+}
+
+record shell
+record job QUOTA=0 ROLE=guest
+
+# A time hides nothing that stands next to it.
+json='"{\"time\":\"2027-01-06T01:46:40+00:00\",\"error\":\"$error\"}"'
+quota_or_role "$json" disk_full denied
+quota_or_role '2027-01-06T01:46:40+00:00,ERROR,$error' disk_full denied
+quota_or_role '2027-01-06 01:46:40 $error on write' EIO EPERM
+in_turns "$json" disk_full denied
