@@ -64,3 +64,67 @@ test "a time doesn't hide the error in a line without spaces" {
   expect matcher_for([full, full]).judge(denied) == :other_failure
   expect Matcher.for_runs([], [full, denied], [], none) is none
 }
+
+// Each is one moment, as two runs might print it.
+const times: List<(Text, Text)> = [
+  ("2027-01-06T01:46:40+00:00", "2027-01-05T20:46:41-05:00"),
+  ("2027-01-06T01:46:40.123456Z", "2027-01-06T07:31:41.5+0545"),
+  ("2027-01-06T01:46:40,123456789+00:00", "2027-01-05T20:46:41,987654321-05:00"),
+  ("2027-01-06T02:46:40+01:00[Europe/Paris]", "2027-01-06T01:46:41Z[UTC]"),
+  ("2027-01-06 01:46:40", "2027-01-05 20:46:41"),
+  ("2027/01/06 01:46:40.25", "2027/01/05 20:46:41.75"),
+  ("2027-01-06_01-46-40", "2027-01-05_20-46-41"),
+  ("2027-01-06T0146", "2027-01-05T2046"),
+  ("2027-01-06T01:46Z", "2027-01-05T20:46-05:00"),
+  ("20270106-01:46:40", "20261231-20:46:41"),
+  ("01/06/2027:01:46:40", "12/31/2026:20:46:41"),
+  ("06-Jan-2027_01:46:40", "31-Dec-2026_20:46:41"),
+  ("01:46:40", "20:46:41"),
+  ("1:46:40AM", "8:46:41PM"),
+  ("1799200000", "1799200001"),
+  ("1799200000.25", "1799200001.75"),
+  ("0.25s", "12s"),
+  ("9.5e-05s", "0.0001s"),
+  ("0m0,003s", "1m2.5s"),
+  ("950ms", "1h2m3s"),
+]
+
+const error_pairs: List<(Text, Text)> = [
+  ("disk_full", "denied"),
+  ("EIO", "EPERM"),
+  ("NoSuchKey", "Forbidden"),
+  ("dead", "bad"),
+  ("errno(24)", "errno(13)"),
+  ("E1205", "E1213"),
+]
+
+const joints: List<Text> = [" ", ",", ":", ";", "|", "/", "-", "_", ".", "=", "#", `","`, "]["]
+
+// Returns every way to write a line with NOISE before or after its ERROR.
+fn layouts() -> List<Text> {
+  orders: List<Text> = ["NOISE ERROR", "ERROR NOISE", "job NOISE ERROR end", "job ERROR NOISE end"]
+  orders.flat_map(order => joints.map(joint => order.replace(" ", joint)))
+}
+
+fn logged(layout: Str, noise: Str, error: Str) -> Run {
+  failed(layout.replace("ERROR", error).replace("NOISE", noise))
+}
+
+fn has_number(error: Str) -> Bool { error.bytes.any(byte => byte.is_digit()) }
+
+test "whatever time stands next to an error, the error decides" {
+  (now, later) = each(times)
+  layout = each(layouts())
+  for (error, other) in error_pairs {
+    original = logged(layout, now, error)
+    another = logged(layout, now, other)
+    matcher = matcher_for([original, original])
+    expect matcher.judge(logged(layout, later, error)) == :same_failure
+    expect matcher.judge(another) == :other_failure
+
+    // A number that changes between repeats is put down to chance, whatever it means.
+    if not has_number(error) {
+      expect Matcher.for_runs([], [original, another], [], none) is none
+    }
+  }
+}
