@@ -1,11 +1,10 @@
 // Reduces lines of output to what they say, so that two runs of one failure compare equal though
 // their times, process IDs and temporary names differ. It leaves out as little as it can, since
 // "error 13" isn't "error 24".
+import ./times { without_times }
 
 // A shorter value, such as C or 1, would be found all over the output.
 const min_value_bytes = 3
-
-const time_units = ["s", "ms", "sec", "secs", "seconds"]
 
 // A variable that differs between the launches. Where it's unset its value is empty, which is how a
 // message would quote it.
@@ -55,35 +54,6 @@ pub fn Wording.lines(self, text: Str) -> List<Text> {
 
   general.lines().map(line => @without_varying_words(line))
 }
-
-// Times are left out without waiting to see them vary, since a few quick repeats may share one.
-fn without_times(line: Str) -> Text {
-  words = line.words().list()
-  var kept = List<Text>()
-  for at, word in words {
-    kept.push(if is_time(word, words.get(at + 1)) { "#" } else { word })
-  }
-
-  kept.join(" ")
-}
-
-fn is_time(word: Str, next: Str?) -> Bool {
-  var nines = ""
-  for char in word.chars {
-    nines.push_char(if char.is_digit() { '9' } else { char })
-  }
-
-  if ["9:99:99", "9999-99-99", "9999/99/99", "9999999999"].any(form => nines.contains(form)) {
-    return true
-  }
-
-  unit = nines.cut_last('9').1 else return false
-  is_time_unit(if unit.is_empty() { next else "" } else { unit })
-}
-
-fn is_time_unit(word: Str) -> Bool { time_units.has(word.trim_chars(punctuation)) }
-
-const punctuation = ascii_set(".,:;)]")
 
 // Only a number or a temporary name can be put down to chance. If another word changes, the command
 // has said something else.

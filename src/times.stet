@@ -1,0 +1,273 @@
+// Finds the times in a line of output, down to the byte, so that what stands next to one is kept.
+
+// This takes the place of whatever is left out of a line.
+pub const mark = "#"
+
+// In a form, 9 is any digit, what's in [] is optional, and after_field says what % and a letter
+// stand for. The first form that fits is taken.
+const forms = ["%D%_%C%A", "%F", "%C%A", "%Y9999999999%z"]
+
+// Dates that are only known as such by a clock that's joined to them.
+const dates = [
+  "%Y%-%m%-%d", "%d%-%m%-%Y", "%b%-%d%-%Y", "%d%b%Y", "%Y9999", "99/99/99", "99-99-99", "99.99.99",
+  "99/99", "%b[%-]%d",
+]
+
+// Digits that are a time because of what's just before them. They get a mark of their own, so that
+// a line keeps its shape where they're really an ID that only sometimes looks like this.
+data Sequel { before: Text, forms: List<Text> }
+
+const short_clocks: List<Text> = ["99:99%A", "99%-99[%-99]%A", "99h99[m99][s]", "9999[99]%A"]
+
+const sequels = [
+  Sequel { before: "99:99:99,", forms: ["999[999][999]%,%A"] },
+  Sequel { before: "9999-99-99T", forms: short_clocks + ["99"] },
+  Sequel { before: "9999-99-99%-", forms: short_clocks },
+  Sequel { before: "9999/99/99%-", forms: short_clocks + ["99"] },
+]
+
+const months = ["Jan", "Feb", "Mar", "Apr", "May", "Jun", "Jul", "Aug", "Sep", "Oct", "Nov", "Dec"]
+
+// README.md lists these.
+const zone_names = [
+  "Z", "UTC", "GMT", "WET", "WEST", "BST", "CET", "CEST", "MET", "MEST", "EET", "EEST", "MSK",
+  "NST", "NDT", "AST", "ADT", "EST", "EDT", "CST", "CDT", "MST", "MDT", "PST", "PDT", "AKST",
+  "AKDT", "HST", "HDT", "BRT", "WAT", "CAT", "EAT", "SAST", "IST", "IDT", "PKT", "ICT", "WIB",
+  "WITA", "WIT", "SGT", "HKT", "JST", "KST", "AWST", "ACST", "ACDT", "AEST", "AEDT", "NZST", "NZDT",
+  "ChST", "SST",
+]
+
+const regions = ["Africa", "America", "Asia", "Atlantic", "Australia", "Etc", "Europe", "Pacific"]
+
+const units = ["s", "ms", "sec", "secs", "seconds"]
+
+// Seconds since 1970 have this many digits.
+const epoch_digits = 10
+
+const digits = ascii_set_where(byte => byte.is_digit())
+const letters = ascii_set_where(byte => byte.is_letter())
+const hex_letters = ascii_set("abcdefABCDEF")
+const city_letters = ascii_set_where(byte => byte.is_letter() or byte == '_')
+const signs = ascii_set("+-")
+const closers = ascii_set(" .,:;)]}\"'|")
+
+// Times are left out without waiting to see them vary, since a few quick repeats may share one.
+// This also leaves just one space between words.
+pub fn without_times(line: Str) -> Text {
+  text = line.words().list().join(" ")
+  var kept = "", from = 0, at = 0
+  while at < text.size {
+    if may_start(text, at) and after_time(text[..at], text[at..]) is some(rest) {
+      kept.add("{text[from..at]}{mark}")
+      at = text.size - rest.size
+      from = at
+    } else {
+      at += 1
+    }
+  }
+
+  kept + text[from..]
+}
+
+// A time begins with a capital, or with the whole of a number.
+fn may_start(text: Str, at: Size) -> Bool {
+  text[at] is 'A'..='Z' or (text[at].is_digit() and (at == 0 or not text[at - 1].is_digit()))
+}
+
+// Like each after_ function here, this returns what follows the thing that `text` begins with, or
+// none if it begins with something else.
+fn after_time(before: [u8], text: Str) -> Str? {
+  for form in forms {
+    if after_form(form, text) is some(rest) { return rest }
+  }
+
+  for sequel in sequels {
+    if not ends_with_form(sequel.before, before) { continue }
+    for form in sequel.forms {
+      if after_form(form, text) is some(rest) and ends_word(rest) { return rest }
+    }
+  }
+
+  after_epoch(before, text) else after_duration(before, text)
+}
+
+fn after_form(form: Str, text: Str) -> Str? {
+  var rest = text, at = 0
+  while at < form.size {
+    match form[at] {
+      '[' => {
+        optional = form[at + 1..].cut(']').0
+        rest = after_form(optional, rest) else rest
+        at += optional.size + 1
+      }
+      '%' => {
+        at += 1
+        rest = try after_field(form[at], rest)
+      }
+      '9' => rest = try after_one(digits, rest)
+      else => rest = try rest.strip_prefix(form[at..at + 1])
+    }
+
+    at += 1
+  }
+
+  rest
+}
+
+// `form` has to stand for one byte with each 9, field or other character.
+fn ends_with_form(form: Str, text: [u8]) -> Bool {
+  end = text.last_items(form.size - form.count("%")).utf8() else return false
+  after_form(form, end) is some(rest) and rest.is_empty()
+}
+
+fn after_field(field: u8, text: Str) -> Str? {
+  match field {
+    'Y' => if "19" <= text < "3" { after_form("9999", text) } else { none }
+    'b' => after_any(months, text)
+    'm' => after_any(["%b", "%d"], text)
+    'd' => after_form("9[9]", text)
+    'F' => after_any(["%Y-99-99", "%Y/99/99"], text)
+    'D' => after_date(text)
+    'C' => after_clock(text)
+    'p' => after_word(["AM", "PM", "am", "pm"], text)
+    'z' => after_zone(text)
+    'A' => after_form("[%p][%z]", text)  // whatever is attached to a clock
+    '-' => after_one(date_joints, text)
+    '_' => after_one(clock_joints, text)
+    // A number in a list isn't a fraction of the clock before it.
+    ',' => if text.is_empty() or text.starts_with(",") { none } else { text }
+    else => panic("no form has that field")
+  }
+}
+
+const date_joints = ascii_set("-/._")
+const clock_joints = ascii_set("T-/._:,@")
+
+// A date counts only if a clock could be joined on, so that a short one can't hide a longer one.
+fn after_date(text: Str) -> Str? {
+  for date in dates {
+    if after_form(date, text) is some(rest) and after_form("%_%C", rest) is not none { return rest }
+  }
+
+  none
+}
+
+fn after_clock(text: Str) -> Str? {
+  hours = leading(digits, text)
+  rest = try after_form(":99:99", text[hours.size..])
+
+  // Of four numbers in a row, as in 4982:01:46:40, the first may be something else.
+  is_hour = hours.size == 2 and hours < "24"
+  if hours.is_empty() or (not is_hour and after_form(":99", rest) is not none) { return none }
+  after_fraction(rest)
+}
+
+// A name that only begins with digits is no fraction.
+fn after_fraction(text: Str) -> Str {
+  rest = (after_form(".9", text) else return text).trim_start_chars(digits)
+  if ends_word(after_form("%A", rest) else rest) { rest } else { text }
+}
+
+// Reads an offset or a name, and the city that Java adds to it.
+fn after_zone(text: Str) -> Str? {
+  rest = after_offset(text) else try after_zone_name(text)
+  inside = rest.strip_prefix("[") else return rest
+  (after_zone_name(inside) else return rest).strip_prefix("]") else rest
+}
+
+fn after_zone_name(text: Str) -> Str? {
+  if after_any(regions, text) is some(rest) and rest.strip_prefix("/") is some(city) {
+    return city.trim_start_chars(city_letters)
+  }
+
+  after_word(zone_names, text)
+}
+
+// An error code may have a sign too, so -13 and -1205, which no zone has, aren't offsets.
+fn after_offset(text: Str) -> Str? {
+  number = try after_one(signs, text)
+  if after_form("9[9]:99", number) is some(rest) and after_one(digits, rest) is none { return rest }
+
+  offset = leading(digits, number)
+  rest = number[offset.size..]
+  if offset.size is not 2 | 4 or not ends_word(rest) { return none }
+  (hours, minutes) = (offset[..2], offset[2..])
+  is_real = if text.starts_with("+") {
+    hours <= "14" and minutes < "60"
+  } else {
+    offset <= "1200" and ["", "00", "15", "30", "45"].has(minutes)
+  }
+
+  if is_real { rest } else { none }
+}
+
+// An ID may have ten digits in a row by chance, but then it has others, or is all hex.
+fn after_epoch(before: [u8], text: Str) -> Str? {
+  number = leading(digits, text)
+  if number.size < epoch_digits { return none }
+  rest = text[number.size..]
+  prefix = before[(before.find_last_where(byte => not byte.is_letter()) else -1) + 1..]
+  suffix = leading(letters, rest)
+  around = concat([prefix, suffix])
+  is_in_id = (before[..before.size - prefix.size].last() is some(byte) and byte.is_digit())
+    or not ends_word(rest[suffix.size..])
+    or (not around.is_empty() and around.all(byte => hex_letters.has(byte)))
+
+  if is_in_id { none } else { after_fraction(rest) }
+}
+
+// Reads such as 0.25s or 1m30s, and just the number of "9 ms".
+fn after_duration(before: [u8], text: Str) -> Str? {
+  if before.last() is some(byte) and is_alphanumeric(byte) { return none }
+  var rest = try after_digits(text)
+
+  // In other places, a comma is likelier to end a field than to be part of a number.
+  var allows_commas = before.last() is some(' ' | '(' | '[')
+  for unit in ["d", "h", "m"] {
+    if rest.strip_prefix(unit) is some(next) and after_digits(next) is some(after) {
+      rest = after
+      allows_commas = true
+    }
+  }
+
+  while allows_commas and after_form(",9", rest) is some(after) {
+    rest = after.trim_start_chars(digits)
+  }
+
+  if rest.strip_prefix(".") is some(fraction) { rest = try after_digits(fraction) }
+  rest = after_form("e-9[9]", rest) else rest
+
+  if rest.strip_prefix(" ") is some(word) and after_word(units, word) is some(end) {
+    is_whole_word =
+      end.is_empty() or (closers.has(end[0]) and (end[0] != '.' or ends_word(end[1..])))
+    return if is_whole_word { rest } else { none }
+  }
+
+  after_word(units, rest)
+}
+
+fn after_any(choices: [Str], text: Str) -> Str? {
+  for form in choices {
+    if after_form(form, text) is some(rest) { return rest }
+  }
+
+  none
+}
+
+fn after_word(words: [Str], text: Str) -> Str? {
+  word = leading(letters, text)
+  rest = text[word.size..]
+  if words.has(word) and ends_word(rest) { rest } else { none }
+}
+
+fn after_digits(text: Str) -> Str? { (try after_one(digits, text)).trim_start_chars(digits) }
+
+fn after_one(set: AsciiSet, text: Str) -> Str? {
+  if text.get(0) is some(byte) and set.has(byte) { text[1..] } else { none }
+}
+
+fn leading(set: AsciiSet, text: Str) -> Str { text[..text.bytes.skip(0, set)] }
+
+fn ends_word(rest: Str) -> Bool { rest.is_empty() or not is_alphanumeric(rest[0]) }
+
+fn is_alphanumeric(byte: u8) -> Bool { byte.is_letter() or byte.is_digit() }

@@ -1,0 +1,29 @@
+test without_times {
+  "2027-01-06T01:46:40+00:00,ERROR,disk_full" => "#,ERROR,disk_full"
+  "2027-01-06T01:46:40+00:00:24"              => "#:24"
+  "2027-01-06T01:46:40-1205"                  => "#-1205"
+  "2027-01-06T01:46:40,1205,deadlock"         => "#,1205,deadlock"
+  "2027-01-06T01:46:40,404,gone"              => "#,404,gone"
+  "[01:46:40,123] gone"                       => "[#,#] gone"
+  "01:46:40EIO"                               => "#EIO"
+  "job:4982:01:46:40:24"                      => "job:4982:#:24"
+  "up 123:45:56"                              => "up #"
+  "out-2027-01-06-0146.log"                   => "out-#-#.log"
+  "out-2027-01-06-13.log"                     => "out-#-13.log"
+  "01:46:40.3xQbZr"                           => "#.3xQbZr"
+  "backup1799200000.tar"                      => "backup#.tar"
+  "20270106014640+0100:EIO"                   => "#:EIO"
+  "id 3f1799200000 0x1799200000"              => "id 3f1799200000 0x1799200000"
+  "ERROR,24,150ms"                            => "ERROR,24,#"
+  "after  1,234 ms."                          => "after # ms."
+  "copied, 0,000123 s, 5 kB"                  => "copied, # s, 5 kB"
+  "error 13 sec=krb5"                         => "error 13 sec=krb5"
+  "error 13 s.txt"                            => "error 13 s.txt"
+  "/tmp/tmp.Xy3s"                             => "/tmp/tmp.Xy3s"
+  "é01:46:40é9"                               => "é#é9"
+}
+
+test "a line without digits is kept" (line: Text) {
+  words = line.words().filter(word => not word.bytes.any(byte => byte.is_digit())).join(" ")
+  expect without_times(words) == words
+}
