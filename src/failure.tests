@@ -128,3 +128,16 @@ test "whatever time stands next to an error, the error decides" {
     }
   }
 }
+
+test "a process ID doesn't hide the error in a line without spaces" {
+  matcher = matcher_for([failed("job[4982]:errno=24"), failed("job[4990]:errno=24")])
+  expect matcher.judge(failed("job[10011]:errno=24")) == :same_failure
+  expect matcher.judge(failed("job[5011]:errno=13")) == :other_failure
+}
+
+test "a number that only differs between two lines of one run still counts" {
+  run = "[PID] step 1 status 0\n[PID] step 2 status 24\n"
+  matcher = matcher_for([failed(run.replace("PID", "71")), failed(run.replace("PID", "83"))])
+  expect matcher.judge(failed(run.replace("PID", "95"))) == :same_failure
+  expect matcher.judge(failed(run.replace("PID", "95").replace("24", "13"))) == :other_failure
+}

@@ -45,3 +45,10 @@ quota_or_role "$json" disk_full denied
 quota_or_role '2027-01-06T01:46:40+00:00,ERROR,$error' disk_full denied
 quota_or_role '2027-01-06 01:46:40 $error on write' EIO EPERM
 in_turns "$json" disk_full denied
+
+# Nor does an ID or a temporary name that changes, and it doesn't make the job flaky.
+quota_or_role '"job[$$]:$error"' errno=24 errno=13
+ids='$(date -Ins),$$,$(cat /proc/sys/kernel/random/uuid),$(od -An -N4 -tx4 /dev/urandom | tr -d " ")'
+ids="$ids"',$(mktemp -u),$(mktemp -u part.XXXXXX)'
+quota_or_role "$ids"',$error' disk_full denied
+in_turns "$ids"',$error' disk_full denied
