@@ -1,3 +1,5 @@
+import random { Rng }
+
 fn failed(errors: Str, output: Str = "") -> Run { Run { ending: :exited(1), errors, output } }
 
 fn worked(errors: Str) -> Run { Run { ending: :exited(0), errors } }
@@ -140,4 +142,72 @@ test "a number that only differs between two lines of one run still counts" {
   matcher = matcher_for([failed(run.replace("PID", "71")), failed(run.replace("PID", "83"))])
   expect matcher.judge(failed(run.replace("PID", "95"))) == :same_failure
   expect matcher.judge(failed(run.replace("PID", "95").replace("24", "13"))) == :other_failure
+}
+
+type Noise =
+  | process_id
+  | signed_number
+  | fraction
+  | short_hex
+  | long_hex
+  | address
+  | uuid
+  | temporary_file
+  | temporary_folder
+  | python_file
+  | local_file
+  | token
+
+const hex = "0123456789abcdef"
+const lowercase = "abcdefghijklmnopqrstuvwxyz"
+const alphanumerics = "0123456789{lowercase}{lowercase.upper_ascii()}"
+
+// Returns `template` with each X replaced by one of `choices`.
+fn filled(edit rng: Rng, template: Str, choices: Str) -> Text {
+  var text = ""
+  for char in template.chars {
+    text.push_char(if char == 'X' { Char(choices[rng.below(choices.size)]) } else { char })
+  }
+
+  text
+}
+
+fn Noise.drawn(self, edit rng: Rng) -> Text {
+  match self {
+    :process_id => "{rng.between(2, 1 << rng.between(8, 22))}"
+    :signed_number => "({rng.between(-(1 << 31), 1 << 31)})"
+    :fraction => "({(rng.float() * 1.1).to_fixed(6)})"
+    :short_hex => filled(edit rng, "XXXXXX", hex)
+    :long_hex => filled(edit rng, "X".repeat(32), hex)
+    :address => filled(edit rng, "0x7fXXXXXXXXXX", hex)
+    :uuid => filled(edit rng, "XXXXXXXX-XXXX-4XXX-XXXX-XXXXXXXXXXXX", hex)
+    :temporary_file => filled(edit rng, "/tmp/tmp.XXXXXXXXXX", alphanumerics)
+    :temporary_folder => filled(edit rng, "/var/tmp/job-XXXXXX/out.txt", lowercase)
+    :python_file => filled(edit rng, "/tmp/tmpXXXXXXXX", "{lowercase}0123456789_")
+    :local_file => filled(edit rng, "part.XXXXXX", alphanumerics)
+    :token => filled(edit rng, "X".repeat(22), "{alphanumerics}-_")
+  }
+}
+
+test "whatever changing IDs stand next to an error, the error decides" (
+  first: Noise,
+  second: Noise,
+  seed: u64,
+) {
+  var rng = random.new(seed)
+  layout = rng.choice(layouts()) else panic("there are layouts")
+  (error, other) = rng.choice(error_pairs) else panic("there are errors")
+  noises = List.filled_by(30, _ => "{first.drawn(edit rng)},{second.drawn(edit rng)}")
+  repeats = noises[..5].map(noise => logged(layout, noise, error))
+
+  matcher = matcher_for(repeats)
+  for noise in noises[5..] {
+    expect matcher.judge(logged(layout, noise, error)) == :same_failure
+    expect matcher.judge(logged(layout, noise, other)) == :other_failure
+  }
+
+  if not has_number(error) {
+    mixed = repeats[1..] + [logged(layout, noises[0], other)]
+    expect Matcher.for_runs([], mixed, [], none) is none
+  }
 }
