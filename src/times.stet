@@ -39,25 +39,34 @@ const zone_names = [
 
 const regions = ["Africa", "America", "Asia", "Atlantic", "Australia", "Etc", "Europe", "Pacific"]
 
-const units = ["s", "ms", "sec", "secs", "seconds"]
+const units = ["s", "ms", "sec", "secs", "seconds", "us", "ns"]
 
 // Seconds since 1970 have this many digits.
 const epoch_digits = 10
 
+// What a random name may have besides letters and digits.
+pub const name_symbols = ascii_set("_-+/")
+
 const digits = ascii_set_where(byte => byte.is_digit())
 const letters = ascii_set_where(byte => byte.is_letter())
-const hex_letters = ascii_set("abcdefABCDEF")
 const city_letters = ascii_set_where(byte => byte.is_letter() or byte == '_')
 const signs = ascii_set("+-")
 const closers = ascii_set(" .,:;)]}\"'|")
 
 // Times are left out without waiting to see them vary, since a few quick repeats may share one.
 // This also leaves just one space between words.
-pub fn without_times(line: Str) -> Text {
-  text = line.words().list().join(" ")
+pub fn without_times(line: Str) -> Text { without(line.words().list().join(" "), after_time) }
+
+// Leaves out the times that an ID may have in it by chance, such as the 3s of tmpab_cd_3s, or ten
+// digits in a row. So this has to wait until the IDs have been found.
+pub fn without_bare_times(line: Str) -> Text {
+  without(line, (before, text) => after_epoch(text) else after_duration(before, text))
+}
+
+fn without(text: Str, after: fn([u8], Str) -> Str?) -> Text {
   var kept = "", from = 0, at = 0
   while at < text.size {
-    if may_start(text, at) and after_time(text[..at], text[at..]) is some(rest) {
+    if may_start(text, at) and after(text[..at], text[at..]) is some(rest) {
       kept.add("{text[from..at]}{mark}")
       at = text.size - rest.size
       from = at
@@ -69,9 +78,10 @@ pub fn without_times(line: Str) -> Text {
   kept + text[from..]
 }
 
-// A time begins with a capital, or with the whole of a number.
+// A time begins with a name such as Jan, or with the whole of a number.
 fn may_start(text: Str, at: Size) -> Bool {
-  text[at] is 'A'..='Z' or (text[at].is_digit() and (at == 0 or not text[at - 1].is_digit()))
+  (text[at] is 'A'..='Z' and text.get(at + 1) is some('a'..='z'))
+    or (text[at].is_digit() and (at == 0 or not text[at - 1].is_digit()))
 }
 
 // Like each after_ function here, this returns what follows the thing that `text` begins with, or
@@ -88,7 +98,10 @@ fn after_time(before: [u8], text: Str) -> Str? {
     }
   }
 
-  after_epoch(before, text) else after_duration(before, text)
+  rest = try after_duration(before, text)
+  is_bare = text.bytes[..text.size - rest.size].all(is_alphanumeric)
+  is_joined = before.last() is some(byte) and name_symbols.has(byte)
+  if is_bare and (is_joined or after_one(name_symbols, rest) is not none) { none } else { rest }
 }
 
 fn after_form(form: Str, text: Str) -> Str? {
@@ -201,19 +214,9 @@ fn after_offset(text: Str) -> Str? {
   if is_real { rest } else { none }
 }
 
-// An ID may have ten digits in a row by chance, but then it has others, or is all hex.
-fn after_epoch(before: [u8], text: Str) -> Str? {
+fn after_epoch(text: Str) -> Str? {
   number = leading(digits, text)
-  if number.size < epoch_digits { return none }
-  rest = text[number.size..]
-  prefix = before[(before.find_last_where(byte => not byte.is_letter()) else -1) + 1..]
-  suffix = leading(letters, rest)
-  around = concat([prefix, suffix])
-  is_in_id = (before[..before.size - prefix.size].last() is some(byte) and byte.is_digit())
-    or not ends_word(rest[suffix.size..])
-    or (not around.is_empty() and around.all(byte => hex_letters.has(byte)))
-
-  if is_in_id { none } else { after_fraction(rest) }
+  if number.size >= epoch_digits { after_fraction(text[number.size..]) } else { none }
 }
 
 // Reads such as 0.25s or 1m30s, and just the number of "9 ms".
@@ -243,7 +246,7 @@ fn after_duration(before: [u8], text: Str) -> Str? {
     return if is_whole_word { rest } else { none }
   }
 
-  after_word(units, rest)
+  after_word(units, rest.trim_prefix("µ"))
 }
 
 fn after_any(choices: [Str], text: Str) -> Str? {

@@ -11,16 +11,23 @@ test without_times {
   "out-2027-01-06-0146.log"                   => "out-#-#.log"
   "out-2027-01-06-13.log"                     => "out-#-13.log"
   "01:46:40.3xQbZr"                           => "#.3xQbZr"
-  "backup1799200000.tar"                      => "backup#.tar"
   "20270106014640+0100:EIO"                   => "#:EIO"
-  "id 3f1799200000 0x1799200000"              => "id 3f1799200000 0x1799200000"
   "ERROR,24,150ms"                            => "ERROR,24,#"
   "after  1,234 ms."                          => "after # ms."
   "copied, 0,000123 s, 5 kB"                  => "copied, # s, 5 kB"
   "error 13 sec=krb5"                         => "error 13 sec=krb5"
   "error 13 s.txt"                            => "error 13 s.txt"
   "/tmp/tmp.Xy3s"                             => "/tmp/tmp.Xy3s"
+  "/tmp/tmpab_cd_3s"                          => "/tmp/tmpab_cd_3s"
+  "850µs,12us"                                => "#,#"
   "é01:46:40é9"                               => "é#é9"
+}
+
+test without_bare_times {
+  "backup1799200000.tar" => "backup#.tar"
+  "1799200000.25:24"     => "#:24"
+  "took_3s"              => "took_#"
+  "error 179920000"      => "error 179920000"
 }
 
 test "a line without digits is kept" (line: Text) {

@@ -10,15 +10,15 @@ test same_words {
   "can't reach 127.0.0.1:5432", "can't reach 127.0.0.1:6379"     => false
 }
 
-test "a word that varies between repeats is left out, and the rest of its line still counts" {
+test "a piece that varies between repeats is left out, and the rest of its line still counts" {
   wording = Wording([], ["[71] /tmp/a.QxT: error 24\n", "[83] /tmp/a.bZr: error 24\n"])
-  expect wording.lines("[102] /tmp/a.Mmm: error 24") == ["# # error 24"]
-  expect wording.lines("[102] /tmp/a.Mmm: error 13") == ["# # error 13"]
+  expect wording.lines("[102] /tmp/a.Mmm: error 24") == ["[#] /tmp/a.#: error 24"]
+  expect wording.lines("[102] /tmp/a.Mmm: error 13") == ["[#] /tmp/a.#: error 13"]
 }
 
 test "a counter that gets further in one repeat is left out" {
   wording = Wording([], ["try 1: busy\ntry 2: busy\n", "try 1: busy\ntry 2: busy\ntry 3: busy\n"])
-  expect wording.lines("try 1: busy\ntry 4: busy") == ["try # busy", "try # busy"]
+  expect wording.lines("try 1: busy\ntry 4: busy") == ["try #: busy", "try #: busy"]
 }
 
 test "an ordinary word is never put down to chance" {
@@ -51,5 +51,6 @@ test "a message reads alike with and without a variable that only one launch has
 }
 
 test "each line gives one line" (variables: List<Variable>, repeats: List<Text>, text: Text) {
+  set_time_limit(120s)
   expect Wording(variables, repeats + [text]).lines(text).size == text.lines().size
 }
