@@ -57,7 +57,8 @@ pub fn Matcher.for_runs(
 
   choices: List<Focus> = if sought is some(text) { [:text(text)] } else { [:all_output, :errors] }
   for focus in choices {
-    repeats = Wording(variables, failing.map(run => focus.text_of(run)))
+    texts = failing.map(run => focus.text_of(run))
+    repeats = Wording(variables, texts, working.map(run => focus.text_of(run)))
     original = focus.symptom(repeats, failing[0])
     var matcher = Matcher { focus, wording: repeats, original, harmless: Set() }
     for run in working { matcher.learn_from(matcher.symptom(run)) }

@@ -144,6 +144,20 @@ test "a number that only differs between two lines of one run still counts" {
   expect matcher.judge(failed(run.replace("PID", "95").replace("24", "13"))) == :other_failure
 }
 
+test "a changing ID doesn't make a line that only the working launch prints count" {
+  working = [worked("01:46:40,71,debug,status=0\n"), worked("01:46:40,83,debug,status=0\n")]
+  matcher = Matcher.for_runs(working, [failed("no space")], [], none) else panic("there's one run")
+  expect matcher.judge(failed("01:46:41,95,debug,status=0\nno space")) == :same_failure
+  expect matcher.judge(failed("01:46:41,95,debug,status=5\nno space")) == :other_failure
+}
+
+test "a number that's steady in the failing launch counts, though the working launch's varies" {
+  working = [worked("status=200"), worked("status=201")]
+  matcher =
+    Matcher.for_runs(working, [failed("status=500")], [], none) else panic("there's one run")
+  expect matcher.judge(failed("status=403")) == :other_failure
+}
+
 type Noise =
   | process_id
   | signed_number

@@ -15,14 +15,23 @@ type Quotation { value: Text, stand_in: Text }
 
 pub type Wording {
   quotations: List<Quotation>,  // longest value first
-  variation: Variation,
+  failing: Variation,
+  working: Variation,
 }
 
 // `repeats` is the output of runs of the failing launch, so whatever differs among them is chance.
-pub fn Wording.new(variables: [Variable], repeats: [Text]) -> Wording {
+// `working` is the same for the working launch, and is used for lines that only it prints.
+pub fn Wording.new(variables: [Variable], repeats: [Text], working: [Text] = []) -> Wording {
   quotations = quotations_of(variables, repeats)
-  variation = Variation(repeats.map(text => Set.of(general_lines(quotations, text))))
-  Wording { quotations, variation }
+  Wording {
+    failing: variation_of(quotations, repeats),
+    working: variation_of(quotations, working),
+    quotations,
+  }
+}
+
+fn variation_of(quotations: [Quotation], repeats: [Text]) -> Variation {
+  Variation(repeats.map(text => Set.of(general_lines(quotations, text))))
 }
 
 // A message that merely quotes a variable has to read alike under both of its values, or that
@@ -45,8 +54,9 @@ fn quotations_of(variables: [Variable], repeats: [Text]) -> List<Quotation> {
 
 // Returns one line for each of the lines of `text`.
 pub fn Wording.lines(self, text: Str) -> List<Text> {
-  general_lines(@quotations, text)
-    .map(line => without_bare_times(@variation.steady_part(line) else line))
+  general_lines(@quotations, text).map(
+    line => without_bare_times(@failing.steady_part(line) else @working.steady_part(line) else line)
+  )
 }
 
 fn general_lines(quotations: [Quotation], text: Str) -> List<Text> {
