@@ -7,6 +7,12 @@ import ./variation { Variation }
 // A shorter value, such as C or 1, would be found all over the output.
 const min_value_bytes = 3
 
+// This many letters and digits around a value make it part of an ID.
+const long_id_bytes = 8
+
+const alphanumerics = ascii_set_where(byte => byte.is_letter() or byte.is_digit())
+const number_bytes = ascii_set("0123456789abcdefABCDEFx.")
+
 // A variable that differs between the launches. Where it's unset its value is empty, which is how a
 // message would quote it.
 pub data Variable { name: Text, working: Text = "", failing: Text = "" }
@@ -45,6 +51,14 @@ fn quotations_of(variables: [Variable], repeats: [Text]) -> List<Quotation> {
     stand_in = if vanishes { "" } else { "${variable.name.words().list().join("_")}" }
     quotations.push(Quotation { value: without_times(variable.working), stand_in })
     quotations.push(Quotation { value: without_times(variable.failing), stand_in })
+
+    // The path of a temporary file quotes TMPDIR, or has /tmp in its place.
+    if variable.name == "TMPDIR" {
+      for value in [variable.working, variable.failing] {
+        folder = if value.is_empty() { "/tmp" } else { value.trim_suffix("/") }
+        quotations.push(Quotation { value: without_times("{folder}/"), stand_in: "$TMPDIR/" })
+      }
+    }
   }
 
   quotations
@@ -63,10 +77,37 @@ fn general_lines(quotations: [Quotation], text: Str) -> List<Text> {
   var general = ""
   for line in text.lines() { general.add("{without_times(line)}\n") }
   for quotation in quotations {
-    if general.contains(quotation.value) {
-      general = general.replace(quotation.value, quotation.stand_in)
-    }
+    if general.contains(quotation.value) { general = quotation.replace_in(general) }
   }
 
   general.lines().map(line => line.words().list().join(" "))
+}
+
+fn Quotation.replace_in(self, text: Str) -> Text {
+  var replaced = "", from = 0
+  while text.bytes[from..].find_bytes(@value) is some(offset) {
+    start = from + offset
+    end = start + @value.size
+    replaced.add(text[from..start])
+    replaced.add(if is_inside_id(text[..start], @value, text[end..]) { @value } else { @stand_in })
+    from = end
+  }
+
+  replaced + text[from..]
+}
+
+// A value such as 120 turns up in a changing number or ID by chance, and has to leave it whole.
+fn is_inside_id(before: [u8], value: [u8], after: [u8]) -> Bool {
+  lead = before.last_items(long_id_bytes).reversed()
+  trail = after.first_items(long_id_bytes)
+  around = concat([lead[..lead.skip(0, alphanumerics)], trail[..trail.skip(0, alphanumerics)]])
+  if around.is_empty() { return false }
+  if around.skip(0, number_bytes) == around.size and value.skip(0, number_bytes) == value.size {
+    return true
+  }
+
+  around.size >= long_id_bytes
+    and value.skip(0, alphanumerics) == value.size
+    and around.any(byte => byte.is_digit())
+    and around.any(byte => byte.is_letter())
 }

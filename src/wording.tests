@@ -50,6 +50,25 @@ test "a message reads alike with and without a variable that only one launch has
   expect wording.lines("job /var/spool on : no space") == ["job $SPOOL on : no space"]
 }
 
+test "a temporary file reads alike whether or not TMPDIR is set" {
+  folder = each("/scratch/j7", "/scratch/j7/")
+  name = each("tmp.XXXXXX", "job.XXXXXX")
+  repeats = ["Ab3dEf", "x7QbZr"].map(drawn => "/scratch/j7/{name.replace("XXXXXX", drawn)}: full")
+  wording = Wording([Variable { name: "TMPDIR", failing: folder }], repeats)
+  expect wording.lines("/tmp/{name}: full") == wording.lines(repeats[0])
+}
+
+test "a value that turns up inside a changing ID leaves it whole" {
+  variables = [
+    Variable { name: "COLUMNS", working: "120", failing: "80" },
+    Variable { name: "COLOR", working: "yes", failing: "no" },
+  ]
+
+  wording = Wording(variables, ["4982,3fa9c1,Ab3dEfGh1jKl,EIO", "5011,77abd2,x7QbZrAb3dEf,EIO"])
+  expect wording.lines("41205,a120fc,Ab3yesGh1jKl,EIO") == ["#,#,#,EIO"]
+  expect wording.lines("width120 yes1") == ["width$COLUMNS $COLOR1"]
+}
+
 test "each line gives one line" (variables: List<Variable>, repeats: List<Text>, text: Text) {
   set_time_limit(120s)
   expect Wording(variables, repeats + [text]).lines(text).size == text.lines().size
