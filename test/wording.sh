@@ -52,3 +52,16 @@ ids='$(date -Ins),$$,$(cat /proc/sys/kernel/random/uuid),$(od -An -N4 -tx4 /dev/
 ids="$ids"',$(mktemp -u),$(mktemp -u part.XXXXXX)'
 quota_or_role "$ids"',$error' disk_full denied
 in_turns "$ids"',$error' disk_full denied
+
+# A locale isn't blamed for its quotation marks, but is if the failure needs it.
+record shell LANG=C.UTF-8 OUT=out
+record job OUT=missing/out
+narrow 0 'mkdir "$OUT"'
+expect_blamed 'variable OUT'
+expect_error "'missing/out'"
+
+record shell LANG=C OUT=out
+record job LANG=C.UTF-8 OUT=missing/out
+narrow 0 '[ "$(locale charmap)" != UTF-8 ] || mkdir "$OUT"'
+expect_blamed 'variable LANG,variable OUT'
+expect_error '‘missing/out’'
