@@ -132,3 +132,44 @@ test "whatever a steady command does, each blamed difference is needed" (command
     expect outcome != :same_failure and found.put_back[at].outcome == outcome
   }
 }
+
+// Searches a command that V0 breaks. V1 makes its message `failing` in place of `working`.
+fn blamed_given(working: Str, failing: Str, variables: [Variable] = []) -> List<Setting> {
+  found = explanation_of(investigate(Plan { ..plan_of(2), variables }, mixture => {
+    errors = if mixture.has(v(1)) { failing } else { working }
+    if mixture.has(v(0)) { Run { ending: :exited(1), errors } } else { works }
+  }))
+
+  copy found.blame.settings
+}
+
+type Token = word | path | space | opening | closing | opening_double | closing_double
+type Tokens = List<Token> where it.size <= 32
+
+table token_text(token: Token, is_curly: Bool) -> Str {
+  :word                              | _     => "cannot"
+  :path                              | _     => "missing/out"
+  :space                             | _     => " "
+  :opening or :closing               | false => "'"
+  :opening_double or :closing_double | false => "\""
+  :opening                           | true  => "‘"
+  :closing                           | true  => "’"
+  :opening_double                    | true  => "“"
+  :closing_double                    | true  => "”"
+}
+
+test "a difference that only changes quotation marks is never blamed" (
+  tokens: Tokens,
+  is_curly: Bool,
+  value: Tokens,
+) {
+  // The message also quotes V0, which may have such marks of its own.
+  quoted = value.map(token => token_text(token, true)).join("")
+  working = tokens.map(token => token_text(token, is_curly)).join("") + quoted
+  failing = tokens.map(token => token_text(token, not is_curly)).join("") + quoted
+  expect blamed_given(working, failing, [Variable { name: "V0", failing: quoted }]) == [v(0)]
+}
+
+test "single and double quotation marks still differ" {
+  expect blamed_given("no ‘out’", each("no “out”", "no \"out\"", "no out")) == [v(0), v(1)]
+}
