@@ -55,6 +55,12 @@ test "the user's text decides, even if a run that worked has printed it" {
   expect matcher.judge(failed("x")) == :other_failure
 }
 
+test "the user's text is sought with its own quotation marks" {
+  matcher = matcher_for([failed("no ‘out’")], sought: "‘out’")
+  expect matcher.judge(failed("still no ‘out’")) == :same_failure
+  expect matcher.judge(failed("no 'out'")) == :other_failure
+}
+
 test "a time doesn't hide the error in a line without spaces" {
   line = each(
     `{"time":"2027-01-06T01:46:40+00:00","error":"WHY"}`,

@@ -49,14 +49,14 @@ fn quotations_of(variables: [Variable], repeats: [Text]) -> List<Quotation> {
     vanishes = variable.failing.is_empty()
       or (variable.working.is_empty() and repeats.any(text => text.contains(variable.failing)))
     stand_in = if vanishes { "" } else { "${variable.name.words().list().join("_")}" }
-    quotations.push(Quotation { value: without_times(variable.working), stand_in })
-    quotations.push(Quotation { value: without_times(variable.failing), stand_in })
+    quotations.push(Quotation { value: plain(variable.working), stand_in })
+    quotations.push(Quotation { value: plain(variable.failing), stand_in })
 
     // The path of a temporary file quotes TMPDIR, or has /tmp in its place.
     if variable.name == "TMPDIR" {
       for value in [variable.working, variable.failing] {
         folder = if value.is_empty() { "/tmp" } else { value.trim_suffix("/") }
-        quotations.push(Quotation { value: without_times("{folder}/"), stand_in: "$TMPDIR/" })
+        quotations.push(Quotation { value: plain("{folder}/"), stand_in: "$TMPDIR/" })
       }
     }
   }
@@ -75,12 +75,17 @@ pub fn Wording.lines(self, text: Str) -> List<Text> {
 
 fn general_lines(quotations: [Quotation], text: Str) -> List<Text> {
   var general = ""
-  for line in text.lines() { general.add("{without_times(line)}\n") }
+  for line in text.lines() { general.add("{plain(line)}\n") }
   for quotation in quotations {
     if general.contains(quotation.value) { general = quotation.replace_in(general) }
   }
 
   general.lines().map(line => line.words().list().join(" "))
+}
+
+// The locale decides whether quotation marks are curly.
+fn plain(line: Str) -> Text {
+  without_times(line.replace("‘", "'").replace("’", "'").replace("“", "\"").replace("”", "\""))
 }
 
 fn Quotation.replace_in(self, text: Str) -> Text {

@@ -58,7 +58,8 @@ record shell LANG=C.UTF-8 OUT=out
 record job OUT=missing/out
 narrow 0 'mkdir "$OUT"'
 expect_blamed 'variable OUT'
-expect_error "'missing/out'"
+expect_error 'mkdir: cannot create directory'
+expect_text err '‘missing/out’: No such file or directory'
 
 record shell LANG=C OUT=out
 record job LANG=C.UTF-8 OUT=missing/out
