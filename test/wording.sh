@@ -66,3 +66,18 @@ record job LANG=C.UTF-8 OUT=missing/out
 narrow 0 '[ "$(locale charmap)" != UTF-8 ] || mkdir "$OUT"'
 expect_blamed 'variable LANG,variable OUT'
 expect_error '‘missing/out’'
+
+# Nor is a zone blamed for a stamp, though it's still the day before in this one.
+record shell TZ=EST5EDT LOGIN=ann
+record job TZ=UTC0
+stamp='stamp() { date -d @1799200000 "$@"; }'
+for stamps in '$(stamp)' \
+  '$(stamp -R) / $(stamp "+%b %e %T") / [$(stamp "+%d/%b/%Y:%T %z")] / $(stamp "+%F %T %Z")'; do
+  narrow 0 "$stamp"'; [ -n "$LOGIN" ] || { echo "'"$stamps"': no password" >&2; exit 1; }'
+  expect_blamed 'variable LOGIN'
+  expect_error 'no password'
+done
+
+narrow 0 "$stamp"'; [ "$(stamp +%d)" = 05 ] || { echo "$(stamp): no batch for today" >&2; exit 1; }'
+expect_blamed 'variable TZ'
+expect_error 'Wed Jan  6 01:46:40 UTC 2027: no batch for today'
