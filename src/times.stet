@@ -5,7 +5,16 @@ pub const mark = "#"
 
 // In a form, 9 is any digit, what's in [] is optional, and after_field says what % and a letter
 // stand for. The first form that fits is taken.
-const forms = ["%D%_%C%A", "%F", "%C%A", "%Y9999999999%z"]
+const forms = [
+  "%a %b %d %C[ %p][ %N] %Y%e",  // Wed Jan  6 01:46:40 AM UTC 2027
+  "%a, %d %b %Y %C%Z",           // Wed, 06 Jan 2027 01:46:40 +0000
+  "%b %d %C%A",                  // Jan  6 01:46:40
+  "%F %C%Z",                     // 2027-01-06 01:46:40 UTC
+  "%D%_%C%Z",                    // 06/Jan/2027:01:46:40 +0000
+  "%F",
+  "%C%A",
+  "%Y9999999999%z",
+]
 
 // Dates that are only known as such by a clock that's joined to them.
 const dates = [
@@ -20,12 +29,13 @@ data Sequel { before: Text, forms: List<Text> }
 const short_clocks: List<Text> = ["99:99%A", "99%-99[%-99]%A", "99h99[m99][s]", "9999[99]%A"]
 
 const sequels = [
-  Sequel { before: "99:99:99,", forms: ["999[999][999]%,%A"] },
+  Sequel { before: "99:99:99,", forms: ["999[999][999]%,%Z"] },
   Sequel { before: "9999-99-99T", forms: short_clocks + ["99"] },
   Sequel { before: "9999-99-99%-", forms: short_clocks },
   Sequel { before: "9999/99/99%-", forms: short_clocks + ["99"] },
 ]
 
+const weekdays = ["Mon", "Tue", "Wed", "Thu", "Fri", "Sat", "Sun"]
 const months = ["Jan", "Feb", "Mar", "Apr", "May", "Jun", "Jul", "Aug", "Sep", "Oct", "Nov", "Dec"]
 
 // README.md lists these.
@@ -50,6 +60,7 @@ pub const name_symbols = ascii_set("_-+/")
 const digits = ascii_set_where(byte => byte.is_digit())
 const letters = ascii_set_where(byte => byte.is_letter())
 const city_letters = ascii_set_where(byte => byte.is_letter() or byte == '_')
+const blanks = ascii_set(" _")
 const signs = ascii_set("+-")
 const closers = ascii_set(" .,:;)]}\"'|")
 
@@ -118,6 +129,8 @@ fn after_form(form: Str, text: Str) -> Str? {
         rest = try after_field(form[at], rest)
       }
       '9' => rest = try after_one(digits, rest)
+      // In a file's name, underscores take the place of spaces.
+      ' ' => rest = (try after_one(blanks, rest)).trim_start_chars("_")
       else => rest = try rest.strip_prefix(form[at..at + 1])
     }
 
@@ -136,6 +149,8 @@ fn ends_with_form(form: Str, text: [u8]) -> Bool {
 fn after_field(field: u8, text: Str) -> Str? {
   match field {
     'Y' => if "19" <= text < "3" { after_form("9999", text) } else { none }
+    'e' => if after_one(digits, text) is none { text } else { none }  // the end of a number
+    'a' => after_any(weekdays, text)
     'b' => after_any(months, text)
     'm' => after_any(["%b", "%d"], text)
     'd' => after_form("9[9]", text)
@@ -145,6 +160,8 @@ fn after_field(field: u8, text: Str) -> Str? {
     'p' => after_word(["AM", "PM", "am", "pm"], text)
     'z' => after_zone(text)
     'A' => after_form("[%p][%z]", text)  // whatever is attached to a clock
+    'Z' => after_stamp_zone(after_form("%p", text) else text)
+    'N' => after_form("%z[%z]", text) else after_unknown_zone(text)
     '-' => after_one(date_joints, text)
     '_' => after_one(clock_joints, text)
     // A number in a list isn't a fraction of the clock before it.
@@ -179,6 +196,38 @@ fn after_clock(text: Str) -> Str? {
 fn after_fraction(text: Str) -> Str {
   rest = (after_form(".9", text) else return text).trim_start_chars(digits)
   if ends_word(after_form("%A", rest) else rest) { rest } else { text }
+}
+
+// Reads what zone a whole stamp has, attached or not. An offset and a name may come together, and
+// some zones' names are their offsets.
+fn after_stamp_zone(text: Str) -> Str {
+  zone = after_form(" ", text) else text
+  rest = after_zone(zone) else return text
+  next = after_form(" ", rest) else rest
+  if after_offset(zone) is none {
+    if zone.starts_with("Z") { return rest }
+
+    // In UTC -11, that's likelier to be an error code.
+    is_long = after_one(signs, next) is some(number) and after_form("99[:]99", number) is not none
+    return after_offset(if is_long { next } else { rest }) else rest
+  }
+
+  end = after_zone(next) else return rest
+  if after_offset(next) is none or zone.starts_with(next[..next.size - end.size]) {
+    end
+  } else {
+    rest
+  }
+}
+
+// Between a clock and a year, any short name is a zone, unless it begins as EIO and ERROR do.
+fn after_unknown_zone(text: Str) -> Str? {
+  name = leading(letters, text)
+  if 3 <= name.size <= 5 and name[0] is 'A'..='Z' and name[0] != 'E' {
+    text[name.size..]
+  } else {
+    none
+  }
 }
 
 // Reads an offset or a name, and the city that Java adds to it.

@@ -20,6 +20,20 @@ test without_times {
   "/tmp/tmp.Xy3s"                             => "/tmp/tmp.Xy3s"
   "/tmp/tmpab_cd_3s"                          => "/tmp/tmpab_cd_3s"
   "850µs,12us"                                => "#,#"
+  "Wed Jan  6 01:46:40 XYZ 2027 2002"         => "# 2002"
+  "Wed Jan  6 01:46:40 ERROR 2002"            => "Wed # ERROR 2002"
+  "Wed Jan  6 01:46:40 1205"                  => "Wed # 1205"
+  "Wed Jan 06 01:46:40 GMT+01:00 2027"        => "#"
+  "Wed Jan  6 01:46:40 20270"                 => "Wed # 20270"
+  "Wed_Jan__6_01:46:40_UTC_2027.log"          => "#.log"
+  "Wed, 6 Jan 2027 01:46:40 GMT EIO"          => "# EIO"
+  "Jan  6 01:46:40 CAT 2002"                  => "# CAT 2002"
+  "2027-01-06 01:46:40 ESTALE"                => "# ESTALE"
+  "2027-01-06 01:46:40 UTC -11"               => "# -11"
+  "2027-01-06 01:46:40 +0000 -11"             => "# -11"
+  "2027-01-06 01:46:40 EST -0500"             => "#"
+  "2027-01-06 01:46:40 GMT+01:00"             => "#"
+  "2027-01-06T01:46:40 America/New_York"      => "#"
   "é01:46:40é9"                               => "é#é9"
 }
 
