@@ -74,3 +74,10 @@ test "no part of a secret is left where a long line is cut" {
   expect text.starts_with("The command fails under the working launch too")
     and not text.contains("2x")
 }
+
+fn quoted(line: Str) -> Text { report_on(_ => Run { ending: :exited(1), errors: line }) }
+
+test "a line of JSON keeps its opening brace" {
+  expect quoted(`{"token":"hunter22","error":"disk_full"}`)
+    .ends_with(`  | {"token":"<secret>","error":"disk_full"}` + "\n")
+}
