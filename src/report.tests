@@ -81,3 +81,13 @@ test "a line of JSON keeps its opening brace" {
   expect quoted(`{"token":"hunter22","error":"disk_full"}`)
     .ends_with(`  | {"token":"<secret>","error":"disk_full"}` + "\n")
 }
+
+type Start = List<u8> where it.size <= 4
+
+test "only what's unsafe to print is changed in a quoted line" (start: Start, rest: Text) {
+  symbols = `{"[\' x`
+  line = start.map(byte => "{Char(symbols[byte % 7])}").join("") + rest
+  safe = line.char_list().filter(char => not char.is_unsafe_to_print()).map(char => "{char}")
+  expect printable(safe.join("")) == safe.join("")
+  expect printable(line).char_list().all(char => not char.is_unsafe_to_print())
+}
