@@ -164,4 +164,9 @@ fn Report.value(self, from: Launch, setting: Setting) -> Text {
 }
 
 // Keeps a value on one line, and keeps it from steering the terminal.
-fn printable(text: Str) -> Text { "{system.unquoted_line(text)}" }
+fn printable(text: Str) -> Text {
+  // Without a label, the opening brace of JSON would be escaped too.
+  label = "line "
+  escaped = "{system.unquoted_line("{label}{text}")}"
+  escaped[label.size..]
+}

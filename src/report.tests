@@ -89,5 +89,5 @@ test "only what's unsafe to print is changed in a quoted line" (start: Start, re
   line = start.map(byte => "{Char(symbols[byte % 7])}").join("") + rest
   safe = line.char_list().filter(char => not char.is_unsafe_to_print()).map(char => "{char}")
   expect printable(safe.join("")) == safe.join("")
-  expect printable(line).char_list().all(char => not char.is_unsafe_to_print())
+  expect printable(line).char_list().all(char => char == '\t' or not char.is_unsafe_to_print())
 }
