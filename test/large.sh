@@ -23,3 +23,18 @@ expect_exit 0 "$PROGRAM" narrow shell job --sample sample --repeats 2 --deadline
   sh -c '[ -e 2000 ] && { [ -z "$BROKEN" ] || yes spinning; }'
 expect_text out '| spinning'
 expect_blamed 'variable BROKEN'
+
+# Both streams are full of lines without spaces, each with a time and IDs that change.
+cat > log <<'END'
+[ -n "$BROKEN" ] || exit 0
+lines() {
+  od -An -v -tx8 -w8 -N8000 /dev/urandom |
+    sed "s/ \(.*\)/{\"time\":\"$(date -Ins)\",\"pid\":$$,\"id\":\"\1\",\"error\":\"busy\"}/"
+}
+lines
+lines >&2
+exit 1
+END
+expect_exit 0 "$PROGRAM" narrow shell job --sample empty -- sh "$PWD/log"
+expect_text out '| {"time":'
+expect_blamed 'variable BROKEN'
