@@ -70,6 +70,18 @@ fn out_of_reach(which: Str, resource: Resource) -> LogLine {
 
 // Returns the failing launch, with the differences that have these names put back.
 pub fn hold(working: Launch, failing: Launch, names: [Text]) -> Launch {
+  claim succeeds == every name in names {
+    any setting: Setting {
+      setting.name() == name and not working.agrees_with(failing, setting)
+    }
+  }
+
+  claim if succeeds {
+    every setting: Setting {
+      result.agrees_with(if names.has(setting.name()) { working } else { failing }, setting)
+    }
+  }
+
   differences = launch.differences(working, failing)
   for name in names {
     if not differences.any(setting => setting.name() == name) {

@@ -110,6 +110,13 @@ fn Launch.take_setting(edit self, other: Launch, setting: Setting) {
 // Points PWD at `folder`, if the launch has a PWD. Programs such as make believe it, and would
 // otherwise work on the folder that the capture was made in.
 pub fn Launch.in_folder(take self, folder: Str) -> Launch {
+  claim every setting: Setting {
+    setting == :variable("PWD") or result.agrees_with(old self, setting)
+  }
+
+  claim result.variables.has("PWD") == (old self).variables.has("PWD")
+  claim if result.variables.get("PWD") is some(value) { value == folder }
+
   if @variables.has("PWD") { @variables["PWD"] = folder }
   self
 }
