@@ -1,7 +1,7 @@
 // The command line that starts a command under exactly one launch. prlimit sets every limit, and
 // then env resets every signal and starts from no variables, so none of them is inherited. Each of
 // the two replaces itself with the next, so the exit status is the command's own.
-import ./launch { Launch, Resource }
+import ./launch { Launch, Resource, Signal }
 
 // These are named in full, so that nobody's PATH chooses them.
 pub const prlimit = "/usr/bin/prlimit"
@@ -16,6 +16,26 @@ pub data Invocation { arguments: List<Text>, variables: List<Variable> }
 // travels as the value of a carrier variable, which env's -S unpacks. That also keeps LD_PRELOAD
 // and the like from acting on prlimit and env themselves.
 pub fn invocation(under: Launch, command: [Text]) -> Invocation {
+  // There's one carrier for each variable, and no other. Each has a name of its own.
+  claim result.variables.size == under.variables.size
+  claim every name, value in under.variables {
+    any carrier in result.variables { carrier.value == "{name}={value}" }
+  }
+
+  claim every carrier in result.variables {
+    any name, value in under.variables { carrier.value == "{name}={value}" }
+  }
+
+  claim every at, carrier in result.variables { carrier.name == "v{at}" }
+
+  // env unpacks every carrier, and then comes the command.
+  claim result.arguments
+    == limit_options(under)
+      + ["--", env]
+      + reset_options(under)
+      + ["-S", "--" + result.variables.flat_map(carrier => " $\{{carrier.name}}".bytes)]
+      + operands(command)
+
   var carriers = List<Variable>(), unpacked = "--"
   for at, name in under.variables.keys().sorted() {
     carriers.push(Variable { name: "v{at}", value: "{name}={under.variables[name]}" })
@@ -30,24 +50,65 @@ pub fn invocation(under: Launch, command: [Text]) -> Invocation {
   Invocation { arguments, variables: carriers }
 }
 
+// How prlimit reads a bound.
+spec fn spelled(bound: Int) -> [u8] {
+  if bound == (1 << 64) - 1 { "unlimited" } else { signed_decimal(bound) }
+}
+
 pub fn limit_options(under: Launch) -> List<Text> {
+  claim result.size == 16
+  claim every resource: Resource {
+    limit = under.limit(resource)
+    result[Int(resource)] == "--{resource.name}=" + spelled(limit.soft) + ":" + spelled(limit.hard)
+  }
+
   Resource.all.map(resource => "--{resource.name}={under.limit(resource).text()}")
+}
+
+spec fn lists(numbers: [[u8]], signals: Set<Signal>) -> Bool {
+  (every signal in signals { numbers.has(signed_decimal(signal)) }) and every number in numbers {
+    any signal in signals { number == signed_decimal(signal) }
+  }
 }
 
 // env's options that drop what was inherited, and ignore the launch's signals.
 pub fn reset_options(under: Launch) -> List<Text> {
+  claim result.size == if under.ignored.is_empty() { 2 } else { 3 }
+  claim result[0] == "--ignore-environment" and result[1] == "--default-signal"
+  claim if result.get(2) is some(option) {
+    option.strip_prefix("--ignore-signal=") is some(list) and lists(list.parts(','), under.ignored)
+  }
+
   var options: List<Text> = ["--ignore-environment", "--default-signal"]
   if not under.ignored.is_empty() {
-    signals = under.ignored.keys().sorted().map(signal => "{signal}")
+    numbers = under.ignored.keys().sorted()
+    signals = numbers.map(signal => "{signal}")
+    proof splits_back(signals)
+    prove every signal in under.ignored { numbers.has(signal) }
+    prove every signal in numbers { signals.has(signed_decimal(signal)) }
+    prove lists(signals, under.ignored)
     options.push("--ignore-signal={signals.join(",")}")
   }
 
   options
 }
 
-// env would take a program whose name has an = for a variable, so nice starts that one.
+proof fn splits_back(numbers: [[u8]]) {
+  require numbers.size > 0, every number in numbers { not number.has(',') }
+  claim numbers.join(",").parts(',') == numbers
+
+  last = numbers.size - 1
+  if last > 0 { splits_back(numbers[..last]) }
+  parts_join(numbers[..last].join(","), ',', numbers[last])
+}
+
+// env would take a program whose name has an = for a variable, and a lone - for an option, so nice
+// starts those.
 pub fn operands(command: [Text]) -> List<Text> {
+  claim result == command or result == ["/usr/bin/nice", "-n", "0", "--"] + command
+  claim not result[0].has('=') and result[0] != "-"
+
   var words = List<Text>()
-  if command[0].has('=') { words += ["/usr/bin/nice", "-n", "0", "--"] }
+  if command[0].has('=') or command[0] == "-" { words += ["/usr/bin/nice", "-n", "0", "--"] }
   words + command
 }
