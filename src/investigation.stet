@@ -3,11 +3,12 @@ import error
 import io
 import unix { ProcessControl, Terminal }
 import ./evidence { Repeats }
+import ./failure { Run }
 import ./launch { Launch, Resource, Setting }
 import ./search { Finding, Plan }
 import ./trial { Runner }
 import ./wording { Variable }
-import ./workspace
+import ./workspace { Workspace }
 
 pub data Job {
   working: Launch,
@@ -19,6 +20,12 @@ pub data Job {
 }
 
 pub fn Job.plan(self) -> Plan {
+  claim every setting: Setting {
+    result.differences.has(setting) == not @working.agrees_with(@failing, setting)
+  }
+
+  claim result.repeats == @repeats and result.sought == @sought
+
   differences = launch.differences(@working, @failing)
   var variables = List<Variable>()
   for setting in differences {
@@ -43,10 +50,44 @@ pub fn Job.investigate(self, sample: Path, scratch: Path) -> Finding {
     search.investigate(@plan(), mixture => {
       trials += 1
       show_progress(trials, mixture)
-      folders.refresh()
-      runner.run(launch.mix(@working, @failing, mixture).in_folder(folder_text), folders.folder())
+      @run_trial(mixture, runner, folders, folder_text)
     })
   })
+}
+
+fn Job.run_trial(
+  self,
+  mixture: [Setting],
+  runner: Runner,
+  folders: Workspace,
+  folder_text: Str,
+) -> Run {
+  // The command runs once, in a fresh folder, under just this mixture, and that run is returned.
+  claim Runner.run.calls.size <= 1
+  claim if succeeds { last Runner.run returned run and run == result }
+  claim before Runner.run(_, _, _) { Workspace.refresh returned _ }
+  claim before Runner.run(_, under, _) { @is_mixed_as(under, mixture, folder_text) }
+
+  folders.refresh()
+  runner.run(@mixed(mixture, folder_text), folders.folder())
+}
+
+// The working launch, with `mixture` taken from the failing one and PWD at `folder`.
+pub fn Job.mixed(self, mixture: [Setting], folder: Str) -> Launch {
+  claim @is_mixed_as(result, mixture, folder)
+
+  launch.mix(@working, @failing, mixture).in_folder(folder)
+}
+
+pub spec fn Job.is_mixed_as(self, under: Launch, mixture: [Setting], folder: [u8]) -> Bool {
+  every setting: Setting {
+    from = if mixture.has(setting) { @failing } else { @working }
+    if setting == :variable("PWD") and from.variables.has("PWD") {
+      under.variables.get("PWD") is some(value) and value == folder
+    } else {
+      under.agrees_with(from, setting)
+    }
+  }
 }
 
 // Making do with this session's lower bound would let that bound into the trials.

@@ -52,6 +52,28 @@ pub fn unreachable_limits(under: Launch) -> List<Resource> {
 }
 
 pub fn Runner.run(self, under: Launch, folder: Path) -> Run {
+  // It starts one process: prlimit, with the launcher's arguments and variables and none of this
+  // session's, under the launch's umask.
+  claim exec.start.calls.size <= 1
+  claim if succeeds { exec.start called }
+  claim before exec.start(command, options) {
+    invocation = launcher.invocation(under, @command)
+    identical(command, exec.any_program(launcher.prlimit, invocation.arguments))
+      and options.settings == [exec.unset("*"), exec.unset("PATH")]
+      and options.env.size == invocation.variables.size
+      and every at, carrier in invocation.variables {
+        options.env[at].name == carrier.name and options.env[at].value == carrier.value
+      }
+  }
+
+  claim before exec.start(_, _) {
+    last ProcessControl.umask(mask) returned _ and mask == under.umask
+  }
+
+  claim if succeeds {
+    after exec.start(_, _) returned _ { Runner.kill_stragglers returned _ }
+  }
+
   var running = Children<Int>.new(max_queued_bytes: 0)
   stop = exec.StopOptions { signal: :kill, read_after: last_words, error_bytes: 0 }
   _ = running.add(0, @start(under, folder), timeout: @deadline, stop: stop)
