@@ -8,6 +8,12 @@ pub data Run { ending: Ending, output: Text = "", errors: Text = "" }
 
 pub fn Run.worked(self) -> Bool { @ending is :exited(0) }
 
+fn Run.both_streams(self) -> Text {
+  claim result == @output + "\n" + @errors
+
+  "{@output}\n{@errors}"
+}
+
 // The part of a run that's compared.
 pub data Symptom { ending: Ending, lines: Set<Text> }
 
@@ -40,9 +46,14 @@ pub type Focus = all_output | errors | text(Text)
 
 pub type Matcher {
   pub readonly focus: Focus,
-  wording: Wording,
-  original: Symptom,
-  harmless: Set<Text>,
+  pub readonly wording: Wording,
+  pub readonly original: Symptom,
+  pub readonly harmless: Set<Text>,
+}
+
+// Says whether `run` is what it takes to make a line harmless.
+pub spec fn Matcher.is_cleared_by(self, line: Text, run: Run) -> Bool {
+  run.ending == :exited(0) and @symptom(run).lines.has(line)
 }
 
 // Returns the strictest matcher under which the repeats of the failing launch are all one failure,
@@ -55,6 +66,21 @@ pub fn Matcher.for_runs(
 ) -> Matcher? {
   require not failing.is_empty()
 
+  claim if result is some(matcher) {
+    identical(matcher.original, matcher.symptom(failing[0]))
+      and every run in failing { matcher.judge(run) == :same_failure }
+  }
+
+  claim if result is some(matcher) {
+    every line in matcher.harmless {
+      any run in working { matcher.is_cleared_by(line, run) }
+    }
+  }
+
+  claim if result is some(matcher) {
+    if sought is some(text) { matcher.focus == :text(text) } else { matcher.focus is not :text(_) }
+  }
+
   choices: List<Focus> = if sought is some(text) { [:text(text)] } else { [:all_output, :errors] }
   for focus in choices {
     texts = failing.map(run => focus.text_of(run))
@@ -65,17 +91,28 @@ pub fn Matcher.for_runs(
 
     // A command that says nothing on standard error can't be known by it.
     if focus is :errors and matcher.telling_lines(failing[0]).is_empty() { continue }
-    if failing.all(run => matcher.outcome(matcher.symptom(run)) is :same_failure) { return matcher }
+    if failing.all(run => matcher.judge(run) is :same_failure) { return matcher }
   }
 
   none
 }
 
 fn Focus.text_of(self, run: Run) -> Text {
-  if self is :errors { run.errors } else { "{run.output}\n{run.errors}" }
+  if self is :errors { run.errors } else { run.both_streams() }
 }
 
 fn Focus.symptom(self, repeats: Wording, run: Run) -> Symptom {
+  claim result.ending == run.ending
+
+  // Every line of standard error counts, and of standard output too unless it's left out.
+  claim every line: Text {
+    result.lines.has(line) == match self {
+      :all_output => line != "" and repeats.lines(run.both_streams()).has(line)
+      :errors => line != "" and repeats.lines(run.errors).has(line)
+      :text(sought) => line == sought and run.both_streams().contains(sought)
+    }
+  }
+
   text = @text_of(run)
   lines: List<Text> = match self {
     :text(sought) => if text.contains(sought) { [sought] } else { [] }
@@ -89,8 +126,17 @@ pub fn Matcher.symptom(self, run: Run) -> Symptom { @focus.symptom(@wording, run
 
 pub fn Matcher.outcome(self, seen: Symptom) -> Outcome { outcome(seen, @original, @harmless) }
 
+pub fn Matcher.judge(self, run: Run) -> Outcome { @outcome(@symptom(run)) }
+
 // Notes the lines of a run that worked. The text that the user gave always counts.
 pub fn Matcher.learn_from(edit self, seen: Symptom) {
+  claim identical(self, Matcher { ..old self, harmless: @harmless })
+  claim every line: Text {
+    @harmless.has(line)
+      == ((old @harmless).has(line)
+        or (seen.ending == :exited(0) and @focus is not :text(_) and seen.lines.has(line)))
+  }
+
   if seen.ending is :exited(0) and @focus is not :text(_) { @harmless.add_all(seen.lines) }
 }
 

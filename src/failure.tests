@@ -8,8 +8,6 @@ fn matcher_for(failing: [Run], sought: Text? = none) -> Matcher {
   Matcher.for_runs([worked("starting\n")], failing, [], sought) else panic("the runs agree")
 }
 
-fn Matcher.judge(self, run: Run) -> Outcome { @outcome(@symptom(run)) }
-
 test "only the same ending with the same message is the same failure" {
   matcher = matcher_for([failed("starting\nno space\n")])
   expect matcher.judge(failed("no space")) == :same_failure
