@@ -9,7 +9,11 @@ pub data Trial { mixture: List<Setting>, outcome: Outcome }
 // One run can't show that a command is flaky.
 pub type Repeats = Int where it >= 2
 
-pub type Blame { pub readonly settings: List<Setting>, trials: List<Trial>, repeats: Repeats }
+pub type Blame {
+  pub readonly settings: List<Setting>,
+  pub readonly trials: List<Trial>,
+  pub readonly repeats: Repeats,
+}
   // Together, the blamed differences gave the original failure again and again.
   claim @trials.count(trial => trial.mixture == @settings and trial.outcome == :same_failure)
     >= @repeats

@@ -51,9 +51,27 @@ pub type Matcher {
   pub readonly harmless: Set<Text>,
 }
 
+// Says whether two matchers differ in nothing but their harmless lines.
+pub spec fn Matcher.reads_as(self, other: Matcher) -> Bool {
+  @focus == other.focus
+    and identical(@wording, other.wording)
+    and identical(@original, other.original)
+}
+
+// Says whether `seen` is the part of `run` that's compared.
+pub spec fn Matcher.sees(self, run: Run, seen: Symptom) -> Bool {
+  @focus.symptom(@wording, run) returns _ and identical(@focus.symptom(@wording, run), seen)
+}
+
+pub spec fn Matcher.judges(self, run: Run, verdict: Outcome) -> Bool {
+  @focus.symptom(@wording, run) returns _ and verdict == @outcome(@focus.symptom(@wording, run))
+}
+
 // Says whether `run` is what it takes to make a line harmless.
 pub spec fn Matcher.is_cleared_by(self, line: Text, run: Run) -> Bool {
-  run.ending == :exited(0) and @symptom(run).lines.has(line)
+  run.ending == :exited(0)
+    and @focus.symptom(@wording, run) returns _
+    and @focus.symptom(@wording, run).lines.has(line)
 }
 
 // Returns the strictest matcher under which the repeats of the failing launch are all one failure,
@@ -67,8 +85,8 @@ pub fn Matcher.for_runs(
   require not failing.is_empty()
 
   claim if result is some(matcher) {
-    identical(matcher.original, matcher.symptom(failing[0]))
-      and every run in failing { matcher.judge(run) == :same_failure }
+    matcher.sees(failing[0], matcher.original)
+      and every run in failing { matcher.judges(run, :same_failure) }
   }
 
   claim if result is some(matcher) {
@@ -122,7 +140,11 @@ fn Focus.symptom(self, repeats: Wording, run: Run) -> Symptom {
   Symptom { ending: run.ending, lines: Set.of(lines) }
 }
 
-pub fn Matcher.symptom(self, run: Run) -> Symptom { @focus.symptom(@wording, run) }
+pub fn Matcher.symptom(self, run: Run) -> Symptom {
+  claim @sees(run, result)
+
+  @focus.symptom(@wording, run)
+}
 
 pub fn Matcher.outcome(self, seen: Symptom) -> Outcome { outcome(seen, @original, @harmless) }
 
@@ -130,7 +152,7 @@ pub fn Matcher.judge(self, run: Run) -> Outcome { @outcome(@symptom(run)) }
 
 // Notes the lines of a run that worked. The text that the user gave always counts.
 pub fn Matcher.learn_from(edit self, seen: Symptom) {
-  claim identical(self, Matcher { ..old self, harmless: @harmless })
+  claim @reads_as(old self)
   claim every line: Text {
     @harmless.has(line)
       == ((old @harmless).has(line)

@@ -39,6 +39,10 @@ pub fn Job.plan(self) -> Plan {
 }
 
 pub fn Job.investigate(self, sample: Path, scratch: Path) -> Finding {
+  claim before Runner.new(command, deadline) { command == @command and deadline == @deadline }
+  claim before Job.run_trial(job, _, _, _, _) { identical(job, self) }
+  claim before search.investigate(plan, _) { identical(plan, @plan()) }
+
   @check_limits()
 
   // The user's own umask could otherwise lock this program out of its folders.

@@ -39,7 +39,7 @@ fn Report.explanation(self, plan: Plan, found: Explanation) -> Text {
   total = plan.differences.size.with_noun("difference", "differences")
   var text = "Under the failing launch, the command fails like this:\n"
   text.add(@quote(found.original.run.ending, found.original.telling_lines))
-  if found.focus is :errors {
+  if found.matcher.focus is :errors {
     text.add("Its standard output changes from run to run, so that wasn't compared.\n")
   }
 

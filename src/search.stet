@@ -1,7 +1,7 @@
 // Narrows the differences down by running mixtures. It starts no process itself: `run` is given the
 // settings to take from the failing launch, and returns what the command did.
 import ./evidence { Blame, Repeats, Trial }
-import ./failure { Focus, Matcher, Outcome, Run, Symptom }
+import ./failure { Matcher, Outcome, Run, Symptom }
 import ./launch { Setting }
 import ./wording { Variable }
 
@@ -21,7 +21,7 @@ pub type Finding =
 
 pub data Explanation {
   blame: Blame,
-  focus: Focus,
+  matcher: Matcher,  // as it was when the trials were judged
   original: Result,
   put_back: List<Result>,  // one for each blamed difference
   remainder: Result,       // the failing launch, with all the blamed differences put back
@@ -29,13 +29,62 @@ pub data Explanation {
 
 pub data Result { outcome: Outcome, run: Run, telling_lines: List<Text> }
 
+// One run of the command.
+pub data Attempt { mixture: List<Setting>, run: Run }
+
+// The claims here only see the runs that go through this.
+fn attempt<E>(mixture: [Setting], run: fn([Setting]) -> Run fails E) -> Attempt {
+  claim if succeeds { result.mixture == mixture }
+
+  Attempt { mixture, run: run(mixture) }
+}
+
+// Every run that the function has made so far, in order.
+spec fn attempts_made() -> [Attempt] { attempt.calls.filter_map(call => call.result) }
+
+// Says whether an explanation tells of exactly these runs, with none left out or made up.
+spec fn Explanation.rests_on(self, plan: Plan, attempts: [Attempt]) -> Bool {
+  blamed = @blame.settings
+  @blame.repeats == plan.repeats
+    and (every setting in blamed { plan.differences.has(setting) })
+    and @blame.trials.size == attempts.size
+    and (every at, made in attempts {
+      @blame.trials[at].mixture == made.mixture
+        and @matcher.judges(made.run, @blame.trials[at].outcome)
+    })
+    and (every line in @matcher.harmless {
+      any made in attempts { @matcher.is_cleared_by(line, made.run) }
+    })
+    and (any made in attempts {
+      made.mixture == plan.differences and @matcher.sees(made.run, @matcher.original)
+    })
+    and @original.tells_of(plan.differences, @matcher, attempts)
+    and @remainder.tells_of(
+      plan.differences.filter(setting => not blamed.has(setting)),
+      @matcher,
+      attempts,
+    )
+    and @put_back.size == blamed.size
+    and every at, setting in blamed {
+      @put_back[at].tells_of(blamed.filter(other => other != setting), @matcher, attempts)
+    }
+}
+
+spec fn Result.tells_of(self, mixture: [Setting], matcher: Matcher, attempts: [Attempt]) -> Bool {
+  matcher.judges(@run, @outcome)
+    and any made in attempts { made.mixture == mixture and made.run == @run }
+}
+
 pub fn investigate<E>(plan: Plan, run: fn([Setting]) -> Run fails E) -> Finding {
-  var working = List<Run>(), failing = List<Run>()
-  for _ in 0..plan.repeats { working.push(run([])) }
+  claim if succeeds and result is :explained(found) { found.rests_on(plan, attempts_made()) }
+
+  first = attempt_repeatedly([], plan.repeats, run)
+  working = first.map(made => made.run)
   if not working.any(each => each.worked()) { return :working_launch_fails(working[0]) }
   if not working.all(each => each.worked()) { return :flaky([], working) }
 
-  for _ in 0..plan.repeats { failing.push(run(plan.differences)) }
+  second = attempt_repeatedly(plan.differences, plan.repeats, run)
+  failing = second.map(made => made.run)
   if failing.all(each => each.worked()) { return :failing_launch_works }
   matcher = Matcher.for_runs(working, failing, plan.variables, plan.sought)
     else return :flaky(plan.differences, failing)
@@ -44,36 +93,73 @@ pub fn investigate<E>(plan: Plan, run: fn([Setting]) -> Run fails E) -> Finding 
     return :sought_text_missing(failing[0])
   }
 
-  var search = Search { matcher, observations: [] }
-  for each in working { search.note([], each) }
-  for each in failing { search.note(plan.differences, each) }
+  attempts = first + second
+  prove attempts == attempts_made()
+  prove every at, each in working { attempts[at].run == each }
+  prove attempts[working.size].run == failing[0]
+    and attempts[working.size].mixture == plan.differences
+  symptoms = attempts.map(made => matcher.symptom(made.run))
+  var search = Search { matcher, attempts, symptoms }
   search.explain(plan, run)
 }
 
+fn attempt_repeatedly<E>(
+  mixture: [Setting],
+  repeats: Repeats,
+  run: fn([Setting]) -> Run fails E,
+) -> List<Attempt> {
+  claim if succeeds { result == attempts_made() and result.size == repeats }
+  claim if succeeds {
+    every made in result { made.mixture == mixture }
+  }
+
+  var attempts = List<Attempt>()
+  for done in 0..repeats {
+    invariant attempts == attempts_made() and attempts.size == done
+    invariant every made in attempts { made.mixture == mixture }
+
+    attempts.push(attempt(mixture, run))
+  }
+
+  attempts
+}
+
 // Outcomes aren't kept, since what the matcher learns later can turn another failure into the same.
-type Observation { mixture: List<Setting>, run: Run, symptom: Symptom }
-type Search { matcher: Matcher, observations: List<Observation> }
+type Search { matcher: Matcher, attempts: List<Attempt>, symptoms: List<Symptom> }
+  claim @symptoms.size == @attempts.size
+    and every at, made in @attempts { @matcher.sees(made.run, @symptoms[at]) }
+  claim every line in @matcher.harmless {
+    any made in @attempts { @matcher.is_cleared_by(line, made.run) }
+  }
+
+// Says whether the search has only added the runs that were made, and what they showed harmless.
+spec fn Search.continues(self, earlier: Search) -> Bool {
+  @attempts == earlier.attempts + attempts_made() and @matcher.reads_as(earlier.matcher)
+}
 
 fn Search.explain<E>(edit self, plan: Plan, run: fn([Setting]) -> Run fails E) -> Finding {
+  proved require any made in @attempts {
+    made.mixture == plan.differences and @matcher.sees(made.run, @matcher.original)
+  }
+
+  claim if succeeds { @continues(old self) }
+  claim if succeeds and result is :explained(found) { found.rests_on(plan, @attempts) }
+
   var suspects = copy plan.differences
   loop {
+    invariant @continues(old self)
+    invariant every setting in suspects { plan.differences.has(setting) }
+
     suspects = @narrow(suspects, run)
     put_backs = suspects.map(suspect => evidence.put_back(suspects, suspect))
     remainder = plan.differences.filter(setting => not suspects.has(setting))
     var checks = [copy suspects] + put_backs
     checks.push_unique(remainder)
+    @repeat(checks, plan.repeats, run)
 
-    // These take turns, so that an outage which begins or ends meanwhile shows up as flakiness.
-    for _ in 0..plan.repeats {
-      for mixture in checks { @note(mixture, run(mixture)) }
-    }
-
-    trials = @observations.map(seen => {
-      Trial { mixture: seen.mixture, outcome: @matcher.outcome(seen.symptom) }
-    })
-
+    trials = @trials()
     if evidence.find_flaky(trials) is some(mixture) {
-      runs = @observations.filter(seen => seen.mixture == mixture).map(seen => seen.run)
+      runs = @attempts.filter(made => made.mixture == mixture).map(made => made.run)
       return :flaky(mixture, runs)
     }
 
@@ -82,12 +168,42 @@ fn Search.explain<E>(edit self, plan: Plan, run: fn([Setting]) -> Run fails E) -
     blame = Blame.of(suspects, trials, plan.repeats) else continue
     return :explained(Explanation {
       blame,
-      focus: @matcher.focus,
+      matcher: @matcher,
       original: @result(plan.differences),
       put_back: put_backs.map(mixture => @result(mixture)),
       remainder: @result(remainder),
     })
   }
+}
+
+// The mixtures take turns, so that an outage which begins or ends meanwhile shows up as flakiness.
+fn Search.repeat<E>(
+  edit self,
+  mixtures: [List<Setting>],
+  repeats: Repeats,
+  run: fn([Setting]) -> Run fails E,
+) {
+  claim if succeeds { @continues(old self) }
+
+  for _ in 0..repeats {
+    invariant @continues(old self)
+
+    for mixture in mixtures {
+      invariant @continues(old self)
+
+      @note(attempt(mixture, run))
+    }
+  }
+}
+
+fn Search.trials(self) -> List<Trial> {
+  claim result.size == @attempts.size and every at, made in @attempts {
+    result[at].mixture == made.mixture and @matcher.judges(made.run, result[at].outcome)
+  }
+
+  List.filled_by(@attempts.size, at => {
+    Trial { mixture: @attempts[at].mixture, outcome: @matcher.outcome(@symptoms[at]) }
+  })
 }
 
 // Puts back ever smaller groups of suspects, for as long as the failure stays, until none can be
@@ -97,12 +213,23 @@ fn Search.narrow<E>(
   take suspects: List<Setting>,
   run: fn([Setting]) -> Run fails E,
 ) -> List<Setting> {
+  claim if succeeds { @continues(old self) }
+  claim if succeeds {
+    every setting in result { (old suspects).has(setting) }
+  }
+
   var group = suspects.size
   loop {
+    invariant @continues(old self)
+    invariant every setting in suspects { (old suspects).has(setting) }
+
     group = max(min(group, suspects.size).ceil_div(2), 1)
     size_before = suspects.size
     var at = 0
     while at < suspects.size {
+      invariant @continues(old self)
+      invariant every setting in suspects { (old suspects).has(setting) }
+
       rest = suspects[..at] + suspects[min(at + group, suspects.size)..]
       if @reproduces(rest, run) { suspects = rest } else { at += group }
     }
@@ -112,25 +239,33 @@ fn Search.narrow<E>(
 }
 
 fn Search.reproduces<E>(edit self, mixture: [Setting], run: fn([Setting]) -> Run fails E) -> Bool {
-  if not @observations.any(seen => seen.mixture == mixture) { @note(mixture, run(mixture)) }
-  @matcher.outcome(@first_of(mixture).symptom) is :same_failure
+  claim if succeeds { @continues(old self) }
+
+  if not @attempts.any(made => made.mixture == mixture) { @note(attempt(mixture, run)) }
+  @matcher.outcome(@symptoms[@first_of(mixture)]) is :same_failure
 }
 
-fn Search.note(edit self, mixture: [Setting], run: Run) {
-  symptom = @matcher.symptom(run)
+fn Search.note(edit self, take made: Attempt) {
+  claim @attempts == old @attempts + [old made] and @matcher.reads_as(old @matcher)
+
+  symptom = @matcher.symptom(made.run)
   @matcher.learn_from(symptom)
-  @observations.push(Observation { mixture, run, symptom })
+  @attempts.push(made)
+  @symptoms.push(symptom)
 }
 
-fn Search.first_of(self, mixture: [Setting]) -> read Observation {
-  @observations.first_where(seen => seen.mixture == mixture) else panic("the mixture has been run")
+fn Search.first_of(self, mixture: [Setting]) -> Size {
+  @attempts.find_where(made => made.mixture == mixture) else panic("the mixture has been run")
 }
 
 fn Search.result(self, mixture: [Setting]) -> Result {
-  seen = @first_of(mixture)
+  claim result.tells_of(mixture, @matcher, @attempts)
+
+  at = @first_of(mixture)
+  run = @attempts[at].run
   Result {
-    outcome: @matcher.outcome(seen.symptom),
-    run: seen.run,
-    telling_lines: @matcher.telling_lines(seen.run),
+    outcome: @matcher.outcome(@symptoms[at]),
+    run,
+    telling_lines: @matcher.telling_lines(run),
   }
 }

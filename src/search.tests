@@ -259,3 +259,27 @@ test "any other word or number beside a stamp counts" {
     expect blamed_given(layout.replace("WHY", error), layout.replace("WHY", other)) == [v(0), v(1)]
   }
 }
+
+// Once the two launches have been repeated, any run may do something other than the usual.
+test "the evidence has every run that was made, and no other" (upsets: List<Outcome?>) {
+  var made = List<Trial>()
+  finding = investigate(plan_of(4), mixture => {
+    steady: Outcome = if mixture.has(v(1)) and mixture.has(v(3)) { :same_failure } else { :works }
+    outcome = if made.size >= 6 and upsets.get(made.size - 6) is some(some(upset)) {
+      upset
+    } else {
+      steady
+    }
+
+    made.push(Trial { mixture, outcome })
+    match outcome {
+      :works => works
+      :same_failure => no_space
+      :other_failure => no_memory
+    }
+  })
+
+  is_flaky = made.any(a => made.any(b => a.mixture == b.mixture and a.outcome != b.outcome))
+  expect (finding is :flaky(_, _)) == is_flaky
+  if not is_flaky { expect explanation_of(finding).blame.trials == made }
+}
