@@ -117,7 +117,7 @@ fn Report.quote(self, ending: Ending, lines: [Text], indent: Str = "  ") -> Text
   if lines.size > quoted_lines { text.add("{indent}| ...\n") }
   for line in lines.last_items(quoted_lines) {
     // Masking comes first, since a secret that had been cut in two wouldn't be found.
-    masked = @secrets.mask(line)
+    masked = @secrets.mask(line).text()
     cut = if masked.size > quoted_line_bytes { "..." } else { "" }
     text.add("{indent}| {cut}{printable(masked.last_bytes(quoted_line_bytes))}\n")
   }
@@ -152,7 +152,7 @@ fn Report.value(self, from: Launch, setting: Setting) -> Text {
   match setting {
     :variable(name) => {
       value = from.variables.get(name) else return "(unset)"
-      printable(shlex.quote(@secrets.mask_variable(name, value)))
+      printable(shlex.quote(@secrets.mask_variable(name, value).text()))
     }
     :limit(resource) => {
       limit = from.limit(resource)

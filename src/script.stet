@@ -88,7 +88,7 @@ fn Reproduction.start_lines(self, secrets: Secrets, edit hidden: Hidden) -> List
     value = @under.variables[name]
     if name == "PWD" {
       assignments.push(`"PWD=$PWD"`)
-    } else if secrets.mask_variable(name, value) != value {
+    } else if not secrets.mask_variable(name, value).is_whole() {
       unpacked.add(" $\{{hidden.add("{name}={value}")}}")
     } else {
       assignments.push(shlex.quote("{name}={value}"))
@@ -101,7 +101,7 @@ fn Reproduction.start_lines(self, secrets: Secrets, edit hidden: Hidden) -> List
   var words = List<Text>()
   for word in launcher.operands(@command) {
     words.push(
-      if secrets.mask(word) != word { "\"${hidden.add(word)}\"" } else { shlex.quote(word) }
+      if secrets.mask(word).is_whole() { shlex.quote(word) } else { "\"${hidden.add(word)}\"" }
     )
   }
 

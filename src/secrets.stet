@@ -14,30 +14,99 @@ const secret_words = [
   "KEY", "KEYS", "PASS", "PWD", "AUTH", "AUTHORIZATION", "PAT", "DSN", "WEBHOOK",
 ]
 
-pub type Secrets { names: Set<Text>, texts: Set<Text> }
+pub type Secrets { pub readonly names: Set<Text>, pub readonly texts: Set<Text> }
+  claim every text in @texts { text.size >= min_search_bytes }
+
+pub spec fn Secrets.is_clear(self, text: [u8]) -> Bool {
+  every secret in @texts { not text.contains(secret) }
+}
+
+// What may be shown of a text: the parts before, between and after its secrets. Only this module
+// can make one.
+pub type Masked { pub readonly parts: List<Text> }
+
+pub spec fn Secrets.are_hidden_in(self, masked: Masked) -> Bool {
+  every part in masked.parts { @is_clear(part) }
+}
+
+pub fn Masked.text(self) -> Text {
+  claim result == @parts.join("<secret>")
+
+  @parts.join(placeholder)
+}
+
+// Says whether nothing had to be hidden.
+pub fn Masked.is_whole(self) -> Bool { @parts.size == 1 }
+
+// Says whether a variable's value is hidden under its own name, and looked for everywhere else.
+pub spec fn Secrets.knows(self, name: Text, value: Text) -> Bool {
+  @names.has(name) and every text in searched_parts(value) { text.size < 4 or @texts.has(text) }
+}
+
+pub spec fn Secrets.knows_all(self, under: Launch, named: [Text]) -> Bool {
+  every name, value in under.variables {
+    if named.has(name) or has_secret_name(name) { @knows(name, value) }
+  }
+}
 
 // `named` are variables that the user has declared secret, whatever they look like.
 pub fn Secrets.new(launches: [Launch], named: [Text], command: [Text] = []) -> Secrets {
-  var names = Set.of(named), texts = Set<Text>()
-  for each in launches {
-    for name, value in each.variables {
-      if has_secret_name(name) { names.add(name) }
+  claim every each in launches { result.knows_all(each, named) }
 
-      // Output is shown a line at a time, so each line of a long key has to be known.
-      if names.has(name) {
-        for line in value.lines() { texts.add(line.trim()) }
-      }
-
-      for found in labeled_in(value) { texts.add(found.secret) }
-    }
-  }
-
+  var secrets = Secrets { names: Set(), texts: Set() }
   for word in command {
-    for found in labeled_in(word) { texts.add(found.secret) }
+    secrets.look_for(labeled_in(word).map(found => found.secret))
   }
 
-  texts.retain(text => text.size >= min_search_bytes)
-  Secrets { names, texts }
+  for at, each in launches {
+    invariant every done in launches[..at] { secrets.knows_all(done, named) }
+
+    secrets.add_launch(each, named)
+  }
+
+  secrets
+}
+
+fn Secrets.add_launch(edit self, under: Launch, named: [Text]) {
+  claim @has_all_of(old self) and @knows_all(under, named)
+
+  for name, value in under.variables {
+    invariant @has_all_of(old self)
+    invariant every done, its_value in under.variables {
+      if not _rest.has(done) and (named.has(done) or has_secret_name(done)) {
+        @knows(done, its_value)
+      }
+    }
+
+    if named.has(name) or has_secret_name(name) {
+      @names.add(name)
+      @look_for(searched_parts(value))
+    }
+
+    @look_for(labeled_in(value).map(found => found.secret))
+  }
+}
+
+fn Secrets.look_for(edit self, texts: [Text]) {
+  claim @has_all_of(old self) and every text in texts { text.size < 4 or @texts.has(text) }
+
+  for text in texts {
+    if text.size >= min_search_bytes { @texts.add(text) }
+  }
+}
+
+spec fn Secrets.has_all_of(self, other: Secrets) -> Bool {
+  (every name in other.names { @names.has(name) })
+    and every text in other.texts { @texts.has(text) }
+}
+
+// Output is shown a line at a time, so each line of a long key has to be known as well.
+fn searched_parts(value: Str) -> List<Text> {
+  claim result.has(value.trim()) and every line in value.lines() { result.has(line.trim()) }
+
+  var parts: List<Text> = [value.trim()]
+  for line in value.lines() { parts.push(line.trim()) }
+  parts
 }
 
 const word_breaks = ascii_set("_-.")
@@ -74,33 +143,107 @@ fn labeled_in(text: Str) -> List<Labeled> {
   found
 }
 
-pub fn Secrets.mask_variable(self, name: Str, value: Str) -> Text {
-  if @names.has(name) and not value.is_empty() { placeholder } else { @mask(value) }
+pub fn Secrets.mask_variable(self, name: Str, value: Str) -> Masked {
+  claim @are_hidden_in(result)
+  claim if @names.has(name) {
+    every part in result.parts { part == "" }
+  }
+
+  claim if result.is_whole() { result.parts[0] == value }
+
+  if @names.has(name) and not value.is_empty() { Masked { parts: ["", ""] } } else { @mask(value) }
 }
 
 // Marks the secrets before it replaces any, so that two which overlap are both hidden in full.
-pub fn Secrets.mask(self, text: Str) -> Text {
-  var is_hidden = List.filled(text.size, false)
-  for secret in @texts { mark(edit is_hidden, text, secret) }
-  for found in labeled_in(text) { mark(edit is_hidden, text, found.secret, after: found.label) }
+pub fn Secrets.mask(self, text: Str) -> Masked {
+  claim @are_hidden_in(result)
+  claim if result.is_whole() { result.parts[0] == text }
 
-  var masked = List<u8>()
-  for at, byte in text.bytes {
-    if not is_hidden[at] {
-      masked.push(byte)
-    } else if at == 0 or not is_hidden[at - 1] {
-      masked.extend(placeholder)
-    }
+  // It doesn't get there by hiding everything.
+  claim if @is_clear(text) and labeled_in(text).is_empty() { result.is_whole() }
+
+  var is_hidden = List.filled(text.size, false)
+  for secret in @texts {
+    invariant is_hidden.size == text.size
+    invariant every done in @texts { _rest.has(done) or covers(is_hidden, text, done) }
+    invariant if @is_clear(text) { not is_hidden.has(true) }
+
+    mark(edit is_hidden, text, secret)
   }
 
-  masked.into_text() else panic("a secret is made of whole characters")
+  for found in labeled_in(text) {
+    invariant is_hidden.size == text.size
+    invariant every done in @texts { covers(is_hidden, text, done) }
+    invariant if @is_clear(text) and labeled_in(text).is_empty() { not is_hidden.has(true) }
+
+    mark(edit is_hidden, text, found.secret, after: found.label)
+  }
+
+  var parts = List<Text>(), from = 0
+  for at in 0..text.size {
+    invariant from <= at and every i in from..at { not is_hidden[i] }
+    invariant every part in parts { @is_clear(part) }
+    invariant if parts.is_empty() { from == 0 }
+    invariant if not is_hidden.has(true) { parts.is_empty() }
+
+    if not is_hidden[at] { continue }
+    proof shown_part_is_clear(self, is_hidden, text, from, at)
+    if at == 0 or not is_hidden[at - 1] { parts.push(text[from..at]) }
+    from = at + 1
+  }
+
+  proof shown_part_is_clear(self, is_hidden, text, from, text.size)
+  parts.push(text[from..])
+  Masked { parts }
+}
+
+// Says whether each place where `secret` is in `text` is hidden, down to the last byte.
+spec fn covers(is_hidden: [Bool], text: [u8], secret: [u8]) -> Bool {
+  is_hidden.size == text.size and every start in 0..text.size {
+    if appears_at(text, secret, start) {
+      every at in start..start + secret.size { is_hidden[at] }
+    }
+  }
+}
+
+proof fn shown_part_is_clear(secrets: Secrets, is_hidden: [Bool], text: [u8], from: Int, to: Int) {
+  require 0 <= from <= to <= text.size, is_hidden.size == text.size
+  require every at in from..to { not is_hidden[at] }
+  require every secret in secrets.texts { covers(is_hidden, text, secret) }
+  claim secrets.is_clear(text[from..to])
+
+  prove every secret in secrets.texts { not text[from..to].contains(secret) } by {
+    prove every at in 0..to - from {
+      if appears_at(text[from..to], secret, at) { appears_at(text, secret, from + at) }
+    }
+  }
 }
 
 // Marks each place where `secret` follows `after`.
 fn mark(edit is_hidden: [Bool], text: [u8], secret: Str, after: Str = "") {
+  proved require is_hidden.size == text.size
+  claim every at in 0..text.size {
+    if old is_hidden[at] { is_hidden[at] }
+  }
+
+  claim if after == "" { covers(is_hidden, text, secret) }
+  claim if after == "" and not text.contains(secret) { is_hidden == old is_hidden }
+
   sought = concat([after, secret])
   var from = 0
   while text[from..].find_bytes(sought) is some(offset) {
+    invariant every at in 0..text.size {
+      if old is_hidden[at] { is_hidden[at] }
+    }
+
+    invariant every start in 0..from {
+      if appears_at(text, sought, start) {
+        every at in start + after.size..start + sought.size { is_hidden[at] }
+      }
+    }
+
+    invariant if not text.contains(sought) { is_hidden == old is_hidden }
+
     start = from + offset
     for at in start + after.size..start + sought.size { is_hidden[at] = true }
     from = start + 1

@@ -15,40 +15,45 @@ test has_secret_name {
 
 test "a secret variable is hidden however short it is, and so is one that the user names" {
   secrets = secrets_of([("DB_PASS", "1"), ("PIN", "2468")], named: ["PIN"])
-  expect secrets.mask_variable("DB_PASS", "1") == "<secret>"
-  expect secrets.mask_variable("DB_PASS", "") == ""
-  expect secrets.mask_variable("PIN", "2468") == "<secret>"
-  expect secrets.mask_variable("FLAGS", "-n 1 --pin=2468") == "-n 1 --pin=<secret>"
+  expect secrets.mask_variable("DB_PASS", "1").text() == "<secret>"
+  expect secrets.mask_variable("DB_PASS", "").text() == ""
+  expect secrets.mask_variable("PIN", "2468").text() == "<secret>"
+  expect secrets.mask_variable("FLAGS", "-n 1 --pin=2468").text() == "-n 1 --pin=<secret>"
 }
 
 test "a URL's password is hidden, there and where it's repeated" {
   secrets = secrets_of([("DB", "postgres://ann:p@ss/word@db/orders")])
-  expect secrets.mask("postgres://ann:p@ss/word@db/orders") == "postgres://ann:<secret>@db/orders"
-  expect secrets.mask("bad login p@ss/word") == "bad login <secret>"
-  expect secrets.mask("http://bo:x@proxy:80 http://web:80/")
+  expect secrets.mask("postgres://ann:p@ss/word@db/orders").text()
+    == "postgres://ann:<secret>@db/orders"
+  expect secrets.mask("bad login p@ss/word").text() == "bad login <secret>"
+  expect secrets.mask("http://bo:x@proxy:80 http://web:80/").text()
     == "http://bo:<secret>@proxy:80 http://web:80/"
 }
 
 test "a secret that's labeled inside a value or the command is hidden" {
   under = Launch { variables: Map.of_pairs([("OPTS", "-Xmx1g -Ddb.password=letmein")]) }
   secrets = Secrets([under], [], command: ["fetch", "--api-key=swordfish"])
-  expect secrets.mask("letmein and swordfish") == "<secret> and <secret>"
-  expect secrets.mask("Server=db;Pwd=x;User=ann /a?token=1&page=2")
+  expect secrets.mask("letmein and swordfish").text() == "<secret> and <secret>"
+  expect secrets.mask("Server=db;Pwd=x;User=ann /a?token=1&page=2").text()
     == "Server=db;Pwd=<secret>;User=ann /a?token=<secret>&page=2"
 }
 
 test "secrets that overlap, and each line of a long one, are hidden" {
   secrets = secrets_of([("A_KEY", "abcdef"), ("B_KEY", "defghi"), ("C_KEY", "first\nsecond\n")])
-  expect secrets.mask("(abcdefghi)") == "(<secret>)"
-  expect secrets.mask("bad line: second") == "bad line: <secret>"
+  expect secrets.mask("(abcdefghi)").text() == "(<secret>)"
+  expect secrets.mask("bad line: second").text() == "bad line: <secret>"
 }
 
 test "a secret never survives in the text around it" (before: Text, tail: Text, after: Text) {
   token = "Zq7é{tail}"
-  masked = secrets_of([("TOKEN", token)]).mask("{before}{token}{after}")
+  masked = secrets_of([("TOKEN", token)]).mask("{before}{token}{after}").text()
   expect masked.split_text(placeholder).all(shown => not shown.contains(token))
 }
 
 test "a secret that ends as the placeholder begins is hidden too" {
-  expect secrets_of([("TOKEN", "Zq7é<")]).mask("Zq7éZq7é<") == "Zq7é<secret>"
+  expect secrets_of([("TOKEN", "Zq7é<")]).mask("Zq7éZq7é<").text() == "Zq7é<secret>"
+}
+
+test "a secret whose lines are each too short to look for is still found whole" {
+  expect secrets_of([("TOKEN", "abc\ndef\n")]).mask("-t abc\ndef").text() == "-t <secret>"
 }
