@@ -8,10 +8,11 @@ import ./capture
 import ./evidence { Repeats }
 import ./investigation { Job }
 import ./launch { Launch }
-import ./report { Report }
+import ./report
 import ./script { Reproduction, Script }
 import ./search
 import ./secrets { Secrets }
+import ./summary { Captures }
 
 // Finds the differences between two launches of a command that make it fail.
 type Command =
@@ -65,13 +66,13 @@ fn load_both(
   failing_file: Path,
   secret_names: [Text],
   command: [Text] = [],
-) -> Report {
+) -> Captures {
   working = load(working_file)
   failing = load(failing_file)
-  Report { working, failing, secrets: Secrets([working, failing], secret_names, command) }
+  Captures { working, failing, secrets: Secrets([working, failing], secret_names, command) }
 }
 
-fn narrow(both: Report, command: [Text], options: Narrow) -> u8 {
+fn narrow(both: Captures, command: [Text], options: Narrow) -> u8 {
   job = Job {
     // Every trial has the same folder, so which one a capture was made in is no difference.
     working: both.working.in_folder("."),
@@ -92,7 +93,7 @@ fn narrow(both: Report, command: [Text], options: Narrow) -> u8 {
   check_script_file(script_file)
   scratch: Path = options.scratch?.path() else "/tmp"
   finding = job.investigate(options.sample.path(), scratch)
-  io.write_stdout(both.finding(plan, finding))
+  io.write_stdout(report.finding(both.summary(plan, finding)))
   if finding is :explained(found) {
     reproduction = Reproduction {
       under: launch.mix(job.working, job.failing, found.blame.settings),
@@ -144,7 +145,8 @@ fn run(command: Command) -> u8 {
   match command {
     :diff(working, failing, options) => {
       both = load_both(working.path(), failing.path(), options.secret)
-      io.write_stdout(both.differences(launch.differences(both.working, both.failing)))
+      settings = launch.differences(both.working, both.failing)
+      io.write_stdout(report.differences(settings.map(setting => both.difference(setting))))
       0
     }
     :narrow(working, failing, words, options) => {

@@ -1,103 +1,110 @@
-// Words what was found. Every value and every line of output is masked on its way through here.
+// Words what was found. It's given only a summary, whose texts have been masked.
 import shlex
 import system
-import ./failure { Ending, Run }
-import ./launch { Launch, Setting, bound_text }
-import ./search { Explanation, Finding, Plan, Result }
-import ./secrets { Secrets }
+import ./failure { Ending }
+import ./launch { bound_text }
+import ./summary { Answer, Cause, Difference, Mixture, Name, Quote, Summary, Value, Verdict }
 
-// How much of a run's output is quoted.
-const quoted_lines = 6
 const quoted_line_bytes = 300
 
-pub data Report { working: Launch, failing: Launch, secrets: Secrets }
-
-pub fn Report.differences(self, settings: [Setting]) -> Text {
-  entries = settings.map(setting => @difference(setting))
-  "The launches have {settings.size.with_noun("difference", "differences")}.\n{entries.join("")}"
+pub fn differences(all: [Difference]) -> Text {
+  entries = all.map(entry)
+  "The launches have {all.size.with_noun("difference", "differences")}.\n{entries.join("")}"
 }
 
-pub fn Report.finding(self, plan: Plan, finding: Finding) -> Text {
-  match finding {
-    :explained(explanation) => @explanation(plan, explanation)
-    :flaky(mixture, runs) => @flakiness(plan, mixture, runs)
-    :working_launch_fails(run) => {
-      "The command fails under the working launch too:\n{@quote_run(run)}"
-    }
-    :failing_launch_works => {
-      "The command worked all {plan.repeats} times under the failing launch. Either the failure\n"
+pub fn finding(found: Summary) -> Text {
+  match found {
+    :explained(answer) => explanation(answer)
+    :flaky(mixture, runs) => flakiness(mixture, runs)
+    :working_launch_fails(run) =>
+      "The command fails under the working launch too:\n{quote_text(run)}"
+    :failing_launch_works(repeats) => {
+      "The command worked all {repeats} times under the failing launch. Either the failure\n"
         + "is rare, or its cause isn't among these variables, limits, umask and signals.\n"
     }
     :sought_text_missing(run) => {
-      "Under the failing launch, the command fails without the text of --match:\n{@quote_run(run)}"
+      "Under the failing launch, the command fails without the text of --match:\n{quote_text(run)}"
     }
   }
 }
 
-fn Report.explanation(self, plan: Plan, found: Explanation) -> Text {
-  blamed = found.blame.settings
-  total = plan.differences.size.with_noun("difference", "differences")
+fn explanation(answer: Answer) -> Text {
+  // It has an entry for each cause, and words no other difference.
+  claim result.contains(causes_text(answer.causes))
+  claim before entry(difference) {
+    any cause in answer.causes { cause.difference == difference }
+  }
+
+  total = answer.differences.with_noun("difference", "differences")
   var text = "Under the failing launch, the command fails like this:\n"
-  text.add(@quote(found.original.run.ending, found.original.telling_lines))
-  if found.matcher.focus is :errors {
+  text.add(quote_text(answer.original))
+  if answer.is_output_ignored {
     text.add("Its standard output changes from run to run, so that wasn't compared.\n")
   }
 
-  needed = if blamed.size == 1 { "this one" } else { "these {blamed.size} together" }
+  needed = if answer.causes.size == 1 { "this one" } else { "these {answer.causes.size} together" }
   text.add("\nOut of {total}, that failure needs {needed}:\n")
-  for at, setting in blamed {
-    text.add(@difference(setting))
-    text.add("    put back: {@put_back(found.put_back[at])}")
-  }
-
+  spec start = text.size
+  text.add(causes_text(answer.causes))
   text.add(
-    "\nWith only that changed, the working launch failed this way all {plan.repeats} times,\n"
+    "\nWith only that changed, the working launch failed this way all {answer.repeats} times,\n"
   )
-  text.add("and each put-back gave its result all {plan.repeats} times.\n")
-  text.add(@remainder(found.remainder))
-  if found.put_back.any(result => result.run.ending == found.original.run.ending) {
+  text.add("and each put-back gave its result all {answer.repeats} times.\n")
+  text.add(remainder(answer.remainder))
+  if answer.causes.any(cause => cause.put_back.quote.ending == answer.original.ending) {
     text.add("If a put-back only changed the failure's wording, name its text with --match.\n")
   }
 
+  prove appears_at(text, causes_text(answer.causes), start)
   text
 }
 
-fn Report.put_back(self, result: Result) -> Text {
-  if result.outcome is :works { return "the command works\n" }
-  "this failure goes away, but the command fails another way:\n"
-    + @quote(result.run.ending, result.telling_lines, indent: "      ")
+fn causes_text(causes: [Cause]) -> Text {
+  claim result == causes.flat_map(cause => cause_text(cause).bytes)
+
+  var text = ""
+  for cause in causes { text.add(cause_text(cause)) }
+  text
 }
 
-fn Report.remainder(self, result: Result) -> Text {
-  rest = match result.outcome {
+fn cause_text(cause: Cause) -> Text {
+  "{entry(cause.difference)}    put back: {put_back(cause.put_back)}"
+}
+
+fn put_back(verdict: Verdict) -> Text {
+  if verdict.outcome is :works { return "the command works\n" }
+  "this failure goes away, but the command fails another way:\n"
+    + quote_text(verdict.quote, indent: "      ")
+}
+
+fn remainder(verdict: Verdict) -> Text {
+  rest = match verdict.outcome {
     :works => "works.\n"
     :same_failure => {
       "still fails this way,\nso it has a second cause. "
         + "To find that, run this again with --hold for each one above.\n"
     }
-    :other_failure => "fails another way:\n{@quote(result.run.ending, result.telling_lines)}"
+    :other_failure => "fails another way:\n{quote_text(verdict.quote)}"
   }
 
   "With all of that put back, the failing launch {rest}"
 }
 
-fn Report.flakiness(self, plan: Plan, mixture: [Setting], runs: [Run]) -> Text {
-  where_run = if mixture.is_empty() {
-    "the working launch"
-  } else if mixture == plan.differences {
-    "the failing launch"
-  } else {
-    names = mixture.map(setting => setting.name()).join(", ")
-    "the working launch with the failing one's {printable(names)}"
+fn flakiness(mixture: Mixture, runs: [Quote]) -> Text {
+  where_run = match mixture {
+    :working => "the working launch"
+    :failing => "the failing launch"
+    :between(names) =>
+      "the working launch with the failing one's {names.map(short_title).join(", ")}"
   }
 
   var tally = Map<Text, Int>()
   for run in runs {
-    tally.increment(if run.worked() { "  it worked\n" } else { @quote_run(run) })
+    tally.increment(if run.ending is :exited(0) { "  it worked\n" } else { quote_text(run) })
   }
 
   var text = "The command is flaky, so nothing is blamed.\nThese runs were all under {where_run}.\n"
-  for quoted, times in tally { text.add("\n{times} of {runs.size}:\n{quoted}") }
+  for told, times in tally { text.add("\n{times} of {runs.size}:\n{told}") }
   if runs.all(run => run.ending == runs[0].ending) {
     text.add(
       "\nThey differ only in their output. If they're one failure, name its text with --match.\n"
@@ -107,17 +114,11 @@ fn Report.flakiness(self, plan: Plan, mixture: [Setting], runs: [Run]) -> Text {
   text
 }
 
-fn Report.quote_run(self, run: Run) -> Text {
-  text = if run.errors.is_blank() { run.output } else { run.errors }
-  @quote(run.ending, text.lines().map(line => "{line}"))
-}
-
-fn Report.quote(self, ending: Ending, lines: [Text], indent: Str = "  ") -> Text {
-  var text = "{indent}{ending_text(ending)}\n"
-  if lines.size > quoted_lines { text.add("{indent}| ...\n") }
-  for line in lines.last_items(quoted_lines) {
-    // Masking comes first, since a secret that had been cut in two wouldn't be found.
-    masked = @secrets.mask(line).text()
+fn quote_text(quote: Quote, indent: Str = "  ") -> Text {
+  var text = "{indent}{ending_text(quote.ending)}\n"
+  if quote.is_shortened { text.add("{indent}| ...\n") }
+  for line in quote.lines {
+    masked = line.text()
     cut = if masked.size > quoted_line_bytes { "..." } else { "" }
     text.add("{indent}| {cut}{printable(masked.last_bytes(quoted_line_bytes))}\n")
   }
@@ -133,33 +134,39 @@ pub fn ending_text(ending: Ending) -> Text {
   }
 }
 
-fn Report.difference(self, setting: Setting) -> Text {
-  "\n  {title(setting)}\n"
-    + "    working:  {@value(@working, setting)}\n"
-    + "    failing:  {@value(@failing, setting)}\n"
+fn entry(difference: Difference) -> Text {
+  "\n  {title(difference.name)}\n"
+    + "    working:  {value_text(difference.working)}\n"
+    + "    failing:  {value_text(difference.failing)}\n"
 }
 
-pub fn title(setting: Setting) -> Text {
-  match setting {
-    :variable(name) => "variable {printable(name)}"
-    :limit(resource) => "limit {resource.name} ({resource.label.lower_ascii()})"
-    :umask => "umask"
-    :signal(_) => "signal {setting.name()}"
+pub fn title(name: Name) -> Text {
+  short = short_title(name)
+  match name {
+    :variable(_) => "variable {short}"
+    :limit(resource) => "limit {short} ({resource.label.lower_ascii()})"
+    :umask => short
+    :signal(_) => "signal {short}"
   }
 }
 
-fn Report.value(self, from: Launch, setting: Setting) -> Text {
-  match setting {
-    :variable(name) => {
-      value = from.variables.get(name) else return "(unset)"
-      printable(shlex.quote(@secrets.mask_variable(name, value).text()))
-    }
-    :limit(resource) => {
-      limit = from.limit(resource)
-      "soft {bound_text(limit.soft)}, hard {bound_text(limit.hard)}"
-    }
-    :umask => from.umask.to_radix(8, 4)
-    :signal(signal) => if from.ignored.has(signal) { "ignored" } else { "not ignored" }
+// What --hold takes.
+fn short_title(name: Name) -> Text {
+  match name {
+    :variable(masked) => printable(masked.text())
+    :limit(resource) => launch.Setting.limit(resource).name()
+    :umask => launch.Setting.umask.name()
+    :signal(signal) => launch.Setting.signal(signal).name()
+  }
+}
+
+fn value_text(value: Value) -> Text {
+  match value {
+    :unset => "(unset)"
+    :text(masked) => printable(shlex.quote(masked.text()))
+    :limit(limit) => "soft {bound_text(limit.soft)}, hard {bound_text(limit.hard)}"
+    :umask(umask) => umask.to_radix(8, 4)
+    :is_ignored(is_ignored) => if is_ignored { "ignored" } else { "not ignored" }
   }
 }
 

@@ -1,3 +1,9 @@
+import ./failure { Run }
+import ./launch { Launch, Setting }
+import ./search { Plan }
+import ./secrets { Secrets }
+import ./summary { Captures }
+
 const token = Setting.variable("TOKEN")
 const works = Run { ending: :exited(0) }
 
@@ -11,8 +17,8 @@ fn report_on(command: fn([Setting]) -> Run) -> Text {
   }
 
   plan = Plan { differences: launch.differences(working, failing), repeats: 2 }
-  report = Report { working, failing, secrets: Secrets([working, failing], []) }
-  report.finding(plan, search.investigate(plan, command))
+  both = Captures { working, failing, secrets: Secrets([working, failing], []) }
+  finding(both.summary(plan, search.investigate(plan, command)))
 }
 
 test "an explanation shows the failure, and what putting back each difference did" {
@@ -90,4 +96,45 @@ test "only what's unsafe to print is changed in a quoted line" (start: Start, re
   safe = line.char_list().filter(char => not char.is_unsafe_to_print()).map(char => "{char}")
   expect printable(safe.join("")) == safe.join("")
   expect printable(line).char_list().all(char => char == '\t' or not char.is_unsafe_to_print())
+}
+
+type Scene = explained | flaky_between | working_launch_fails | text_missing
+
+// Puts `secret` in a variable of its own, in another's name and value, and in every line printed.
+fn report_with(secret: Str, scene: Scene) -> Text {
+  other = Setting.variable("dir_{secret}")
+  working = Launch {}
+  failing = Launch {
+    variables: Map.of_pairs([("TOKEN", "{secret}"), ("dir_{secret}", "/srv/{secret}/out")]),
+    umask: 0o077,
+  }
+
+  sought: Text? = if scene is :text_missing { "no space" } else { none }
+  plan = Plan { differences: launch.differences(working, failing), repeats: 2, sought }
+  var runs = 0
+  found = search.investigate(plan, mixture => {
+    runs += 1
+    if mixture.is_empty() and scene is not :working_launch_fails { return works }
+    if scene is :flaky_between and mixture == [token, other] and runs % 3 == 0 { return works }
+    code = if mixture.has(token) and mixture.has(other) { 1 } else { 2 }
+    Run { ending: :exited(code), output: "{secret}\n", errors: "no {secret}, ({secret})\n" }
+  })
+
+  finding(
+    Captures { working, failing, secrets: Secrets([working, failing], []) }.summary(plan, found)
+  )
+}
+
+type Tail = Text where not it.has_controls() and it == it.trim()
+
+test "no kind of report depends on what a secret is" (tail: Tail) {
+  for scene in Scene.all {
+    text = report_with("Zq7x{tail}", scene)
+    expect text == report_with("swordfish", scene) and text.contains("<secret>")
+  }
+}
+
+test "a secret in a variable's name is hidden" {
+  expect report_with("acme", :explained).contains("variable dir_<secret>\n")
+  expect report_with("acme", :flaky_between).contains("the failing one's TOKEN, dir_<secret>.\n")
 }

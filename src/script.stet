@@ -6,6 +6,7 @@ import ./launch { Launch, Setting }
 import ./launcher
 import ./report
 import ./secrets { Secrets }
+import ./summary
 
 // Every script begins with this, which tells it from a file that mustn't be replaced.
 pub const header = "#!/bin/bash\n# Written by why-it-fails.\n"
@@ -33,7 +34,7 @@ pub fn Reproduction.script(self, secrets: Secrets) -> Script {
   text = """
     {header}#
     # Runs the command as the working launch would, apart from these, which are the failing one's:
-    {@blamed.map(setting => "#   {report.title(setting)}").join("\n")}
+    {@blamed.map(setting => "#   {report.title(summary.name_of(setting, secrets))}").join("\n")}
     # Expect: {report.ending_text(@ending)}
     #
     # It runs in a copy of the sample folder. To use another folder, pass it as the argument.

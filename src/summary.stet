@@ -1,0 +1,204 @@
+// Picks out what the report tells. Every text here is Masked, and the report is worded from nothing
+// else, so it has no way to reach a value, a name or a line of output as it really was.
+import ./evidence { Repeats }
+import ./failure { Ending, Outcome, Run }
+import ./launch { Launch, Limit, Resource, Setting, Signal, Umask }
+import ./search { Explanation, Finding, Plan, Result }
+import ./secrets { Masked, Secrets }
+
+// How much of a run's output is quoted.
+const quoted_lines = 6
+
+pub data Captures { working: Launch, failing: Launch, secrets: Secrets }
+
+// A setting, as it may be shown.
+pub type Name = variable(Masked) | limit(Resource) | umask | signal(Signal)
+
+pub type Value = unset | text(Masked) | limit(Limit) | umask(Umask) | is_ignored(Bool)
+pub data Difference { name: Name, working: Value, failing: Value }
+
+// How a run ended, and the last of its lines.
+pub data Quote { ending: Ending, lines: List<Masked>, is_shortened: Bool }
+
+pub data Verdict { outcome: Outcome, quote: Quote }
+pub data Cause { difference: Difference, put_back: Verdict }
+
+pub data Answer {
+  original: Quote,
+  is_output_ignored: Bool,
+  differences: Size,
+  repeats: Repeats,
+  causes: List<Cause>,
+  remainder: Verdict,
+}
+
+pub type Mixture = working | failing | between(List<Name>)
+
+pub type Summary =
+  | explained(Answer)
+  | flaky(Mixture, List<Quote>)
+  | working_launch_fails(Quote)
+  | failing_launch_works(Repeats)
+  | sought_text_missing(Quote)
+
+pub spec fn Name.hides(self, secrets: Secrets) -> Bool {
+  if self is :variable(name) { secrets.are_hidden_in(name) }
+}
+
+spec fn Value.hides(self, secrets: Secrets) -> Bool {
+  if self is :text(text) { secrets.are_hidden_in(text) }
+}
+
+spec fn Difference.hides(self, secrets: Secrets) -> Bool {
+  @name.hides(secrets) and @working.hides(secrets) and @failing.hides(secrets)
+}
+
+spec fn Quote.hides(self, secrets: Secrets) -> Bool {
+  every line in @lines { secrets.are_hidden_in(line) }
+}
+
+spec fn Summary.hides(self, secrets: Secrets) -> Bool {
+  match self {
+    :explained(answer) => {
+      answer.original.hides(secrets)
+        and answer.remainder.quote.hides(secrets)
+        and every cause in answer.causes {
+          cause.difference.hides(secrets) and cause.put_back.quote.hides(secrets)
+        }
+    }
+    :flaky(mixture, quotes) => {
+      (if mixture is :between(names) {
+        every name in names { name.hides(secrets) }
+      }) and every quote in quotes { quote.hides(secrets) }
+    }
+    :working_launch_fails(quote) | :sought_text_missing(quote) => quote.hides(secrets)
+    :failing_launch_works(_) => true
+  }
+}
+
+// Says whether this names `setting`. A variable's name can only be compared if none of it is
+// hidden.
+pub spec fn Name.is_of(self, setting: Setting) -> Bool {
+  match setting {
+    :variable(name) => self is :variable(shown) and if shown.is_whole() { shown.parts[0] == name }
+    :limit(resource) => self == :limit(resource)
+    :umask => self == :umask
+    :signal(signal) => self == :signal(signal)
+  }
+}
+
+// The same for a value. That of a secret variable has to be hidden altogether.
+spec fn Value.is_of(self, setting: Setting, from: Launch, secrets: Secrets) -> Bool {
+  match setting {
+    :variable(name) => {
+      value = from.variables.get(name) else return self == :unset
+      self is :text(shown)
+        and (if shown.is_whole() { shown.parts[0] == value })
+        and if secrets.names.has(name) {
+          every part in shown.parts { part == "" }
+        }
+    }
+    :limit(resource) => self == :limit(from.limit(resource))
+    :umask => self == :umask(from.umask)
+    :signal(signal) => self == :is_ignored(from.ignored.has(signal))
+  }
+}
+
+spec fn Difference.is_of(self, setting: Setting, both: Captures) -> Bool {
+  @name.is_of(setting)
+    and @working.is_of(setting, both.working, both.secrets)
+    and @failing.is_of(setting, both.failing, both.secrets)
+}
+
+pub fn Captures.summary(self, plan: Plan, finding: Finding) -> Summary {
+  claim result.hides(@secrets)
+  claim (result is :flaky(_, _)) == (finding is :flaky(_, _))
+  claim (result is :explained(_)) == (finding is :explained(_))
+
+  // It has each blamed difference, beside what putting back that one did, and no other.
+  claim if finding is :explained(found) and result is :explained(answer) {
+    answer.causes.size == found.blame.settings.size and every at, cause in answer.causes {
+      cause.difference.is_of(found.blame.settings[at], self)
+        and found.put_back.get(at) is some(put_back)
+        and cause.put_back.outcome == put_back.outcome
+    }
+  }
+
+  match finding {
+    :explained(found) => :explained(@answer(plan, found))
+    :flaky(mixture, runs) => :flaky(@mixture(plan, mixture), runs.map(run => @quote_run(run)))
+    :working_launch_fails(run) => :working_launch_fails(@quote_run(run))
+    :failing_launch_works => :failing_launch_works(plan.repeats)
+    :sought_text_missing(run) => :sought_text_missing(@quote_run(run))
+  }
+}
+
+fn Captures.answer(self, plan: Plan, found: Explanation) -> Answer {
+  blamed = found.blame.settings
+  Answer {
+    original: @verdict(found.original).quote,
+    is_output_ignored: found.matcher.focus is :errors,
+    differences: plan.differences.size,
+    repeats: plan.repeats,
+    causes: List.filled_by(blamed.size, at => {
+      Cause { difference: @difference(blamed[at]), put_back: @verdict(found.put_back[at]) }
+    }),
+    remainder: @verdict(found.remainder),
+  }
+}
+
+fn Captures.mixture(self, plan: Plan, settings: [Setting]) -> Mixture {
+  if settings.is_empty() { return :working }
+  if settings == plan.differences { return :failing }
+  :between(settings.map(setting => name_of(setting, @secrets)))
+}
+
+fn Captures.verdict(self, result: Result) -> Verdict {
+  Verdict { outcome: result.outcome, quote: @quote(result.run.ending, result.telling_lines) }
+}
+
+fn Captures.quote_run(self, run: Run) -> Quote {
+  text = if run.errors.is_blank() { run.output } else { run.errors }
+  @quote(run.ending, text.lines().map(line => "{line}"))
+}
+
+fn Captures.quote(self, ending: Ending, lines: [Text]) -> Quote {
+  Quote {
+    ending,
+    lines: lines.last_items(quoted_lines).map(line => @secrets.mask(line)),
+    is_shortened: lines.size > quoted_lines,
+  }
+}
+
+pub fn Captures.difference(self, setting: Setting) -> Difference {
+  claim result.hides(@secrets) and result.is_of(setting, self)
+
+  Difference {
+    name: name_of(setting, @secrets),
+    working: @value(@working, setting),
+    failing: @value(@failing, setting),
+  }
+}
+
+pub fn name_of(setting: Setting, secrets: Secrets) -> Name {
+  claim result.hides(secrets) and result.is_of(setting)
+
+  match setting {
+    :variable(name) => :variable(secrets.mask(name))
+    :limit(resource) => :limit(resource)
+    :umask => :umask
+    :signal(signal) => :signal(signal)
+  }
+}
+
+fn Captures.value(self, from: Launch, setting: Setting) -> Value {
+  match setting {
+    :variable(name) => {
+      value = from.variables.get(name) else return :unset
+      :text(@secrets.mask_variable(name, value))
+    }
+    :limit(resource) => :limit(from.limit(resource))
+    :umask => :umask(from.umask)
+    :signal(signal) => :is_ignored(from.ignored.has(signal))
+  }
+}
