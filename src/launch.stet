@@ -42,6 +42,14 @@ pub type Setting = variable(Text) | limit(Resource) | umask | signal(Signal)
 
 pub fn Launch.limit(self, resource: Resource) -> Limit { @limits[Int(resource)] }
 
+// The names of the variables, in order.
+pub fn Launch.names(self) -> List<Text> {
+  claim result.size == @variables.size
+  claim every name: Text { result.has(name) == @variables.has(name) }
+
+  @variables.keys().sorted()
+}
+
 pub fn Launch.agrees_with(self, other: Launch, setting: Setting) -> Bool {
   match setting {
     :variable(name) => @variables.get(name) == other.variables.get(name)

@@ -37,7 +37,7 @@ pub fn invocation(under: Launch, command: [Text]) -> Invocation {
       + operands(command)
 
   var carriers = List<Variable>(), unpacked = "--"
-  for at, name in under.variables.keys().sorted() {
+  for at, name in under.names() {
     carriers.push(Variable { name: "v{at}", value: "{name}={under.variables[name]}" })
     unpacked.add(" $\{v{at}}")
   }

@@ -104,7 +104,7 @@ fn narrow(both: Captures, command: [Text], options: Narrow) -> u8 {
       deadline: options.deadline,
     }
 
-    save_script(script_file, reproduction.script(both.secrets))
+    save_script(script_file, reproduction.script(both.secrets), both.secrets)
   }
 
   exit_code(finding)
@@ -118,7 +118,7 @@ fn check_script_file(file: Path) {
   }
 }
 
-fn save_script(file: Path, written: Script) {
+fn save_script(file: Path, written: Script, secrets: Secrets) {
   secrets_file: Path = "{file}.secrets"
   if written.secrets.is_empty() {
     io.remove(secrets_file)
@@ -128,9 +128,10 @@ fn save_script(file: Path, written: Script) {
 
   io.save_private(file, system.raw_name_bytes(written.text))
   file_details.chmod(file, 0o700)
-  io.write_stdout("\nTo reproduce it, run the script {file.display()}\n")
+  shown = secrets.mask("{file.display()}").text()
+  io.write_stdout("\nTo reproduce it, run the script {shown}\n")
   if not written.secrets.is_empty() {
-    io.write_stdout("It reads secret values from {secrets_file.display()}, so keep that private.\n")
+    io.write_stdout("It reads secret values from {shown}.secrets, so keep that private.\n")
   }
 }
 

@@ -6,7 +6,7 @@ import ./launch { Launch, Setting }
 import ./launcher
 import ./report
 import ./secrets { Secrets }
-import ./summary
+import ./summary { Name }
 
 // Every script begins with this, which tells it from a file that mustn't be replaced.
 pub const header = "#!/bin/bash\n# Written by why-it-fails.\n"
@@ -23,24 +23,126 @@ pub data Reproduction {
 // `secrets` is empty if the script needs none.
 pub data Script { text: Text, secrets: Text }
 
+// All that a script is written from. Each text that holds a secret has been left out.
+data Outline {
+  without_variables: Launch,
+  assignments: List<Assignment>,  // one for each variable, by name
+  blamed: List<Name>,
+  command: List<Text?>,
+  sample: Text?,
+  ending: Ending,
+  deadline: Duration,
+}
+
+type Assignment = plain(Text) | hidden | folder
+
 pub fn Reproduction.script(self, secrets: Secrets) -> Script {
-  var hidden = Hidden {}
-  start = @start_lines(secrets, edit hidden).join(" \\\n    ")
+  claim result.text == @outline(secrets).text()
+
+  outline = @outline(secrets)
+  Script { text: outline.text(), secrets: @left_out_of(outline) }
+}
+
+spec fn is_safe_copy(shown: Text?, word: Text, secrets: Secrets) -> Bool {
+  if shown is some(text) { text == word and secrets.is_clear(text) }
+}
+
+spec fn Assignment.is_safe_copy(self, name: Text, value: Text, secrets: Secrets) -> Bool {
+  match self {
+    :plain(text) => {
+      text == name + "=" + value
+        and secrets.is_clear(text)
+        and (value == "" or not secrets.names.has(name))
+    }
+    :hidden => true
+    :folder => name == "PWD"
+  }
+}
+
+fn Reproduction.outline(self, secrets: Secrets) -> Outline {
+  // It has the launch's settings and no others, and the blamed differences and no others.
+  claim result.without_variables.variables.is_empty()
+  claim every setting: Setting {
+    setting is :variable(_) or result.without_variables.agrees_with(@under, setting)
+  }
+
+  claim result.assignments.size == @under.variables.size and every at, name in @under.names() {
+    result.assignments[at].is_safe_copy(name, @under.variables[name], secrets)
+  }
+
+  claim result.blamed.size == @blamed.size
+    and every at, name in result.blamed { name.is_of(@blamed[at]) and name.hides(secrets) }
+
+  claim result.command.size == launcher.operands(@command).size
+    and every at, word in launcher.operands(@command) {
+      is_safe_copy(result.command[at], word, secrets)
+    }
+
+  claim is_safe_copy(result.sample, @sample, secrets)
+  claim result.ending == @ending and result.deadline == @deadline
+
+  Outline {
+    without_variables: Launch { ..@under, variables: Map() },
+    assignments: @under.names().map(name => assignment(name, @under.variables[name], secrets)),
+    blamed: @blamed.map(setting => summary.name_of(setting, secrets)),
+    command: launcher.operands(@command).map(word => unless_secret(word, secrets)),
+    sample: unless_secret(@sample, secrets),
+    ending: @ending,
+    deadline: @deadline,
+  }
+}
+
+fn assignment(name: Str, value: Str, secrets: Secrets) -> Assignment {
+  if name == "PWD" { return :folder }
+  if not secrets.mask_variable(name, value).is_whole() { return :hidden }
+  :plain(unless_secret("{name}={value}", secrets) else return :hidden)
+}
+
+fn unless_secret(word: Str, secrets: Secrets) -> Text? {
+  if secrets.mask(word).is_whole() { word } else { none }
+}
+
+// Returns the contents of the second file, which puts what was left out in shell variables.
+fn Reproduction.left_out_of(self, outline: Outline) -> Text {
+  var text = ""
+  if outline.sample is none { text.add("secret_sample={shlex.quote(@sample)}\n") }
+  for at, name in @under.names() {
+    if outline.assignments[at] is :hidden {
+      text.add("export secret_variable_{at}={shlex.quote("{name}={@under.variables[name]}")}\n")
+    }
+  }
+
+  for at, word in launcher.operands(@command) {
+    if outline.command[at] is none { text.add("secret_word_{at}={shlex.quote(word)}\n") }
+  }
+
+  text
+}
+
+fn Outline.text(self) -> Text {
+  has_secrets = @sample is none or @assignments.has(:hidden) or @command.has(none)
   load_secrets = """
     case $0 in /*) . "$0.secrets" ;; *) . "./$0.secrets" ;; esac
 
     """
 
-  text = """
+  (sample, sample_name) = if @sample is some(path) {
+    (shlex.quote(path), shlex.quote(path.cut_last('/').1 else path))
+  } else {
+    ("$secret_sample", `${secret_sample##*/}`)
+  }
+
+  start = @start_lines().join(" \\\n    ")
+  """
     {header}#
     # Runs the command as the working launch would, apart from these, which are the failing one's:
-    {@blamed.map(setting => "#   {report.title(summary.name_of(setting, secrets))}").join("\n")}
+    {@blamed.map(name => "#   {report.title(name)}").join("\n")}
     # Expect: {report.ending_text(@ending)}
     #
     # It runs in a copy of the sample folder. To use another folder, pass it as the argument.
     set -eu
     PATH=/usr/bin:/bin
-    {if hidden.count > 0 { load_secrets } else { "" }}sample={shlex.quote(@sample)}
+    {if has_secrets { load_secrets } else { "" }}sample={sample}
     sample=$\{1:-$sample}
 
     umask 0077
@@ -53,7 +155,7 @@ pub fn Reproduction.script(self, secrets: Secrets) -> Script {
     }
     trap clean_up EXIT
     trap 'exit 130' HUP INT TERM
-    copy="$scratch"/{shlex.quote(@sample.cut_last('/').1 else @sample)}
+    copy="$scratch"/{sample_name}
     cp -a -- "$sample/." "$copy"
     cd "$copy"
 
@@ -63,7 +165,7 @@ pub fn Reproduction.script(self, secrets: Secrets) -> Script {
         number=$\{open##*/}
         [ "$number" -le 2 ] || exec \{number}>&-
       done
-      umask {@under.umask.to_radix(8, 4)}
+      umask {@without_variables.umask.to_radix(8, 4)}
       exec {start}
     }
     start < /dev/null &
@@ -71,28 +173,23 @@ pub fn Reproduction.script(self, secrets: Secrets) -> Script {
     wait "$leader"
 
     """
-
-  Script { text, secrets: hidden.assignments }
 }
 
-fn Reproduction.start_lines(self, secrets: Secrets, edit hidden: Hidden) -> List<Text> {
+fn Outline.start_lines(self) -> List<Text> {
   // As in a trial, the command has no terminal and a deadline.
   deadline = @deadline.float_seconds().to_fixed(3)
   var lines: List<Text> = ["setsid timeout --signal=KILL {deadline}"]
   lines.push(launcher.prlimit)
-  lines += launcher.limit_options(@under)
-  lines.push("-- {launcher.env} {launcher.reset_options(@under).join(" ")}")
+  lines += launcher.limit_options(@without_variables)
+  lines.push("-- {launcher.env} {launcher.reset_options(@without_variables).join(" ")}")
 
   // A secret variable is unpacked by env's -S, so that it's never among a process's arguments.
   var unpacked = "--", assignments = List<Text>()
-  for name in @under.variables.keys().sorted() {
-    value = @under.variables[name]
-    if name == "PWD" {
-      assignments.push(`"PWD=$PWD"`)
-    } else if not secrets.mask_variable(name, value).is_whole() {
-      unpacked.add(" $\{{hidden.add("{name}={value}")}}")
-    } else {
-      assignments.push(shlex.quote("{name}={value}"))
+  for at, each in @assignments {
+    match each {
+      :plain(text) => assignments.push(shlex.quote(text))
+      :hidden => unpacked.add(" $\{secret_variable_{at}}")
+      :folder => assignments.push(`"PWD=$PWD"`)
     }
   }
 
@@ -100,21 +197,9 @@ fn Reproduction.start_lines(self, secrets: Secrets, edit hidden: Hidden) -> List
   lines += assignments
 
   var words = List<Text>()
-  for word in launcher.operands(@command) {
-    words.push(
-      if secrets.mask(word).is_whole() { shlex.quote(word) } else { "\"${hidden.add(word)}\"" }
-    )
+  for at, word in @command {
+    words.push(if word is some(text) { shlex.quote(text) } else { "\"$secret_word_{at}\"" })
   }
 
   lines + [words.join(" ")]
-}
-
-// The contents of the second file.
-type Hidden { count: Int = 0, assignments: Text = "" }
-
-// Returns the name of a new shell variable that holds `word`.
-fn Hidden.add(edit self, word: Str) -> Text {
-  @count += 1
-  @assignments.add("export secret_{@count}={shlex.quote(word)}\n")
-  "secret_{@count}"
 }

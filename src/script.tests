@@ -1,10 +1,14 @@
-fn script_for(variables: [(Text, Text)], command: [Text]) -> Script {
+fn script_for(
+  variables: [(Text, Text)],
+  command: [Text],
+  sample: Str = "/home/ann/sample",
+) -> Script {
   under = Launch { variables: Map.of_pairs(variables) }
   Reproduction {
     under,
     blamed: [:umask],
     command,
-    sample: "/home/ann/sample",
+    sample,
     ending: :exited(1),
     deadline: 90s,
   }.script(Secrets([under], []))
@@ -23,4 +27,13 @@ test "a secret is kept out of the script, wherever it appears" (tail: Text) {
   written = script_for([("TOKEN", token), ("FLAGS", "-t {token}")], ["curl", "--token={token}"])
   expect not written.text.contains("Zq7x")
   expect written.secrets.contains(shlex.quote("TOKEN={token}"))
+}
+
+test "the script doesn't depend on a secret, even in a name or the sample's path" (tail: Text) {
+  texts = ["Zq7x{tail.trim()}", "swordfish"].map(secret => {
+    variables: List<(Text, Text)> = [("TOKEN", copy secret), ("dir_{secret}", "1")]
+    script_for(variables, ["./run", "{secret}/in"], "/srv/{secret}/sample").text
+  })
+
+  expect texts[0] == texts[1]
 }

@@ -41,6 +41,17 @@ for script in scripts/again "$here/scripts/again"; do
   [ ! -e "$scratch" ] || fail "the script left its copy behind"
 done
 
+# A secret in the path of the sample or of the script is hidden too, and the copy keeps its name.
+mkdir -p "acme/acme's * data"
+record shell CLIENT=acme
+record job CLIENT=acme acme_mode=new
+expect_exit 0 "$PROGRAM" narrow shell job --sample "acme/acme's * data" --repeats 2 --secret CLIENT \
+  --script acme/again -- sh -c '! env | grep -q _mode=new || { basename "$(pwd)"; exit 5; }'
+expect_blamed 'variable <secret>_mode'
+for file in out err acme/again; do expect_no_text $file acme; done
+expect_exit 5 acme/again
+expect_text out "acme's * data"
+
 # A hang is cut short at the same deadline, and a crash keeps its signal.
 record shell
 record job BROKEN=1
