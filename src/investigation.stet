@@ -42,6 +42,9 @@ pub fn Job.investigate(self, sample: Path, scratch: Path) -> Finding {
   claim before Runner.new(command, deadline) { command == @command and deadline == @deadline }
   claim before Job.run_trial(job, _, _, _, _) { identical(job, self) }
   claim before search.investigate(plan, _) { identical(plan, @plan()) }
+  claim if succeeds {
+    last search.investigate returned finding and identical(finding, result)
+  }
 
   @check_limits()
 
@@ -77,13 +80,13 @@ fn Job.run_trial(
 }
 
 // The working launch, with `mixture` taken from the failing one and PWD at `folder`.
-pub fn Job.mixed(self, mixture: [Setting], folder: Str) -> Launch {
+fn Job.mixed(self, mixture: [Setting], folder: Str) -> Launch {
   claim @is_mixed_as(result, mixture, folder)
 
   launch.mix(@working, @failing, mixture).in_folder(folder)
 }
 
-pub spec fn Job.is_mixed_as(self, under: Launch, mixture: [Setting], folder: [u8]) -> Bool {
+spec fn Job.is_mixed_as(self, under: Launch, mixture: [Setting], folder: [u8]) -> Bool {
   every setting: Setting {
     from = if mixture.has(setting) { @failing } else { @working }
     if setting == :variable("PWD") and from.variables.has("PWD") {

@@ -7,10 +7,10 @@ import system
 import ./capture
 import ./evidence { Repeats }
 import ./investigation { Job }
-import ./launch { Launch }
+import ./launch { Launch, Setting }
 import ./report
 import ./script { Reproduction, Script }
-import ./search
+import ./search { Finding, Plan }
 import ./secrets { Secrets }
 import ./summary { Captures }
 
@@ -50,7 +50,7 @@ Narrow is cli.Cli {
 }
 
 // Exit code 2 is for a wrong command line, or any trouble of this program's own.
-table exit_code(finding: search.Finding) -> u8 {
+table exit_code(finding: Finding) -> u8 {
   :explained(_) => 0
   :working_launch_fails(_) or :failing_launch_works or :sought_text_missing(_) => 1
   :flaky(_, _)  => 3
@@ -61,19 +61,41 @@ fn load(file: Path) -> Launch {
   capture.parse(contents) catch e { fail error.other("{file}: {e}") }
 }
 
+spec fn knows_secrets(both: Captures, named: [Text]) -> Bool {
+  both.secrets.knows_all(both.working, named) and both.secrets.knows_all(both.failing, named)
+}
+
 fn load_both(
   working_file: Path,
   failing_file: Path,
   secret_names: [Text],
   command: [Text] = [],
 ) -> Captures {
+  claim if succeeds { knows_secrets(result, secret_names) }
+
   working = load(working_file)
   failing = load(failing_file)
   Captures { working, failing, secrets: Secrets([working, failing], secret_names, command) }
 }
 
-fn narrow(both: Captures, command: [Text], options: Narrow) -> u8 {
-  job = Job {
+fn job_of(both: Captures, command: [Text], options: Narrow) -> Job {
+  claim if succeeds {
+    every setting: Setting {
+      failing = if options.hold.has(setting.name()) { both.working } else { both.failing }
+      setting == :variable("PWD")
+        or (result.working.agrees_with(both.working, setting)
+          and result.failing.agrees_with(failing, setting))
+    }
+  }
+
+  claim if succeeds {
+    result.command == command
+      and result.deadline == options.deadline
+      and result.repeats == options.repeats
+      and result.sought == options.sought
+  }
+
+  Job {
     // Every trial has the same folder, so which one a capture was made in is no difference.
     working: both.working.in_folder("."),
     failing: investigation.hold(both.working, both.failing, options.hold).in_folder("."),
@@ -82,7 +104,57 @@ fn narrow(both: Captures, command: [Text], options: Narrow) -> u8 {
     repeats: options.repeats,
     sought: options.sought,
   }
+}
 
+spec fn reproduces(reproduction: Reproduction, job: Job, finding: Finding) -> Bool {
+  finding is :explained(found)
+    and reproduction.blamed == found.blame.settings
+    and reproduction.command == job.command
+    and reproduction.deadline == job.deadline
+    and reproduction.ending == found.original.run.ending
+    and every setting: Setting {
+      reproduction.under.agrees_with(
+        if reproduction.blamed.has(setting) { job.failing } else { job.working },
+        setting,
+      )
+    }
+}
+
+fn narrow(both: Captures, command: [Text], options: Narrow) -> u8 {
+  // There's one search, and the report is of what it found.
+  claim Job.investigate.calls.size <= 1
+  claim before Job.investigate(job, _, _) {
+    last job_of(captures, words, chosen) returned made
+      and identical(made, job)
+      and identical(captures, both)
+      and words == command
+      and identical(chosen, options)
+  }
+
+  claim if succeeds {
+    after Job.investigate(_, _, _) returned _ { print_report returned _ }
+  }
+
+  claim before print_report(captures, plan, finding) {
+    identical(captures, both)
+      and any Job.investigate(job, _, _) returned found {
+        identical(found, finding) and identical(plan, job.plan())
+      }
+  }
+
+  // The script is of the working launch with just the blamed differences.
+  claim before Reproduction.script(reproduction, secrets) {
+    identical(secrets, both.secrets)
+      and any Job.investigate(job, _, _) returned finding { reproduces(reproduction, job, finding) }
+  }
+
+  claim before save_script(_, written, secrets) {
+    identical(secrets, both.secrets) and last Reproduction.script returned made and made == written
+  }
+
+  claim if succeeds { (result == 0) == (save_script returned _) }
+
+  job = job_of(both, command, options)
   plan = job.plan()
   if plan.differences.is_empty() {
     io.write_stdout("The launches have no differences to try.\n")
@@ -93,7 +165,7 @@ fn narrow(both: Captures, command: [Text], options: Narrow) -> u8 {
   check_script_file(script_file)
   scratch: Path = options.scratch?.path() else "/tmp"
   finding = job.investigate(options.sample.path(), scratch)
-  io.write_stdout(report.finding(both.summary(plan, finding)))
+  print_report(both, plan, finding)
   if finding is :explained(found) {
     reproduction = Reproduction {
       under: launch.mix(job.working, job.failing, found.blame.settings),
@@ -110,6 +182,12 @@ fn narrow(both: Captures, command: [Text], options: Narrow) -> u8 {
   exit_code(finding)
 }
 
+fn print_report(both: Captures, plan: Plan, finding: Finding) {
+  claim if succeeds { io.printed() == report.finding(both.summary(plan, finding)) }
+
+  io.write_stdout(report.finding(both.summary(plan, finding)))
+}
+
 // This comes before the search, which may be long.
 fn check_script_file(file: Path) {
   contents = io.read(file) catch io.Error { reason: :missing, .. } { return }
@@ -119,11 +197,17 @@ fn check_script_file(file: Path) {
 }
 
 fn save_script(file: Path, written: Script, secrets: Secrets) {
-  secrets_file: Path = "{file}.secrets"
+  // The secret values go only in the second file.
+  claim never uses files except [io.save_private, io.remove, file_details.chmod]
+  claim before io.save_private(path, contents) {
+    (path == file and contents == system.raw_name_bytes(written.text))
+      or (path == secrets_file(file) and contents == system.raw_name_bytes(written.secrets))
+  }
+
   if written.secrets.is_empty() {
-    io.remove(secrets_file)
+    io.remove(secrets_file(file))
   } else {
-    io.save_private(secrets_file, system.raw_name_bytes(written.secrets))
+    io.save_private(secrets_file(file), system.raw_name_bytes(written.secrets))
   }
 
   io.save_private(file, system.raw_name_bytes(written.text))
@@ -135,6 +219,8 @@ fn save_script(file: Path, written: Script, secrets: Secrets) {
   }
 }
 
+fn secrets_file(script_file: Path) -> Path { "{script_file}.secrets" }
+
 // Lets a signal stop the trial that's running and remove the copies, before it ends the program.
 fn interruptibly<E>(work: fn() -> u8 fails E) -> u8 {
   (code, received) = sockets.until_signal([:int, :term, :hup], 10s, work)
@@ -143,6 +229,8 @@ fn interruptibly<E>(work: fn() -> u8 fails E) -> u8 {
 }
 
 fn run(command: Command) -> u8 {
+  claim before narrow(both, _, options) { knows_secrets(both, options.secret) }
+
   match command {
     :diff(working, failing, options) => {
       both = load_both(working.path(), failing.path(), options.secret)
