@@ -1,6 +1,7 @@
 // Picks out the pieces of a line that could change by chance: numbers, IDs and temporary names. If
 // anything else changes, the command has said something else.
-import ./times { mark, name_symbols }
+import ./stretches { mark }
+import ./times { name_symbols }
 
 // A line, with a mark in its `shape` for each of its `pieces`.
 pub data Split { shape: Text = "", pieces: List<Text> = [] }

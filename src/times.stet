@@ -1,7 +1,5 @@
 // Finds the times in a line of output, down to the byte, so that what stands next to one is kept.
-
-// This takes the place of whatever is left out of a line.
-pub const mark = "#"
+import ./stretches { Stretch, fit, leave_out, replaced }
 
 // In a form, 9 is any digit, what's in [] is optional, and after_field says what % and a letter
 // stand for. The first form that fits is taken.
@@ -64,29 +62,47 @@ const blanks = ascii_set(" _")
 const signs = ascii_set("+-")
 const closers = ascii_set(" .,:;)]}\"'|")
 
+// Says whether `kept` is all of `line`, but for a mark in place of some stretches with digits.
+pub spec fn marks_times(line: [u8], kept: [u8]) -> Bool {
+  any times: List<Stretch> {
+    fit(times, line.size)
+      and kept == replaced(line, times, "#")
+      and every time in times { time.has_digit(line) }
+  }
+}
+
 // Times are left out without waiting to see them vary, since a few quick repeats may share one.
 // This also leaves just one space between words.
-pub fn without_times(line: Str) -> Text { without(line.words().list().join(" "), after_time) }
+pub fn without_times(line: Str) -> Text {
+  claim marks_times(line.word_list().join(" "), result)
+
+  without(line.words().list().join(" "), after_time)
+}
 
 // Leaves out the times that an ID may have in it by chance, such as the 3s of tmpab_cd_3s, or ten
 // digits in a row. So this has to wait until the IDs have been found.
 pub fn without_bare_times(line: Str) -> Text {
+  claim marks_times(line, result)
+
   without(line, (before, text) => after_epoch(text) else after_duration(before, text))
 }
 
 fn without(text: Str, after: fn([u8], Str) -> Str?) -> Text {
-  var kept = "", from = 0, at = 0
+  var times = List<Stretch>(), at = 0
   while at < text.size {
+    invariant 0 <= at <= text.size and fit(times, at)
+    invariant every time in times { time.has_digit(text) }
+
     if may_start(text, at) and after(text[..at], text[at..]) is some(rest) {
-      kept.add("{text[from..at]}{mark}")
-      at = text.size - rest.size
-      from = at
+      end = text.size - rest.size
+      times.push(Stretch { start: at, end })
+      at = end
     } else {
       at += 1
     }
   }
 
-  kept + text[from..]
+  leave_out(text, times)
 }
 
 // A time begins with a name such as Jan, or with the whole of a number.
@@ -95,9 +111,34 @@ fn may_start(text: Str, at: Size) -> Bool {
     or (text[at].is_digit() and (at == 0 or not text[at - 1].is_digit()))
 }
 
+spec fn is_rest_of(text: Str, found: Str?) -> Bool {
+  if found is some(rest) { text.ends_with(rest) }
+}
+
+spec fn is_past_digit(text: Str, found: Str?) -> Bool {
+  if found is some(rest) {
+    text.ends_with(rest) and any at in 0..text.size - rest.size { text[at].is_digit() }
+  }
+}
+
+// Says whether a form asks for a digit before anything that's optional.
+spec fn needs_digit(form: [u8], at: Int) -> Bool {
+  decreases form.size - at
+
+  byte = form.get(at) else return false
+  match byte {
+    '[' => false
+    '9' => true
+    '%' => form.get(at + 1) is some('Y' | 'F' | 'C') or needs_digit(form, at + 2)
+    else => needs_digit(form, at + 1)
+  }
+}
+
 // Like each after_ function here, this returns what follows the thing that `text` begins with, or
 // none if it begins with something else.
 fn after_time(before: [u8], text: Str) -> Str? {
+  claim is_past_digit(text, result)
+
   for form in forms {
     if after_form(form, text) is some(rest) { return rest }
   }
@@ -116,8 +157,14 @@ fn after_time(before: [u8], text: Str) -> Str? {
 }
 
 fn after_form(form: Str, text: Str) -> Str? {
+  claim is_rest_of(text, result)
+  claim if needs_digit(form, 0) { is_past_digit(text, result) }
+
   var rest = text, at = 0
   while at < form.size {
+    invariant at >= 0 and is_rest_of(text, rest)
+    invariant if needs_digit(form, 0) { needs_digit(form, at) or is_past_digit(text, rest) }
+
     match form[at] {
       '[' => {
         optional = form[at + 1..].cut(']').0
@@ -147,6 +194,9 @@ fn ends_with_form(form: Str, text: [u8]) -> Bool {
 }
 
 fn after_field(field: u8, text: Str) -> Str? {
+  claim is_rest_of(text, result)
+  claim if field is 'Y' | 'F' | 'C' { is_past_digit(text, result) }
+
   match field {
     'Y' => if "19" <= text < "3" { after_form("9999", text) } else { none }
     'e' => if after_one(digits, text) is none { text } else { none }  // the end of a number
@@ -175,6 +225,8 @@ const clock_joints = ascii_set("T-/._:,@")
 
 // A date counts only if a clock could be joined on, so that a short one can't hide a longer one.
 fn after_date(text: Str) -> Str? {
+  claim is_rest_of(text, result)
+
   for date in dates {
     if after_form(date, text) is some(rest) and after_form("%_%C", rest) is not none { return rest }
   }
@@ -183,6 +235,8 @@ fn after_date(text: Str) -> Str? {
 }
 
 fn after_clock(text: Str) -> Str? {
+  claim is_past_digit(text, result)
+
   hours = leading(digits, text)
   rest = try after_form(":99:99", text[hours.size..])
 
@@ -194,6 +248,8 @@ fn after_clock(text: Str) -> Str? {
 
 // A name that only begins with digits is no fraction.
 fn after_fraction(text: Str) -> Str {
+  claim is_rest_of(text, result)
+
   rest = (after_form(".9", text) else return text).trim_start_chars(digits)
   if ends_word(after_form("%A", rest) else rest) { rest } else { text }
 }
@@ -201,6 +257,8 @@ fn after_fraction(text: Str) -> Str {
 // Reads what zone a whole stamp has, attached or not. An offset and a name may come together, and
 // some zones' names are their offsets.
 fn after_stamp_zone(text: Str) -> Str {
+  claim is_rest_of(text, result)
+
   zone = after_form(" ", text) else text
   rest = after_zone(zone) else return text
   next = after_form(" ", rest) else rest
@@ -232,12 +290,16 @@ fn after_unknown_zone(text: Str) -> Str? {
 
 // Reads an offset or a name, and the city that Java adds to it.
 fn after_zone(text: Str) -> Str? {
+  claim is_rest_of(text, result)
+
   rest = after_offset(text) else try after_zone_name(text)
   inside = rest.strip_prefix("[") else return rest
   (after_zone_name(inside) else return rest).strip_prefix("]") else rest
 }
 
 fn after_zone_name(text: Str) -> Str? {
+  claim is_rest_of(text, result)
+
   if after_any(regions, text) is some(rest) and rest.strip_prefix("/") is some(city) {
     return city.trim_start_chars(city_letters)
   }
@@ -247,6 +309,8 @@ fn after_zone_name(text: Str) -> Str? {
 
 // An error code may have a sign too, so -13 and -1205, which no zone has, aren't offsets.
 fn after_offset(text: Str) -> Str? {
+  claim is_rest_of(text, result)
+
   number = try after_one(signs, text)
   if after_form("9[9]:99", number) is some(rest) and after_one(digits, rest) is none { return rest }
 
@@ -264,12 +328,16 @@ fn after_offset(text: Str) -> Str? {
 }
 
 fn after_epoch(text: Str) -> Str? {
+  claim is_past_digit(text, result)
+
   number = leading(digits, text)
   if number.size >= epoch_digits { after_fraction(text[number.size..]) } else { none }
 }
 
 // Reads such as 0.25s or 1m30s, and just the number of "9 ms".
 fn after_duration(before: [u8], text: Str) -> Str? {
+  claim is_past_digit(text, result)
+
   if before.last() is some(byte) and is_alphanumeric(byte) { return none }
   var rest = try after_digits(text)
 
@@ -299,6 +367,9 @@ fn after_duration(before: [u8], text: Str) -> Str? {
 }
 
 fn after_any(choices: [Str], text: Str) -> Str? {
+  claim is_rest_of(text, result)
+  claim if (every form in choices { needs_digit(form, 0) }) { is_past_digit(text, result) }
+
   for form in choices {
     if after_form(form, text) is some(rest) { return rest }
   }

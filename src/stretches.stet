@@ -1,0 +1,64 @@
+// Leaves stretches out of a line, and keeps all the rest. The code that knows a time, an ID or a
+// quoted value only says where they are.
+
+// This takes the place of whatever is left out of a line.
+pub const mark = "#"
+
+pub data Stretch { start: Size, end: Size }
+
+pub spec fn Stretch.has_digit(self, line: [u8]) -> Bool {
+  @end <= line.size and any at in @start..@end { line[at].is_digit() }
+}
+
+// Says whether the stretches are in order within the first `size` bytes, and none is empty.
+pub spec fn fit(stretches: [Stretch], size: Int) -> Bool {
+  (every stretch in stretches { stretch.start < stretch.end <= size })
+    and every later in 0..stretches.size {
+      every at in 0..later { stretches[at].end <= stretches[later].start }
+    }
+}
+
+pub spec fn replaced(line: [u8], stretches: [Stretch], stand_in: [u8]) -> [u8] {
+  require fit(stretches, line.size)
+
+  last = stretches.last() else return line
+  earlier = stretches[..stretches.size - 1]
+  replaced(line[..last.start], earlier, stand_in) + stand_in + line[last.end..]
+}
+
+pub fn leave_out(line: Str, stretches: [Stretch], stand_in: Str = mark) -> Text {
+  proved require fit(stretches, line.size)
+  claim result == replaced(line, stretches, stand_in)
+
+  var kept = "", from = 0
+  for at, stretch in stretches {
+    invariant from == if at == 0 { 0 } else { stretches[at - 1].end }
+    invariant every end in from..=line.size {
+      kept + line.bytes[from..end] == replaced(line.bytes[..end], stretches[..at], stand_in)
+    }
+
+    kept.add(line[from..stretch.start])
+    kept.add(stand_in)
+    from = stretch.end
+  }
+
+  kept + line[from..]
+}
+
+// An error is still there in full, however close it stands to what's left out.
+pub proof fn keeps_the_rest(line: [u8], stretches: [Stretch], stand_in: [u8], error: Stretch) {
+  require fit(stretches, line.size), error.start <= error.end <= line.size
+  require every stretch in stretches { stretch.end <= error.start or error.end <= stretch.start }
+  claim replaced(line, stretches, stand_in).contains(line[error.start..error.end])
+
+  kept = replaced(line, stretches, stand_in)
+  text = line[error.start..error.end]
+  if stretches.last() is some(last) and error.end <= last.start {
+    earlier = stretches[..stretches.size - 1]
+    keeps_the_rest(line[..last.start], earlier, stand_in, error)
+    prove replaced(line[..last.start], earlier, stand_in).find_bytes(text) is some(at)
+      and appears_at(kept, text, at)
+  } else {
+    prove appears_at(kept, text, kept.size - (line.size - error.start))
+  }
+}

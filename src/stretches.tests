@@ -1,0 +1,12 @@
+fn without(line: Str, bounds: [(Size, Size)]) -> Text {
+  var stretches = List<Stretch>()
+  for (start, end) in bounds { stretches.push(Stretch { start, end }) }
+  leave_out(line, stretches)
+}
+
+test without {
+  "", []                      => ""
+  "EIO", []                   => "EIO"
+  "71EIO83", [(0, 2), (5, 7)] => "#EIO#"
+  "é7183é", [(2, 4), (4, 6)]  => "é##é"
+}
