@@ -1,10 +1,15 @@
 // Picks out the pieces of a line that could change by chance: numbers, IDs and temporary names. If
 // anything else changes, the command has said something else.
-import ./stretches { mark }
+import ./stretches { Stretch, fit, leave_out, mark, replaced }
 import ./times { name_symbols }
 
-// A line, with a mark in its `shape` for each of its `pieces`.
-pub data Split { shape: Text = "", pieces: List<Text> = [] }
+// A line and its pieces. Its shape has a mark for each of them.
+pub type Split {
+  pub readonly line: Text,
+  pub readonly pieces: List<Stretch>,
+  pub readonly shape: Text,
+}
+  claim fit(@pieces, @line.size) and @shape == replaced(@line, @pieces, "#")
 
 // A random name may be all letters, or have a dash in it, so it can't be told by its look. It's
 // known by its slot: the last label before it, how many spaces and such come between, the byte just
@@ -118,13 +123,15 @@ fn span_texts(lines: Set<Text>) -> Set<Text> {
 
 // Returns `text` with a mark for each of its numbers.
 fn outline(text: Str) -> Text {
-  var split = Split {}
-  split.add_numbers_of(text)
-  split.shape
+  var numbers = List<Stretch>()
+  add_numbers(edit numbers, text, 0, text.size)
+  leave_out(text, numbers)
 }
 
 // Returns the spans that don't cut a word in two, by where they start and then by size.
 fn spans_in(line: Str) -> List<Span> {
+  claim every span in result { could_be_name(line, span.at, span.at + span.text.size) }
+
   var spans = List<Span>(), path_end = 0, is_in_temporary_path = false
   for at, byte in line.bytes {
     if not path_bytes.has(byte) or follows_word(line, at) { continue }
@@ -144,6 +151,8 @@ fn spans_in(line: Str) -> List<Span> {
 }
 
 fn span_ends(line: Str, at: Size) -> List<Size> {
+  claim every end in result { end == at or could_be_name(line, at, end) }
+
   var end = line.bytes.skip(at, alphanumerics)
   var ends: List<Size> = [end]
   while has_at(line, end, name_symbols) and ends.size <= max_name_symbols {
@@ -156,6 +165,8 @@ fn span_ends(line: Str, at: Size) -> List<Size> {
 }
 
 fn Splitter.slots_in(self, line: Str) -> List<(Slot, Span)> {
+  claim every (slot, span) in result { could_be_name(line, span.at, span.at + slot.size) }
+
   var found = List<(Slot, Span)>(), label: Str = "", breaks = 0, counted = 0
   for spans in spans_in(line).chunks_by(span => span.at) {
     first = spans[0]
@@ -181,30 +192,53 @@ fn Splitter.is_wording(self, text: Str) -> Bool {
   @labels.has(text.trim_chars(name_symbols)) or (not is_id and @recurring.has(outline(text)))
 }
 
+spec fn could_be_name(line: [u8], start: Int, end: Int) -> Bool {
+  0 <= start < end <= line.size and every at in start..end {
+    line[at] is 'a'..='z' | 'A'..='Z' | '0'..='9' | '_' | '-' | '+' | '/'
+  }
+}
+
+// Until the repeats have shown a random name, the only name is a UUID.
+spec fn Splitter.takes_for_name(self, line: [u8], start: Int, end: Int) -> Bool {
+  could_be_name(line, start, end)
+    and (not @slots.is_empty() or (end - start == 36 and line[start + 8] == '-'))
+}
+
+pub spec fn Splitter.could_change(self, line: [u8], piece: Stretch) -> Bool {
+  piece.has_digit(line)
+    or @takes_for_name(line, piece.start, piece.end)
+    or (piece.end == piece.start + 1 and line.get(piece.start) == '#')
+}
+
 pub fn Splitter.split(self, line: Str) -> Split {
+  claim result.line == line and every piece in result.pieces { @could_change(line, piece) }
+
   name_ends = @name_ends(line)
-  var split = Split {}, at = 0
+  var pieces = List<Stretch>(), at = 0
   while at < line.size {
+    invariant 0 <= at <= line.size and fit(pieces, at)
+    invariant every piece in pieces { @could_change(line, piece) }
+
     end = name_ends.get(at) else token_end(line, at, name_ends)
     text = line[at..end]
     if name_ends.has(at) {
-      split.add_piece(text)
+      pieces.push(Stretch { start: at, end })
     } else if @is_words_and_numbers(text) {
-      split.add_numbers_of(text)
+      add_numbers(edit pieces, line, at, end)
     } else if text.bytes.find_in(digits) is not none or text == mark {
-      split.add_piece(text)
-    } else {
-      split.shape.add(text)
+      pieces.push(Stretch { start: at, end })
     }
 
     at = end
   }
 
-  split
+  Split { line, shape: leave_out(line, pieces), pieces }
 }
 
 // Returns where the longest name that starts at each position ends.
 fn Splitter.name_ends(self, line: Str) -> Map<Size, Size> {
+  claim every start, end in result { @takes_for_name(line, start, end) }
+
   var ends = Map<Size, Size>()
   if not @slots.is_empty() {
     for (slot, span) in @slots_in(line) {
@@ -221,6 +255,10 @@ fn Splitter.name_ends(self, line: Str) -> Map<Size, Size> {
 
 // A UUID is one piece, since in some kinds the first groups change too slowly to be seen doing so.
 fn uuid_end(line: Str, start: Size) -> Size? {
+  claim if result is some(end) {
+    could_be_name(line, start, end) and end - start == 36 and line[start + 8] == '-'
+  }
+
   if follows_word(line, start) { return none }
   var at = start
   for size in [8, 4, 4, 4] {
@@ -267,34 +305,49 @@ fn Splitter.is_words_and_numbers(self, word: Str) -> Bool {
   around.size > "{mark}KB".size and @recurring.has(around)
 }
 
-fn Split.add_piece(edit self, piece: Str) {
-  @shape.add(mark)
-  @pieces.push(piece)
+// Adds each run of digits between `from` and `to`.
+fn add_numbers(edit pieces: List<Stretch>, line: [u8], from: Size, to: Size) {
+  proved require from <= to <= line.size and fit(pieces, from)
+  claim fit(pieces, to)
+    and every piece in pieces { (old pieces).has(piece) or piece.has_digit(line) }
+
+  var at = from
+  while line[at..to].find_in(digits) is some(offset) {
+    invariant at <= to and fit(pieces, at)
+    invariant every piece in pieces { (old pieces).has(piece) or piece.has_digit(line) }
+
+    start = at + offset
+    at = line[..to].skip(start, digits)
+    pieces.push(Stretch { start, end: at })
+  }
 }
 
-fn Split.add_numbers_of(edit self, text: Str) {
-  var at = 0
-  while text.bytes[at..].find_in(digits) is some(offset) {
-    @shape.add(text[at..at + offset])
-    end = text.bytes.skip(at + offset, digits)
-    @add_piece(text[at + offset..end])
-    at = end
-  }
+pub fn Split.piece(self, at: Size) -> Text { @line[@pieces[at].start..@pieces[at].end] }
 
-  @shape.add(text[at..])
+// Says whether `kept` is all of the line, but for marks in place of pieces at these positions.
+pub spec fn Split.marks_only(self, positions: Set<Size>, kept: [u8]) -> Bool {
+  any marked: List<Stretch> {
+    fit(marked, @line.size) and kept == replaced(@line, marked, "#") and every piece in marked {
+      any at in positions { @pieces.get(at) == piece }
+    }
+  }
 }
 
 // Returns the line again, with marks for the pieces at these positions.
 pub fn Split.without(self, positions: Set<Size>) -> Text {
-  var line = ""
-  for at, between in @shape.split_text(mark) {
-    line.add(between)
-    if @pieces.get(at) is some(piece) {
-      line.add(if positions.has(at) { mark } else { piece })
+  claim @marks_only(positions, result)
+
+  var marked = List<Stretch>()
+  for at, piece in @pieces {
+    invariant fit(marked, if at == 0 { 0 } else { @pieces[at - 1].end })
+    invariant every done in marked {
+      any position in positions { @pieces.get(position) == done }
     }
+
+    if positions.has(at) { marked.push(piece) }
   }
 
-  line
+  leave_out(@line, marked)
 }
 
 fn follows_word(line: Str, at: Size) -> Bool { has_at(line, at - 1, alphanumerics) }

@@ -26,7 +26,7 @@ pub fn Variation.new(repeats: [Set<Text>]) -> Variation {
 fn varying_pieces(repeats: [List<Split>]) -> Set<Size> {
   var changing = Set<Size>(), differing = Set<Size>()
   for at in 0..repeats[0][0].pieces.size {
-    values = repeats.map(splits => Set.of(splits.map(split => copy split.pieces[at])))
+    values = repeats.map(splits => Set.of(splits.map(split => split.piece(at))))
     if values.any(each => each != values[0]) { changing.add(at) }
     if changing.has(at) or values[0].size > 1 { differing.add(at) }
   }
