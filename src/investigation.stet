@@ -25,6 +25,11 @@ pub fn Job.plan(self) -> Plan {
   }
 
   claim result.repeats == @repeats and result.sought == @sought
+  claim every variable in result.variables {
+    result.differences.has(:variable(variable.name))
+      and variable.working == (@working.variables.get(variable.name) else "")
+      and variable.failing == (@failing.variables.get(variable.name) else "")
+  }
 
   differences = launch.differences(@working, @failing)
   var variables = List<Variable>()

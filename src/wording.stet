@@ -1,7 +1,8 @@
 // Reduces lines of output to what they say, so that two runs of one failure compare equal though
 // their times, process IDs and temporary names differ. It leaves out as little as it can, since
 // "error 13" isn't "error 24".
-import ./times { without_bare_times, without_times }
+import ./stretches { Stretch, fit, leave_out, replaced }
+import ./times { marks_times, without_bare_times, without_times }
 import ./variation { Variation }
 
 // A shorter value, such as C or 1, would be found all over the output.
@@ -40,11 +41,23 @@ fn variation_of(quotations: [Quotation], repeats: [Text]) -> Variation {
   Variation(repeats.map(text => Set.of(general_lines(quotations, text))))
 }
 
+spec fn Quotation.is_from(self, variables: [Variable]) -> Bool {
+  any variable in variables {
+    is_plain_form(variable.working, @value)
+      or is_plain_form(variable.failing, @value)
+      or (variable.name == "TMPDIR" and @stand_in == "$TMPDIR/")
+  }
+}
+
 // A message that merely quotes a variable has to read alike under both of its values, or that
 // variable would be blamed. So the values give way to its name, or to nothing if one is empty.
 fn quotations_of(variables: [Variable], repeats: [Text]) -> List<Quotation> {
+  claim every quotation in result { quotation.value.size >= 3 and quotation.is_from(variables) }
+
   var quotations = List<Quotation>()
   for variable in variables {
+    invariant every quotation in quotations { quotation.is_from(variables) }
+
     // A failure that quotes a value which the original didn't is still another failure.
     vanishes = variable.failing.is_empty()
       or (variable.working.is_empty() and repeats.any(text => text.contains(variable.failing)))
@@ -66,39 +79,115 @@ fn quotations_of(variables: [Variable], repeats: [Text]) -> List<Quotation> {
     .sorted_by(quotation => (-quotation.value.size, quotation.stand_in.is_empty()))
 }
 
+spec fn Wording.marks_only_chance(self, line: Text, kept: Text) -> Bool {
+  any steady: Text {
+    marks_times(steady, kept)
+      and (steady == line
+        or @failing.marks_what_varies(line, steady)
+        or @working.marks_what_varies(line, steady))
+  }
+}
+
 // Returns one line for each of the lines of `text`.
 pub fn Wording.lines(self, text: Str) -> List<Text> {
-  general_lines(@quotations, text).map(
-    line => without_bare_times(@failing.steady_part(line) else @working.steady_part(line) else line)
-  )
+  claim any general: List<Text> {
+    are_general_lines(@quotations, text, general)
+      and result.size == general.size
+      and every at, line in general { @marks_only_chance(line, result[at]) }
+  }
+
+  general_lines(@quotations, text).map(line => @without_chance(line))
+}
+
+fn Wording.without_chance(self, line: Str) -> Text {
+  claim @marks_only_chance(line, result)
+
+  without_bare_times(@failing.steady_part(line) else @working.steady_part(line) else line)
+}
+
+// Says whether `general` has all of `text` in its plain form, but for the quoted values.
+spec fn are_general_lines(quotations: [Quotation], text: Str, general: [Text]) -> Bool {
+  any plain_lines: List<Text> {
+    plain_lines.size == text.lines().size
+      and (every at, line in text.lines() { is_plain_form(line, plain_lines[at]) })
+      and any unquoted: Text {
+        unquotes(quotations, plain_lines.flat_map(line => line.bytes + "\n"), unquoted)
+          and general == unquoted.lines().map(line => line.word_list().join(" "))
+      }
+  }
 }
 
 fn general_lines(quotations: [Quotation], text: Str) -> List<Text> {
+  claim are_general_lines(quotations, text, result)
+
+  plain_lines = text.lines().map(plain)
   var general = ""
-  for line in text.lines() { general.add("{plain(line)}\n") }
-  for quotation in quotations {
+  for at, line in plain_lines {
+    invariant general == plain_lines[..at].flat_map(done => done.bytes + "\n")
+
+    general.add("{line}\n")
+  }
+
+  spec quoted = general
+  for at, quotation in quotations {
+    invariant unquotes(quotations[..at], quoted, general)
+
+    prove quotation.replaces_only_its_value(general, general) by {
+      prove fit([], general.size) and replaced(general, [], quotation.stand_in) == general
+    }
+
     if general.contains(quotation.value) { general = quotation.replace_in(general) }
   }
 
   general.lines().map(line => line.words().list().join(" "))
 }
 
+// Says whether `kept` is all of `line` but its times, with straight quotes and single spaces.
+spec fn is_plain_form(line: [u8], kept: [u8]) -> Bool {
+  straight = line.replace("‘", "'").replace("’", "'").replace("“", "\"").replace("”", "\"")
+  marks_times(straight.word_list().join(" "), kept)
+}
+
 // The locale decides whether quotation marks are curly.
 fn plain(line: Str) -> Text {
+  claim is_plain_form(line, result)
+
   without_times(line.replace("‘", "'").replace("’", "'").replace("“", "\"").replace("”", "\""))
 }
 
+spec fn unquotes(quotations: [Quotation], text: [u8], kept: [u8]) -> Bool {
+  last = quotations.last() else return kept == text
+  any earlier: Text {
+    unquotes(quotations[..quotations.size - 1], text, earlier)
+      and last.replaces_only_its_value(earlier, kept)
+  }
+}
+
+spec fn Quotation.replaces_only_its_value(self, text: [u8], kept: [u8]) -> Bool {
+  any places: List<Stretch> {
+    fit(places, text.size)
+      and kept == replaced(text, places, @stand_in)
+      and every place in places { text[place.start..place.end] == @value }
+  }
+}
+
 fn Quotation.replace_in(self, text: Str) -> Text {
-  var replaced = "", from = 0
+  require not @value.is_empty()
+
+  claim @replaces_only_its_value(text, result)
+
+  var places = List<Stretch>(), from = 0
   while text.bytes[from..].find_bytes(@value) is some(offset) {
+    invariant 0 <= from <= text.size and fit(places, from)
+    invariant every place in places { text.bytes[place.start..place.end] == @value }
+
     start = from + offset
     end = start + @value.size
-    replaced.add(text[from..start])
-    replaced.add(if is_inside_id(text[..start], @value, text[end..]) { @value } else { @stand_in })
+    if not is_inside_id(text[..start], @value, text[end..]) { places.push(Stretch { start, end }) }
     from = end
   }
 
-  replaced + text[from..]
+  leave_out(text, places, @stand_in)
 }
 
 // A value such as 120 turns up in a changing number or ID by chance, and has to leave it whole.
