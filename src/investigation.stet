@@ -60,6 +60,11 @@ pub fn Job.investigate(self, sample: Path, scratch: Path) -> Finding {
     folder_text = folders.folder_text()
     var trials = 0
     search.investigate(@plan(), mixture => {
+      // Each time that the search asks, there's one trial of its mixture, and it's given that run.
+      claim Job.run_trial.calls.size <= 1
+      claim before Job.run_trial(_, tried, _, _, _) { tried == mixture }
+      claim if succeeds { last Job.run_trial returned run and run == result }
+
       trials += 1
       show_progress(trials, mixture)
       @run_trial(mixture, runner, folders, folder_text)
