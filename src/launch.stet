@@ -74,10 +74,6 @@ pub fn differences(working: Launch, failing: Launch) -> List<Setting> {
     if working.variables.has(name) or failing.variables.has(name) { names.has(name) }
   }
 
-  prove every signal: Signal {
-    if working.ignored.has(signal) or failing.ignored.has(signal) { signals.has(signal) }
-  }
-
   prove every signal in signals { ignored.has(:signal(signal)) }
   settings = variables + limits + [Setting.umask] + ignored
   prove every setting: Setting {

@@ -85,7 +85,6 @@ pub fn reset_options(under: Launch) -> List<Text> {
     signals = numbers.map(signal => "{signal}")
     proof splits_back(signals)
     prove every signal in under.ignored { numbers.has(signal) }
-    prove every signal in numbers { signals.has(signed_decimal(signal)) }
     prove lists(signals, under.ignored)
     options.push("--ignore-signal={signals.join(",")}")
   }
@@ -99,7 +98,6 @@ proof fn splits_back(numbers: [[u8]]) {
 
   last = numbers.size - 1
   if last > 0 { splits_back(numbers[..last]) }
-  parts_join(numbers[..last].join(","), ',', numbers[last])
 }
 
 // env would take a program whose name has an = for a variable, and a lone - for an option, so nice

@@ -216,9 +216,6 @@ pub fn Splitter.split(self, line: Str) -> Split {
   name_ends = @name_ends(line)
   var pieces = List<Stretch>(), at = 0
   while at < line.size {
-    invariant 0 <= at <= line.size and fit(pieces, at)
-    invariant every piece in pieces { @could_change(line, piece) }
-
     end = name_ends.get(at) else token_end(line, at, name_ends)
     text = line[at..end]
     if name_ends.has(at) {
@@ -314,7 +311,6 @@ fn add_numbers(edit pieces: List<Stretch>, line: [u8], from: Size, to: Size) {
   var at = from
   while line[at..to].find_in(digits) is some(offset) {
     invariant at <= to and fit(pieces, at)
-    invariant every piece in pieces { (old pieces).has(piece) or piece.has_digit(line) }
 
     start = at + offset
     at = line[..to].skip(start, digits)
@@ -339,7 +335,6 @@ pub fn Split.without(self, positions: Set<Size>) -> Text {
 
   var marked = List<Stretch>()
   for at, piece in @pieces {
-    invariant fit(marked, if at == 0 { 0 } else { @pieces[at - 1].end })
     invariant every done in marked {
       any position in positions { @pieces.get(position) == done }
     }

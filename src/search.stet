@@ -95,9 +95,6 @@ pub fn investigate<E>(plan: Plan, run: fn([Setting]) -> Run fails E) -> Finding 
 
   attempts = first + second
   prove attempts == attempts_made()
-  prove every at, each in working { attempts[at].run == each }
-  prove attempts[working.size].run == failing[0]
-    and attempts[working.size].mixture == plan.differences
   symptoms = attempts.map(made => matcher.symptom(made.run))
   var search = Search { matcher, attempts, symptoms }
   search.explain(plan, run)
@@ -116,7 +113,6 @@ fn attempt_repeatedly<E>(
   var attempts = List<Attempt>()
   for done in 0..repeats {
     invariant attempts == attempts_made() and attempts.size == done
-    invariant every made in attempts { made.mixture == mixture }
 
     attempts.push(attempt(mixture, run))
   }
@@ -148,7 +144,6 @@ fn Search.explain<E>(edit self, plan: Plan, run: fn([Setting]) -> Run fails E) -
   var suspects = copy plan.differences
   loop {
     invariant @continues(old self)
-    invariant every setting in suspects { plan.differences.has(setting) }
 
     suspects = @narrow(suspects, run)
     put_backs = suspects.map(suspect => evidence.put_back(suspects, suspect))
@@ -188,11 +183,7 @@ fn Search.repeat<E>(
   for _ in 0..repeats {
     invariant @continues(old self)
 
-    for mixture in mixtures {
-      invariant @continues(old self)
-
-      @note(attempt(mixture, run))
-    }
+    for mixture in mixtures { @note(attempt(mixture, run)) }
   }
 }
 
@@ -227,9 +218,6 @@ fn Search.narrow<E>(
     size_before = suspects.size
     var at = 0
     while at < suspects.size {
-      invariant @continues(old self)
-      invariant every setting in suspects { (old suspects).has(setting) }
-
       rest = suspects[..at] + suspects[min(at + group, suspects.size)..]
       if @reproduces(rest, run) { suspects = rest } else { at += group }
     }

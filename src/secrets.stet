@@ -164,16 +164,12 @@ pub fn Secrets.mask(self, text: Str) -> Masked {
 
   var is_hidden = List.filled(text.size, false)
   for secret in @texts {
-    invariant is_hidden.size == text.size
     invariant every done in @texts { _rest.has(done) or covers(is_hidden, text, done) }
-    invariant if @is_clear(text) { not is_hidden.has(true) }
 
     mark(edit is_hidden, text, secret)
   }
 
   for found in labeled_in(text) {
-    invariant is_hidden.size == text.size
-    invariant every done in @texts { covers(is_hidden, text, done) }
     invariant if @is_clear(text) and labeled_in(text).is_empty() { not is_hidden.has(true) }
 
     mark(edit is_hidden, text, found.secret, after: found.label)
@@ -181,10 +177,9 @@ pub fn Secrets.mask(self, text: Str) -> Masked {
 
   var parts = List<Text>(), from = 0
   for at in 0..text.size {
+    // The part that's being read has no hidden byte, so no secret can lie within it.
     invariant from <= at and every i in from..at { not is_hidden[i] }
     invariant every part in parts { @is_clear(part) }
-    invariant if parts.is_empty() { from == 0 }
-    invariant if not is_hidden.has(true) { parts.is_empty() }
 
     if not is_hidden[at] { continue }
     proof shown_part_is_clear(self, is_hidden, text, from, at)
@@ -211,12 +206,6 @@ proof fn shown_part_is_clear(secrets: Secrets, is_hidden: [Bool], text: [u8], fr
   require every at in from..to { not is_hidden[at] }
   require every secret in secrets.texts { covers(is_hidden, text, secret) }
   claim secrets.is_clear(text[from..to])
-
-  prove every secret in secrets.texts { not text[from..to].contains(secret) } by {
-    prove every at in 0..to - from {
-      if appears_at(text[from..to], secret, at) { appears_at(text, secret, from + at) }
-    }
-  }
 }
 
 // Marks each place where `secret` follows `after`.
@@ -232,10 +221,6 @@ fn mark(edit is_hidden: [Bool], text: [u8], secret: Str, after: Str = "") {
   sought = concat([after, secret])
   var from = 0
   while text[from..].find_bytes(sought) is some(offset) {
-    invariant every at in 0..text.size {
-      if old is_hidden[at] { is_hidden[at] }
-    }
-
     invariant every start in 0..from {
       if appears_at(text, sought, start) {
         every at in start + after.size..start + sought.size { is_hidden[at] }

@@ -32,7 +32,10 @@ pub fn leave_out(line: Str, stretches: [Stretch], stand_in: Str = mark) -> Text 
 
   var kept = "", from = 0
   for at, stretch in stretches {
+    // All that's before `from` has been dealt with.
     invariant from == if at == 0 { 0 } else { stretches[at - 1].end }
+
+    // Wherever the next stretch starts, copying up to there gives the right answer so far.
     invariant every end in from..=line.size {
       kept + line.bytes[from..end] == replaced(line.bytes[..end], stretches[..at], stand_in)
     }
@@ -56,8 +59,6 @@ pub proof fn keeps_the_rest(line: [u8], stretches: [Stretch], stand_in: [u8], er
   if stretches.last() is some(last) and error.end <= last.start {
     earlier = stretches[..stretches.size - 1]
     keeps_the_rest(line[..last.start], earlier, stand_in, error)
-    prove replaced(line[..last.start], earlier, stand_in).find_bytes(text) is some(at)
-      and appears_at(kept, text, at)
   } else {
     prove appears_at(kept, text, kept.size - (line.size - error.start))
   }
