@@ -13,6 +13,8 @@ pub fn differences(all: [Difference]) -> Text {
 }
 
 pub fn finding(found: Summary) -> Text {
+  claim if found is :explained(answer) { result == explanation(answer) }
+
   match found {
     :explained(answer) => explanation(answer)
     :flaky(mixture, runs) => flakiness(mixture, runs)

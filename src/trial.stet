@@ -26,6 +26,8 @@ pub type Runner {
 }
 
 pub fn Runner.new(command: [Text], deadline: Duration) -> Runner {
+  claim if succeeds { result.command == command and result.deadline == deadline }
+
   // From now on, a process that a trial orphans becomes this one's child, wherever it has hidden.
   if Exec.adopt_orphans() is :failed(reason) {
     fail error.other("can't keep track of stragglers: {reason}")
