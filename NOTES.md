@@ -32,5 +32,6 @@
 - Variables reach a trial sorted by name. Of two with one name, the first is kept. A mixture of more than about 14,000 can't be started, and stops the search.
 - `record --pid` refuses another user's process, even for root, and one that has overwritten its variables. A capture is only written to a regular file.
 - A secret of under four bytes is hidden as its variable's value, but isn't looked for in other text. Nor is a secret that the command prints encoded.
+- A secret is hidden in a variable's name, and in the path of the sample or the script, too. A message about the program's own trouble goes to standard error, and quotes a path or a name as I gave it.
 - The script has the working launch's locale and zone unless they're blamed, so its quotation marks and stamps may differ from the report's.
 - The script only replaces one that this program wrote. It kills what's left of its process group, but doesn't hunt stragglers as a trial does.
