@@ -100,16 +100,21 @@ test "only what's unsafe to print is changed in a quoted line" (start: Start, re
 
 type Scene = explained | flaky_between | working_launch_fails | text_missing
 
+fn launch_with(secret: Str) -> Launch {
+  Launch {
+    variables: Map.of_pairs([("TOKEN", "{secret}"), ("dir_{secret}", "/srv/{secret}/out")]),
+    umask: 0o077,
+  }
+}
+
 // Puts `secret` in a variable of its own, in another's name and value, and in every line printed.
 fn report_with(secret: Str, scene: Scene) -> Text {
   other = Setting.variable("dir_{secret}")
   working = Launch {}
-  failing = Launch {
-    variables: Map.of_pairs([("TOKEN", "{secret}"), ("dir_{secret}", "/srv/{secret}/out")]),
-    umask: 0o077,
-  }
+  failing = launch_with(secret)
 
-  sought: Text? = if scene is :text_missing { "no space" } else { none }
+  // No Tail has a tab, so no secret can supply this text, or lie across two copies of itself below.
+  sought: Text? = if scene is :text_missing { "no\tspace" } else { none }
   plan = Plan { differences: launch.differences(working, failing), repeats: 2, sought }
   var runs = 0
   found = search.investigate(plan, mixture => {
@@ -117,7 +122,7 @@ fn report_with(secret: Str, scene: Scene) -> Text {
     if mixture.is_empty() and scene is not :working_launch_fails { return works }
     if scene is :flaky_between and mixture == [token, other] and runs % 3 == 0 { return works }
     code = if mixture.has(token) and mixture.has(other) { 1 } else { 2 }
-    Run { ending: :exited(code), output: "{secret}\n", errors: "no {secret}, ({secret})\n" }
+    Run { ending: :exited(code), output: "{secret}\n", errors: "no {secret},\t({secret})\n" }
   })
 
   finding(
@@ -128,10 +133,18 @@ fn report_with(secret: Str, scene: Scene) -> Text {
 type Tail = Text where not it.has_controls() and it == it.trim()
 
 test "no kind of report depends on what a secret is" (tail: Tail) {
+  // A tail such as TOKEN or _KEY= makes a secret of what's beside it, so both have to have it.
+  found = Secrets([launch_with("Zq7x{tail}")], [])
+  other = if found.texts.size > 1 { "swordfish{tail}" } else { "swordfish" }
   for scene in Scene.all {
     text = report_with("Zq7x{tail}", scene)
-    expect text == report_with("swordfish", scene) and text.contains("<secret>")
+    expect text == report_with(other, scene) and text.contains("<secret>")
   }
+}
+
+test "a value is hidden altogether if the hidden part of its name marks it as secret" {
+  expect report_with("Zq7xTOKEN", :explained)
+    .contains("variable dir_<secret>\n    working:  (unset)\n    failing:  '<secret>'\n")
 }
 
 test "a secret in a variable's name is hidden" {

@@ -32,8 +32,15 @@ test "a secret is kept out of the script, wherever it appears" (tail: Text) {
 test "the script doesn't depend on a secret, even in a name or the sample's path" (tail: Text) {
   texts = ["Zq7x{tail.trim()}", "swordfish"].map(secret => {
     variables: List<(Text, Text)> = [("TOKEN", copy secret), ("dir_{secret}", "1")]
-    script_for(variables, ["./run", "{secret}/in"], "/srv/{secret}/sample").text
+
+    // This program's name is too short to hold a line of the secret.
+    script_for(variables, ["sh", "{secret}/in"], "/srv/{secret}/sample").text
   })
 
   expect texts[0] == texts[1]
+}
+
+test "a word that holds just one line of a secret is kept out of the script" {
+  written = script_for([("TOKEN", "Zq7xa\n./ru")], ["./run"])
+  expect not written.text.contains("./ru") and written.secrets.contains("secret_word_0=./run\n")
 }

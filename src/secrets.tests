@@ -57,3 +57,8 @@ test "a secret that ends as the placeholder begins is hidden too" {
 test "a secret whose lines are each too short to look for is still found whole" {
   expect secrets_of([("TOKEN", "abc\ndef\n")]).mask("-t abc\ndef").text() == "-t <secret>"
 }
+
+test "a secret that lies across two copies of itself is hidden there too" {
+  secret = "Zq7x, (Zq7x"
+  expect secrets_of([("TOKEN", secret)]).mask("no {secret}, ({secret})").text() == "no <secret>)"
+}
