@@ -69,3 +69,11 @@ expect_exit 4 bash -c './reproduce.sh 7< job 12< job'
 # Only a script of its own is replaced.
 expect_exit 2 narrow --script shell -- true
 expect_text err "isn't a script of this program's"
+
+# Nor is a file of the user's replaced or removed for having the name that the secrets would get.
+echo 'DB_PASSWORD=only-copy' > deploy.secrets
+for word in plain --token=swordfish; do
+  expect_exit 2 narrow --script deploy -- sh -c '[ -z "$BROKEN" ]' $word
+  expect_text err deploy.secrets
+  expect_text deploy.secrets only-copy
+done
