@@ -152,6 +152,11 @@ fn narrow(both: Captures, command: [Text], options: Narrow) -> u8 {
     identical(secrets, both.secrets) and last Reproduction.script returned made and made == written
   }
 
+  // Each file that's replaced or removed was first found to be this program's, or missing.
+  claim before save_script(file, _, _) {
+    check_script_file(file) returned _ and check_script_file(secrets_file(file)) returned _
+  }
+
   claim if succeeds { (result == 0) == (save_script returned _) }
 
   job = job_of(both, command, options)
@@ -203,6 +208,8 @@ fn save_script(file: Path, written: Script, secrets: Secrets) {
     (path == file and contents == system.raw_name_bytes(written.text))
       or (path == secrets_file(file) and contents == system.raw_name_bytes(written.secrets))
   }
+
+  claim before io.remove(path, _) { path == secrets_file(file) }
 
   if written.secrets.is_empty() {
     io.remove(secrets_file(file))
