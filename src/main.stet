@@ -168,6 +168,7 @@ fn narrow(both: Captures, command: [Text], options: Narrow) -> u8 {
 
   script_file: Path = options.script?.path() else "reproduce.sh"
   check_script_file(script_file)
+  check_script_file(secrets_file(script_file))
   scratch: Path = options.scratch?.path() else "/tmp"
   finding = job.investigate(options.sample.path(), scratch)
   print_report(both, plan, finding)
@@ -196,7 +197,7 @@ fn print_report(both: Captures, plan: Plan, finding: Finding) {
 // This comes before the search, which may be long.
 fn check_script_file(file: Path) {
   contents = io.read(file) catch io.Error { reason: :missing, .. } { return }
-  if not contents.starts_with(script.header) {
+  if not script.is_own(contents) {
     fail error.other("{file} isn't a script of this program's, so name another with --script")
   }
 }

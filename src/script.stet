@@ -9,7 +9,13 @@ import ./secrets { Secrets }
 import ./summary { Name }
 
 // Every script begins with this, which tells it from a file that mustn't be replaced.
-pub const header = "#!/bin/bash\n# Written by why-it-fails.\n"
+const header = "#!/bin/bash\n# Written by why-it-fails.\n"
+
+// Says whether this program wrote a file, as a script or as a script's secrets.
+pub fn is_own(contents: [u8]) -> Bool {
+  starts: List<Text> = [header, "secret_sample=", "export secret_variable_", "secret_word_"]
+  starts.any(start => contents.starts_with(start))
+}
 
 pub data Reproduction {
   under: Launch,

@@ -44,3 +44,14 @@ test "a word that holds just one line of a secret is kept out of the script" {
   written = script_for([("TOKEN", "Zq7xa\n./ru")], ["./run"])
   expect not written.text.contains("./ru") and written.secrets.contains("secret_word_0=./run\n")
 }
+
+test "both files are known as this program's own, whichever secret comes first" {
+  written = each(
+    script_for([("TOKEN", "acme")], ["make"], "/srv/acme"),
+    script_for([("TOKEN", "acme")], ["make"]),
+    script_for([], ["make", "--token=acme"]),
+  )
+
+  expect is_own(written.text) and is_own(written.secrets)
+  expect not is_own("export DB_PASSWORD=mine\n")
+}
