@@ -20,4 +20,19 @@ expect_refused() {
   [ "$(cat sample/data)" = original ] && [ ! -e sample/new ] || fail "$1 let the sample be changed"
 }
 
-expect_refused "$here/alias/data"
+for top in "$here" "/$here/." "../../../../../../../../../../../..$here"; do
+  for folder in alias sample alias/../sample; do
+    for file in data new; do
+      expect_refused "$top/$folder/$file"
+      ln -sfn "$folder/$file" hop
+      expect_refused "$top/hop"
+    done
+  done
+done
+
+# A link may stay in the copy, lead somewhere else, or lead nowhere.
+for target in data new ../sample/data "$here/sample2" "$here/no/such" "$here/job/below" link; do
+  ln -sfn "$target" sample/link
+  expect_exit 0 write_through_link
+done
+[ "$(cat sample/data)" = original ] && [ ! -e sample/new ] || fail "the sample was changed"
