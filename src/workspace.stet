@@ -22,6 +22,8 @@ pub fn with_workspace<T: Owned, E>(
     workspace = Workspace { top: "{scratch}/{name}", sample_name }
     result = {
       copy_folder(sample, workspace.snapshot())
+      workspace.refresh()
+      check_links(workspace.folder(), sample)
       work(workspace)
     } catch e {
       as_cleanup(() => workspace.empty()) catch _ {}  // `e` is the failure to report.
@@ -37,20 +39,57 @@ fn check_sample(sample: Path, scratch: Path) {
   if io.is_within(scratch, sample) {
     fail error.other("{scratch} is inside the sample, so name another folder with --scratch")
   }
+}
 
-  for entry in io.walk(sample, _ => true) {
-    if entry.stat.kind is not :link { continue }
-
-    target = system.decode_file_name(file_details.link_target(entry.path))
-    if target.starts_with("/") and is_below(target, io.real_path(sample)) {
+// This looks at a trial's copy, since a relative link leads somewhere else from there.
+fn check_links(copied: Path, sample: Path) {
+  top = io.real_path(copied)
+  for entry in io.walk(copied, _ => true) {
+    if entry.stat.kind is :link and leads_into("{top}/{entry.name}", sample) {
       fail error.other(
-        "the link {entry.name} would lead a trial back into the sample: make it relative"
+        "the link {entry.name} would lead a trial back into the sample: make it relative, within it"
       )
     }
   }
 }
 
-fn is_below(path: Str, folder: Str) -> Bool { path == folder or path.starts_with("{folder}/") }
+// The kernel follows no more than this in one path.
+const max_links = 40
+
+// Follows `link` a name at a time, as the kernel does. Its end may be missing, since a trial could
+// create that.
+fn leads_into(link: Str, folder: Path) -> Bool {
+  var ahead = names_backward(link), reached = "", followed = 0
+  while ahead.pop() is some(name) {
+    if name == ".." {
+      reached = "{reached.cut_last('/').0}"
+    } else if target_of("{reached}/{name}") is some(target) {
+      followed += 1
+      if followed > max_links { return false }
+      if target.starts_with("/") { reached = "" }
+      ahead += names_backward(target)
+    } else {
+      reached.add("/{name}")
+    }
+  }
+
+  "{reached}/".starts_with("{io.real_path(folder)}/")
+}
+
+fn names_backward(path: Str) -> List<Text> {
+  path.split('/').filter(name => name != "" and name != ".").map(name => "{name}").reversed()
+}
+
+// Returns none if a trial would find no link there.
+fn target_of(path: Str) -> Text? {
+  place = system.any_path(path)
+  found = io.stat_no_follow(place) catch io.Error { reason: :denied | :not_folder, .. } {
+    return none
+  }
+
+  if (try found).kind is not :link { return none }
+  system.decode_file_name(file_details.link_target(place))
+}
 
 fn Workspace.snapshot(self) -> Path { "{@top}/snapshot" }
 

@@ -4,7 +4,7 @@ fn disk_with_sample() -> FakeDisk {
   var disk = FakeDisk.new()
   disk.files["/work/sample/data/rows.csv"] = []
   disk.files["/work/sample2/rows.csv"] = []
-  disk.files["/tmp/other"] = []
+  disk.files["/tmp/copy/data/rows.csv"] = []
   disk
 }
 
@@ -16,10 +16,10 @@ test "a sample can't hold the folder that it's copied to" {
 }
 
 test "a link may lead anywhere but back into the original" {
-  file_details.make_symlink("data/rows.csv", "/work/sample/relative")
-  file_details.make_symlink("/work/sample2/rows.csv", "/work/sample/outside")
-  expect check_sample("/work/sample", "/tmp") succeeds
+  file_details.make_symlink("data/rows.csv", "/tmp/copy/relative")
+  file_details.make_symlink("/work/sample2/rows.csv", "/tmp/copy/outside")
+  expect check_links("/tmp/copy", "/work/sample") succeeds
 
-  file_details.make_symlink("/work/sample/data", "/work/sample/data/absolute")
-  expect check_sample("/work/sample", "/tmp") fails error.Error { .. }
+  file_details.make_symlink("/work/sample/data", "/tmp/copy/data/absolute")
+  expect check_links("/tmp/copy", "/work/sample") fails error.Error { .. }
 }
