@@ -283,3 +283,28 @@ test "the evidence has every run that was made, and no other" (upsets: List<Outc
   expect (finding is :flaky(_, _)) == is_flaky
   if not is_flaky { expect explanation_of(finding).blame.trials == made }
 }
+
+test "two errors that take turns on standard output are flaky" {
+  var turns = 0
+  finding = investigate(plan_of(1), mixture => {
+    if mixture.is_empty() { return works }
+    turns += 1
+    output = if turns % 2 == 0 { "FAILED disk\n" } else { "FAILED login\n" }
+    Run { ending: :exited(2), output, errors: "make: Error 1\n" }
+  })
+
+  expect finding is :flaky(_, _)
+}
+
+test "a failure isn't known by a warning that turns out to be harmless" {
+  var turns = 0
+  finding = investigate(plan_of(3), mixture => {
+    turns += 1
+    errors = if mixture.has(v(2)) { "odd locale\n" } else { "" }
+    why = if mixture.has(v(0)) { "disk" } else if mixture.has(v(1)) { "login" } else { "" }
+    code = if why == "" { 0 } else { 1 }
+    Run { ending: :exited(code), output: "{"z".repeat(turns)}\n{why}\n", errors }
+  })
+
+  expect finding is :flaky(_, _)
+}
