@@ -308,3 +308,24 @@ test "a failure isn't known by a warning that turns out to be harmless" {
 
   expect finding is :flaky(_, _)
 }
+
+test "repeats are flaky just if their errors differ, on either stream" (
+  is_full: [Bool; 3],
+  is_on_output: Bool,
+  has_footer: Bool,
+) {
+  var turns = 0
+  finding = investigate(plan_of(1), mixture => {
+    if mixture.is_empty() { return works }
+    turns += 1
+    line = "[{turns}] {if is_full[turns % 3] { "no space" } else { "no login" }}\n"
+    footer = if has_footer { "make: Error 1\n" } else { "" }
+    if is_on_output {
+      Run { ending: :exited(2), output: line, errors: footer }
+    } else {
+      Run { ending: :exited(2), errors: line + footer }
+    }
+  })
+
+  expect (finding is :flaky(_, _)) == (is_full.has(true) and is_full.has(false))
+}
