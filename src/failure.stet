@@ -107,12 +107,21 @@ pub fn Matcher.for_runs(
     var matcher = Matcher { focus, wording: repeats, original, harmless: Set() }
     for run in working { matcher.learn_from(matcher.symptom(run)) }
 
-    // A command that says nothing on standard error can't be known by it.
-    if focus is :errors and matcher.telling_lines(failing[0]).is_empty() { continue }
+    if matcher.is_blind() { continue }
     if failing.all(run => matcher.judge(run) is :same_failure) { return matcher }
+
+    // Output that comes up again isn't chatter to leave out, but one of several failures.
+    if matcher.sees_two_alike(failing) { return none }
   }
 
   none
+}
+
+// A command that says nothing telling on standard error can't be known by it.
+pub fn Matcher.is_blind(self) -> Bool { @focus is :errors and @harmless.has_all(@original.lines) }
+
+fn Matcher.sees_two_alike(self, runs: [Run]) -> Bool {
+  Set.of(runs.map(run => @symptom(run).lines.keys().sorted())).size < runs.size
 }
 
 fn Focus.text_of(self, run: Run) -> Text {

@@ -153,10 +153,8 @@ fn Search.explain<E>(edit self, plan: Plan, run: fn([Setting]) -> Run fails E) -
     @repeat(checks, plan.repeats, run)
 
     trials = @trials()
-    if evidence.find_flaky(trials) is some(mixture) {
-      runs = @attempts.filter(made => made.mixture == mixture).map(made => made.run)
-      return :flaky(mixture, runs)
-    }
+    if evidence.find_flaky(trials) is some(mixture) { return :flaky(mixture, @runs_of(mixture)) }
+    if @matcher.is_blind() { return :flaky(plan.differences, @runs_of(plan.differences)) }
 
     // This only fails if the checks have just shown a line to be harmless, and so a suspect to be
     // spare. The next round drops that suspect, so the loop ends.
@@ -240,6 +238,10 @@ fn Search.note(edit self, take made: Attempt) {
   @matcher.learn_from(symptom)
   @attempts.push(made)
   @symptoms.push(symptom)
+}
+
+fn Search.runs_of(self, mixture: [Setting]) -> List<Run> {
+  @attempts.filter(made => made.mixture == mixture).map(made => made.run)
 }
 
 fn Search.first_of(self, mixture: [Setting]) -> Size {
