@@ -37,3 +37,8 @@ test "a long stream keeps its last whole lines, however it arrives" {
   for chunk in stream.bytes.chunks(each(1000, 65_536, 1_000_000)) { tail.add(chunk) }
   expect tail.text(was_cut_off: false) == "0123456789\n".repeat(5956) + "no memory\n"
 }
+
+test "what a command said before it hung is kept, though the line is unfinished" {
+  Exec.register(launcher.prlimit, Script { steps: [:stdout("starting\nlogging in"), :sleep(1h)] })
+  expect Runner(["job"], 1m).run(Launch {}, "/tmp").output == "starting\nlogging in"
+}
