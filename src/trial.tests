@@ -42,3 +42,15 @@ test "what a command said before it hung is kept, though the line is unfinished"
   Exec.register(launcher.prlimit, Script { steps: [:stdout("starting\nlogging in"), :sleep(1h)] })
   expect Runner(["job"], 1m).run(Launch {}, "/tmp").output == "starting\nlogging in"
 }
+
+type Short = Text where it.size <= 200
+
+test "all that a command printed well before its end is kept" (first: Short, last: Short) {
+  printed = system.decode_file_name("{first}\n{last}")
+  Exec.register(launcher.prlimit, Script {
+    steps: [:stdout("{first}\n{last}"), :stderr("{first}\n{last}"), :sleep(1h)],
+  })
+
+  expect Runner(["job"], 1m).run(Launch {}, "/tmp")
+    == Run { ending: :timed_out, output: printed, errors: printed }
+}
