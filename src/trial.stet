@@ -13,6 +13,9 @@ import ./launcher
 // How much of the end of each stream is kept.
 const kept_bytes = 64 << 10
 
+// A program that buffers its output writes multiples of this, wherever its lines end.
+const block_bytes = 4096
+
 // How long to go on reading once the command has exited, if a straggler holds its streams open.
 const last_words = 250ms
 
@@ -76,6 +79,7 @@ pub fn Runner.run(self, under: Launch, folder: Path) -> Run {
     after exec.start(_, _) returned _ { Runner.kill_stragglers returned _ }
   }
 
+  began = Clock.monotonic()
   var running = Children<Int>.new(max_queued_bytes: 0)
   stop = exec.StopOptions { signal: :kill, read_after: last_words, error_bytes: 0 }
   _ = running.add(0, @start(under, folder), timeout: @deadline, stop: stop)
@@ -85,19 +89,23 @@ pub fn Runner.run(self, under: Launch, folder: Path) -> Run {
     running.wait()
     while running.next() is some(event) {
       match event {
-        :output(_, bytes) => output.add(bytes)
-        :error(_, bytes) => errors.add(bytes)
+        :output(_, bytes) => output.add(bytes, Clock.monotonic() - began)
+        :error(_, bytes) => errors.add(bytes, Clock.monotonic() - began)
         :exited(_, result) => status = result.status
         :writable(_) => {}
       }
     }
   }
 
+  lasted = Clock.monotonic() - began
   running.stop_all()
   as_cleanup(() => @kill_stragglers())
   ending = ending_of(status)
-  was_cut_off = ending is not :exited(_)
-  Run { ending, output: output.text(was_cut_off), errors: errors.text(was_cut_off) }
+  Run {
+    ending,
+    output: output.text(output.was_cut_off(ending, lasted)),
+    errors: errors.text(errors.was_cut_off(ending, lasted)),
+  }
 }
 
 fn Runner.start(self, under: Launch, folder: Path) -> exec.StartResult {
@@ -160,11 +168,25 @@ fn adopted() -> List<Int> {
 }
 
 // The end of a stream that may be endless.
-type Tail { bytes: List<u8> = [] }
+type Tail {
+  bytes: List<u8> = [],
+  total_bytes: Int = 0,
+  last_written: Duration = 0s,  // since the trial began
+}
 
-fn Tail.add(edit self, chunk: [u8]) {
+fn Tail.add(edit self, chunk: [u8], written: Duration = 0s) {
+  @total_bytes += chunk.size
+  if not chunk.is_empty() { @last_written = written }
   @bytes.extend(chunk)
   if @bytes.size > 4 * kept_bytes { @bytes.remove_range(0, @bytes.size - 2 * kept_bytes) }
+}
+
+// Says whether it's chance where the stream ends: the rest was lost in a buffer, or the command was
+// still writing when it was stopped from outside, by the deadline, SIGKILL or SIGXCPU.
+fn Tail.was_cut_off(self, ending: Ending, lasted: Duration) -> Bool {
+  if ending is :exited(_) { return false }
+  was_stopped = ending is :timed_out | :killed(9) | :killed(24)
+  @total_bytes % block_bytes == 0 or (was_stopped and @last_written > lasted / 2)
 }
 
 // Leaves out a line whose start was lost, or whose end a kill may have cut off, unless it's the

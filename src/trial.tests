@@ -24,7 +24,7 @@ test "a command that hangs is stopped at its deadline" {
 
 test "a line that the deadline cut in two is left out" {
   Exec.register(launcher.prlimit, Script {
-    steps: [:stdout("spinning\nspi"), :stderr("Login: "), :sleep(1h)],
+    steps: [:sleep(59s), :stdout("spinning\nspi"), :stderr("Login: "), :sleep(1h)],
   })
 
   expect Runner(["job"], 1m).run(Launch {}, "/tmp")
@@ -53,4 +53,10 @@ test "all that a command printed well before its end is kept" (first: Short, las
 
   expect Runner(["job"], 1m).run(Launch {}, "/tmp")
     == Run { ending: :timed_out, output: printed, errors: printed }
+}
+
+test "a line whose end was still in the command's buffer is left out" {
+  lines = "spinning\n".repeat(455)
+  Exec.register(launcher.prlimit, Script { steps: [:stdout("{lines}s"), :sleep(1h)] })
+  expect Runner(["job"], 1m).run(Launch {}, "/tmp").output == lines
 }

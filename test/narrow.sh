@@ -46,6 +46,13 @@ expect_exit 0 narrow -- sh -c '
 expect_blamed 'variable QUEUE_9'
 expect_text out 'error 13'
 
+# Two crashes differ only in last words that have no newline.
+expect_exit 0 narrow -- sh -c 'echo starting
+  if [ -n "$QUEUE_1" ]; then printf "disk full"; kill -ABRT $$; fi
+  if [ -n "$QUEUE_9" ]; then printf denied; kill -ABRT $$; fi'
+expect_blamed 'variable QUEUE_1'
+expect_text out '| disk full'
+
 # A message that only mentions a variable doesn't get it blamed.
 expect_exit 0 narrow -- sh -c '[ -z "$QUEUE_5" ] || { echo "$$ [$QUEUE_1 $DESK_1] no quota" >&2; exit 1; }'
 expect_blamed 'variable QUEUE_5'
