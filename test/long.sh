@@ -9,3 +9,19 @@ narrow() { "$PROGRAM" narrow shell job --sample sample --repeats 2 "$@"; }
 
 expect_exit 0 narrow -- sh -c '[ -z "$BROKEN" ] || mkdir $(seq -f no/%g 3000)'
 expect_blamed 'variable BROKEN'
+
+# Whatever moves the start of those 64 KB, only another error makes another failure.
+for lines in 4000 20000; do
+  seq $lines | tr 0-9 g-p | sed 's/.*/"&" took 9ms/' > sample/log
+  for change in 's/9ms/1200ms/' 's/"/“/' 's/ /   /' '$a a warning that a run which works has too'; do
+    for stream in 1 2; do
+      expect_exit 0 narrow -- sh -c 'exec >&$1
+        [ -n "$BROKEN" ] || { echo | sed "$0"; exit; }
+        sed "${LANG:+$0}" log; exit 1' "$change" $stream
+      expect_blamed 'variable BROKEN'
+    done
+  done
+
+  expect_exit 0 narrow -- sh -c '[ -z "$BROKEN" ] || { cat log; echo "${LANG:+not }found"; exit 1; }'
+  expect_blamed 'variable BROKEN,variable LANG'
+done
