@@ -3,8 +3,9 @@ import ./wording { Variable, Wording }
 
 pub type Ending = exited(Int) | killed(Int) | timed_out
 
-// How one run of the command ended, and the end of what it wrote to each stream.
-pub data Run { ending: Ending, output: Text = "", errors: Text = "" }
+// How one run of the command ended, and the end of what it wrote to each stream. `earlier` has the
+// lines just before those ends, if a stream was too long to keep.
+pub data Run { ending: Ending, output: Text = "", errors: Text = "", earlier: Text = "" }
 
 pub fn Run.worked(self) -> Bool { @ending is :exited(0) }
 
@@ -14,8 +15,11 @@ fn Run.both_streams(self) -> Text {
   "{@output}\n{@errors}"
 }
 
-// The part of a run that's compared.
-pub data Symptom { ending: Ending, lines: Set<Text> }
+// The part of a run that's compared. The ends of two long streams seldom begin at the same line, so
+// one run's `lines` may be among the other's `earlier` ones.
+pub data Symptom { ending: Ending, lines: Set<Text>, earlier: Set<Text> }
+
+fn Symptom.has(self, line: Text) -> Bool { @lines.has(line) or @earlier.has(line) }
 
 pub type Outcome = works | same_failure | other_failure
 
@@ -25,17 +29,20 @@ pub fn outcome(seen: Symptom, original: Symptom, harmless: Set<Text>) -> Outcome
   claim (result == :works) == (seen.ending == :exited(0))
   claim (result == :same_failure)
     == (seen.ending != :exited(0) and seen.ending == original.ending and every line: Text {
-      harmless.has(line) or seen.lines.has(line) == original.lines.has(line)
+      harmless.has(line)
+        or seen.lines.has(line) == original.lines.has(line)
+        or (seen.lines.has(line) and original.earlier.has(line))
+        or (original.lines.has(line) and seen.earlier.has(line))
     })
 
   if seen.ending is :exited(0) { return :works }
   if seen.ending != original.ending { return :other_failure }
   for line in seen.lines {
-    if not harmless.has(line) and not original.lines.has(line) { return :other_failure }
+    if not harmless.has(line) and not original.has(line) { return :other_failure }
   }
 
   for line in original.lines {
-    if not harmless.has(line) and not seen.lines.has(line) { return :other_failure }
+    if not harmless.has(line) and not seen.has(line) { return :other_failure }
   }
 
   :same_failure
@@ -140,13 +147,18 @@ fn Focus.symptom(self, repeats: Wording, run: Run) -> Symptom {
     }
   }
 
+  claim every line: Text {
+    result.earlier.has(line) == (self is not :text(_) and repeats.lines(run.earlier).has(line))
+  }
+
   text = @text_of(run)
   lines: List<Text> = match self {
     :text(sought) => if text.contains(sought) { [sought] } else { [] }
     :all_output | :errors => repeats.lines(text).filter(line => not line.is_empty())
   }
 
-  Symptom { ending: run.ending, lines: Set.of(lines) }
+  earlier: List<Text> = if self is :text(_) { [] } else { repeats.lines(run.earlier) }
+  Symptom { ending: run.ending, lines: Set.of(lines), earlier: Set.of(earlier) }
 }
 
 pub fn Matcher.symptom(self, run: Run) -> Symptom {

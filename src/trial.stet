@@ -105,6 +105,7 @@ pub fn Runner.run(self, under: Launch, folder: Path) -> Run {
     ending,
     output: output.text(output.was_cut_off(ending, lasted)),
     errors: errors.text(errors.was_cut_off(ending, lasted)),
+    earlier: output.earlier() + errors.earlier(),
   }
 }
 
@@ -178,7 +179,7 @@ fn Tail.add(edit self, chunk: [u8], written: Duration = 0s) {
   @total_bytes += chunk.size
   if not chunk.is_empty() { @last_written = written }
   @bytes.extend(chunk)
-  if @bytes.size > 4 * kept_bytes { @bytes.remove_range(0, @bytes.size - 2 * kept_bytes) }
+  if @bytes.size > 4 * kept_bytes { @bytes.remove_range(0, @bytes.size - 3 * kept_bytes) }
 }
 
 // Says whether it's chance where the stream ends: the rest was lost in a buffer, or the command was
@@ -192,11 +193,24 @@ fn Tail.was_cut_off(self, ending: Ending, lasted: Duration) -> Bool {
 // Leaves out a line whose start was lost, or whose end a kill may have cut off, unless it's the
 // only one. Such a line would read differently in each run.
 fn Tail.text(self, was_cut_off: Bool) -> Text {
-  var kept = @bytes.last_items(kept_bytes)
-  if kept.size < @bytes.size and kept.cut('\n').1 is some(rest) and not rest.is_empty() {
-    kept = rest
-  }
-
+  var kept = @last_lines(kept_bytes)
   if was_cut_off and kept.find_last('\n') is some(at) { kept = kept[..at + 1] }
   system.decode_file_name(kept)
+}
+
+// The whole lines that come just before those of `text`.
+fn Tail.earlier(self) -> Text {
+  both = @last_lines(2 * kept_bytes)
+  before = both[..both.size - @last_lines(kept_bytes).size]
+  end = before.find_last('\n') else return ""
+  system.decode_file_name(before[..end + 1])
+}
+
+fn Tail.last_lines(self, max_bytes: Size) -> [u8] {
+  kept = @bytes.last_items(max_bytes)
+  if kept.size < @bytes.size and kept.cut('\n').1 is some(rest) and not rest.is_empty() {
+    return rest
+  }
+
+  kept
 }
