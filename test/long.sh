@@ -25,3 +25,7 @@ for lines in 4000 20000; do
   expect_exit 0 narrow -- sh -c '[ -z "$BROKEN" ] || { cat log; echo "${LANG:+not }found"; exit 1; }'
   expect_blamed 'variable BROKEN,variable LANG'
 done
+
+expect_exit 0 narrow --match 'no space' -- sh -c '[ -z "$BROKEN" ] || { echo no space; seq 90000; exit 1; }'
+expect_blamed 'variable BROKEN'
+expect_text out '| no space'
