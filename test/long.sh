@@ -29,3 +29,14 @@ done
 expect_exit 0 narrow --match 'no space' -- sh -c '[ -z "$BROKEN" ] || { echo no space; seq 90000; exit 1; }'
 expect_blamed 'variable BROKEN'
 expect_text out '| no space'
+
+# The text is found on either stream, however it arrives and however much is around it.
+for before in 0 90000; do
+  for after in 0 20000 90000; do
+    for stream in 1 2; do
+      job='[ -z "$BROKEN" ] || { seq $0; printf "no sp"; sleep 0.02; echo ace; seq $1; exit 1; } >&$2'
+      expect_exit 0 narrow --match 'no space' -- sh -c "$job" $before $after $stream
+      expect_exit 1 narrow --match 'no spice' -- sh -c "$job" $before $after $stream
+    done
+  done
+done
