@@ -44,7 +44,10 @@ pub fn Job.plan(self) -> Plan {
 }
 
 pub fn Job.investigate(self, sample: Path, scratch: Path) -> Finding {
-  claim before Runner.new(command, deadline) { command == @command and deadline == @deadline }
+  claim before Runner.new(command, deadline, sought) {
+    command == @command and deadline == @deadline and sought == (@sought else "")
+  }
+
   claim before Job.run_trial(job, _, _, _, _) { identical(job, self) }
   claim before search.investigate(plan, _) { identical(plan, @plan()) }
   claim if succeeds {
@@ -55,7 +58,7 @@ pub fn Job.investigate(self, sample: Path, scratch: Path) -> Finding {
 
   // The user's own umask could otherwise lock this program out of its folders.
   _ = ProcessControl.umask(0o077)
-  runner = Runner(@command, @deadline)
+  runner = Runner(@command, @deadline, @sought else "")
   workspace.with_workspace(scratch, sample, folders => {
     folder_text = folders.folder_text()
     var trials = 0

@@ -25,10 +25,11 @@ const kill_patience = 10s
 pub type Runner {
   command: List<Text>,
   deadline: Duration,
+  sought: Text,           // a text that stays in a run's output, however much follows it
   bystanders: List<Int>,  // children that this process began with, as after `> >(tee log)`
 }
 
-pub fn Runner.new(command: [Text], deadline: Duration) -> Runner {
+pub fn Runner.new(command: [Text], deadline: Duration, sought: Str = "") -> Runner {
   claim if succeeds { result.command == command and result.deadline == deadline }
 
   // From now on, a process that a trial orphans becomes this one's child, wherever it has hidden.
@@ -36,7 +37,7 @@ pub fn Runner.new(command: [Text], deadline: Duration) -> Runner {
     fail error.other("can't keep track of stragglers: {reason}")
   }
 
-  Runner { command, deadline, bystanders: adopted() }
+  Runner { command, deadline, sought, bystanders: adopted() }
 }
 
 // Returns the limits whose hard bound is above this session's, and can't be raised from here.
@@ -84,7 +85,8 @@ pub fn Runner.run(self, under: Launch, folder: Path) -> Run {
   stop = exec.StopOptions { signal: :kill, read_after: last_words, error_bytes: 0 }
   _ = running.add(0, @start(under, folder), timeout: @deadline, stop: stop)
 
-  var output = Tail {}, errors = Tail {}, status = exec.ExitStatus.canceled
+  sought = system.raw_name_bytes(@sought)
+  var output = Tail { sought }, errors = Tail { sought }, status = exec.ExitStatus.canceled
   while not running.is_empty() and not tasks.is_canceled() {
     running.wait()
     while running.next() is some(event) {
@@ -171,6 +173,8 @@ fn adopted() -> List<Int> {
 // The end of a stream that may be endless.
 type Tail {
   bytes: List<u8> = [],
+  sought: List<u8> = [],
+  has_had_sought: Bool = false,
   total_bytes: Int = 0,
   last_written: Duration = 0s,  // since the trial began
 }
@@ -179,6 +183,7 @@ fn Tail.add(edit self, chunk: [u8], written: Duration = 0s) {
   @total_bytes += chunk.size
   if not chunk.is_empty() { @last_written = written }
   @bytes.extend(chunk)
+  if @bytes.last_items(chunk.size + @sought.size).contains(@sought) { @has_had_sought = true }
   if @bytes.size > 4 * kept_bytes { @bytes.remove_range(0, @bytes.size - 3 * kept_bytes) }
 }
 
@@ -191,10 +196,15 @@ fn Tail.was_cut_off(self, ending: Ending, lasted: Duration) -> Bool {
 }
 
 // Leaves out a line whose start was lost, or whose end a kill may have cut off, unless it's the
-// only one. Such a line would read differently in each run.
+// only one. Such a line would read differently in each run. If the sought text was lost, it comes
+// first, as a line of its own.
 fn Tail.text(self, was_cut_off: Bool) -> Text {
   var kept = @last_lines(kept_bytes)
   if was_cut_off and kept.find_last('\n') is some(at) { kept = kept[..at + 1] }
+  if @has_had_sought and not kept.contains(@sought) {
+    return system.decode_file_name(concat([@sought, "\n", kept]))
+  }
+
   system.decode_file_name(kept)
 }
 
