@@ -77,3 +77,10 @@ for word in plain --token=swordfish; do
   expect_text err deploy.secrets
   expect_text deploy.secrets only-copy
 done
+
+# A limit on the size of files doesn't reach the log that the script's output goes to.
+(ulimit -Sf 10; record job)
+expect_exit 0 narrow -- sh -c 'echo checking; [ "$(ulimit -f)" != 10 ] || exit 4'
+seq 9000 > log
+expect_exit 4 sh -c './reproduce.sh >> log'
+expect_text log checking
