@@ -78,6 +78,16 @@ for word in plain --token=swordfish; do
   expect_text deploy.secrets only-copy
 done
 
+# The command's streams are of the same kinds as in a trial, and a helper such as tee gets to finish.
+expect_exit 0 narrow -- sh -c '[ -n "$BROKEN" ] || exit 0
+  stat -Lc %F /proc/$$/fd/0 /proc/$$/fd/1 /proc/$$/fd/2 | cat > "$0"
+  [ ! -e "$0.trial" ] || (sleep 0.05; echo last words >&2) &
+  exit 4' "$here/kinds"
+mv kinds kinds.trial
+expect_exit 4 ./reproduce.sh
+cmp kinds kinds.trial || fail "the script gave the command other streams: $(cat kinds)"
+expect_text err 'last words'
+
 # A limit on the size of files doesn't reach the log that the script's output goes to.
 (ulimit -Sf 10; record job)
 expect_exit 0 narrow -- sh -c 'echo checking; [ "$(ulimit -f)" != 10 ] || exit 4'
