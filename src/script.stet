@@ -174,9 +174,24 @@ fn Outline.text(self) -> Text {
       umask {@without_variables.umask.to_radix(8, 4)}
       exec {start}
     }
-    start < /dev/null &
+
+    # As in a trial, the command writes to pipes, and not to a terminal or a file.
+    exec 3> >(cat)
+    output_relay=$!
+    exec 4> >(cat >&2 3>&-)
+    error_relay=$!
+    start < /dev/null >&3 2>&4 &
     leader=$!
-    wait "$leader"
+    exec 3>&- 4>&-
+    status=0
+    wait "$leader" || status=$?
+
+    # A straggler may hold the pipes open, so the wait for the last of the output is limited.
+    for _ in \{1..100}; do
+      kill -0 "$output_relay" 2> /dev/null || kill -0 "$error_relay" 2> /dev/null || break
+      sleep 0.02
+    done
+    exit "$status"
 
     """
 }
