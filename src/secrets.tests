@@ -62,3 +62,10 @@ test "a secret that lies across two copies of itself is hidden there too" {
   secret = "Zq7x, (Zq7x"
   expect secrets_of([("TOKEN", secret)]).mask("no {secret}, ({secret})").text() == "no <secret>)"
 }
+
+test "a password is hidden if it's quoted, or is the word after its option" {
+  under = Launch { variables: Map.of_pairs([("OPTS", `-Ddb.password="correct horse" -Xmx1g`)]) }
+  secrets = Secrets([under], [], command: ["login", "--password", "hunter 22", "--token", "--fast"])
+  expect secrets.mask("correct horse, hunter 22, --fast").text() == "<secret>, <secret>, --fast"
+  expect not secrets.mask(under.variables["OPTS"]).text().contains("horse")
+}
