@@ -69,3 +69,11 @@ test "a password is hidden if it's quoted, or is the word after its option" {
   expect secrets.mask("correct horse, hunter 22, --fast").text() == "<secret>, <secret>, --fast"
   expect not secrets.mask(under.variables["OPTS"]).text().contains("horse")
 }
+
+test "however an option is given a secret, just that secret is known" {
+  (quote, secret) = each(("", "Zq7x"), ("'", "Zq7x"), ("'", "Zq7x Wy,8;z"), ("\"", "Zq7x's &Wy"))
+  option = each("--password", "-Dapi.key") + each("=", " ")
+  line = "login --user 'anna' {option}{quote}{secret}{quote} --host 'mars'"
+  secrets = each(secrets_of([("OPTS", copy line)]), Secrets([], [], ["sh", "-c", copy line]))
+  expect secrets.mask("anna: {secret} on mars").text() == "anna: <secret> on mars"
+}
