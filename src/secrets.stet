@@ -54,8 +54,9 @@ pub fn Secrets.new(launches: [Launch], named: [Text], command: [Text] = []) -> S
   claim every each in launches { result.knows_all(each, named) }
 
   var secrets = Secrets { names: Set(), texts: Set() }
-  for word in command {
-    secrets.look_for(labeled_in(word).map(found => found.secret))
+  for at, word in command {
+    secrets.look_for(passed_in(word))
+    if at > 0 and takes_secret(command[at - 1], word) { secrets.look_for(searched_parts(word)) }
   }
 
   for at, each in launches {
@@ -83,7 +84,7 @@ fn Secrets.add_launch(edit self, under: Launch, named: [Text]) {
       @look_for(searched_parts(value))
     }
 
-    @look_for(labeled_in(value).map(found => found.secret))
+    @look_for(passed_in(value))
   }
 }
 
@@ -140,7 +141,40 @@ fn labeled_in(text: Str) -> List<Labeled> {
     }
   }
 
+  // A quoted value may have separators in it, and is printed without its marks.
+  for quote in ["'", "\""] {
+    parts = text.split_text("={quote}").list()
+    for at in 1..parts.size {
+      if parts[at - 1].split_in(separators).last() is some(name) and has_secret_name(name) {
+        found.push(Labeled { label: "{name}={quote}", secret: parts[at].cut_text(quote).0 })
+      }
+    }
+  }
+
   found
+}
+
+// Finds the secrets in a value or a word of the command, where `--token SECRET` counts too. In
+// output, that's likelier to be "--token is required".
+fn passed_in(text: Str) -> List<Text> {
+  words = text.split(' ').list()
+  var joined = ""
+  for at, word in words {
+    if at > 0 {
+      joined.add(if takes_secret(words[at - 1], word) { "=" } else { " " })
+    }
+
+    joined.add(word)
+  }
+
+  (labeled_in(text) + labeled_in(joined)).map(found => found.secret)
+}
+
+fn takes_secret(option: Str, next: Str) -> Bool {
+  option.starts_with("-")
+    and not option.has('=')
+    and has_secret_name(option)
+    and not next.starts_with("-")
 }
 
 pub fn Secrets.mask_variable(self, name: Str, value: Str) -> Masked {
