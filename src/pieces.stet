@@ -166,6 +166,7 @@ fn span_ends(line: Str, at: Size) -> List<Size> {
 
 fn Splitter.slots_in(self, line: Str) -> List<(Slot, Span)> {
   claim every (slot, span) in result { could_be_name(line, span.at, span.at + slot.size) }
+  claim every (slot, _) in result { slot.label.size <= 64 }
 
   var found = List<(Slot, Span)>(), label: Str = "", breaks = 0, counted = 0
   for spans in spans_in(line).chunks_by(span => span.at) {
