@@ -28,6 +28,9 @@ data Span { at: Size, text: Str, is_in_temporary_path: Bool }
 // What stood in a slot, in each repeat that had anything there.
 type Filling { names: Map<Size, Set<Text>> = Map(), looks_random: Bool = false }
 
+// Each slot has a copy of its label, so only the start of a long one is kept.
+const max_label_bytes = 64
+
 // A name with more symbols than this is only found if nothing is joined to it.
 const max_name_symbols = 6
 
@@ -178,7 +181,7 @@ fn Splitter.slots_in(self, line: Str) -> List<(Slot, Span)> {
     }
 
     if @labels.has(first.text) {
-      label = first.text
+      label = first.text.first_bytes(max_label_bytes)
       breaks = 0
     }
   }
