@@ -8,7 +8,7 @@ const token = Setting.variable("TOKEN")
 const works = Run { ending: :exited(0) }
 
 // Reports on a command, given what it does under each mixture of three differences.
-fn report_on(command: fn([Setting]) -> Run) -> Text {
+fn report_on(command: fn([Setting]) -> Run, repeats: Int = 2) -> Text {
   working = Launch { variables: Map.of_pairs([("TOKEN", "hunter22")]) }
   failing = Launch {
     variables: Map.of_pairs([("TOKEN", "swordfish")]),
@@ -16,7 +16,7 @@ fn report_on(command: fn([Setting]) -> Run) -> Text {
     ignored: Set.of([13]),
   }
 
-  plan = Plan { differences: launch.differences(working, failing), repeats: 2 }
+  plan = Plan { differences: launch.differences(working, failing), repeats }
   both = Captures { working, failing, secrets: Secrets([working, failing], []) }
   finding(both.summary(plan, search.investigate(plan, command)))
 }
@@ -150,4 +150,23 @@ test "a value is hidden altogether if the hidden part of its name marks it as se
 test "a secret in a variable's name is hidden" {
   expect report_with("acme", :explained).contains("variable dir_<secret>\n")
   expect report_with("acme", :flaky_between).contains("the failing one's TOKEN, dir_<secret>.\n")
+}
+
+test "flaky runs that end alike are shown with their errors, on either stream" {
+  is_on_output = each(true, false)
+  footer = each("", "make: Error 1\n")
+  var runs = 0
+  text = report_on(mixture => {
+    if mixture.is_empty() { return works }
+    runs += 1
+    line = if runs == 1 { "no space\n" } else { "no memory\n" }
+    if is_on_output {
+      Run { ending: :exited(2), output: line, errors: footer }
+    } else {
+      Run { ending: :exited(2), errors: line + footer }
+    }
+  }, repeats: 3)
+
+  expect text.contains("1 of 3:\n  exit code 2\n  | no space\n")
+  expect text.contains("2 of 3:\n  exit code 2\n  | no memory\n")
 }
