@@ -126,7 +126,7 @@ pub fn Captures.summary(self, plan: Plan, finding: Finding) -> Summary {
 
   match finding {
     :explained(found) => :explained(@answer(plan, found))
-    :flaky(mixture, runs) => :flaky(@mixture(plan, mixture), runs.map(run => @quote_run(run)))
+    :flaky(mixture, runs) => :flaky(@mixture(plan, mixture), @quote_flaky(runs))
     :working_launch_fails(run) => :working_launch_fails(@quote_run(run))
     :failing_launch_works => :failing_launch_works(plan.repeats)
     :sought_text_missing(run) => :sought_text_missing(@quote_run(run))
@@ -160,6 +160,16 @@ fn Captures.verdict(self, result: Result) -> Verdict {
 fn Captures.quote_run(self, run: Run) -> Quote {
   text = if run.errors.is_blank() { run.output } else { run.errors }
   @quote(run.ending, text.lines().map(line => "{line}"))
+}
+
+// Runs that end alike may differ only on standard output, so that's quoted too.
+fn Captures.quote_flaky(self, runs: [Run]) -> List<Quote> {
+  claim every quote in result { quote.hides(@secrets) }
+
+  if runs.any(run => run.ending != runs[0].ending) { return runs.map(run => @quote_run(run)) }
+  runs.map(run => {
+    @quote(run.ending, (run.output.lines() + run.errors.lines()).map(line => "{line}"))
+  })
 }
 
 fn Captures.quote(self, ending: Ending, lines: [Text]) -> Quote {
