@@ -36,6 +36,10 @@ pub fn with_workspace<T: Owned, E>(
 }
 
 fn check_sample(sample: Path, scratch: Path) {
+  if io.stat(sample) is some(stat) and stat.kind is not :folder {
+    fail io.error(sample, :not_folder)
+  }
+
   if io.is_within(scratch, sample) {
     fail error.other("{scratch} is inside the sample, so name another folder with --scratch")
   }

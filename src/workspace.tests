@@ -23,3 +23,7 @@ test "a link may lead anywhere but back into the original" {
   file_details.make_symlink("/work/sample/data", "/tmp/copy/data/absolute")
   expect check_links("/tmp/copy", "/work/sample") fails error.Error { .. }
 }
+
+test "a sample has to be a folder" {
+  expect check_sample("/work/sample2/rows.csv", "/tmp") fails io.Error { reason: :not_folder, .. }
+}
