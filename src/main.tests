@@ -72,3 +72,57 @@ test "narrow runs nothing if it has nothing to try, or is asked for the impossib
     }
   })
 }
+
+// Returns what diff says of a launch that has these variables, against one that has none.
+fn diff_of(variables: [Text], options: Str = "") -> CommandResult {
+  job = variables.map(variable => "{variable}\0").join("") + rows
+  files: [(Str, [u8])] = [("shell", rows), ("job", job)]
+  var result = CommandResult {}
+  scenarios.run(main, autostart: false, files: files, () => {
+    result = run_command("diff shell job {options}")
+  })
+
+  result
+}
+
+fn failing_values(result: CommandResult) -> List<Text> {
+  result.stdout.lines().filter_map(line => "{try line.strip_prefix("    failing:  ")}")
+}
+
+test "diff hides a secret in JSON, a header, a URL's user name or an option" with scenarios {
+  result = diff_of([
+    `DB={"user":"ann","password":"hunter22"}`,
+    `FETCH=-H "Authorization: Bearer [REDACTED]" -s`,
+    "HEADER=X-Api-Key: k-7781-zz",
+    "KUBE=--from-literal=password=swordfish",
+    "OPTS=--password=ab,cd;ef&gh?ij --fast",
+    "REPO=https://ghp_w4x5y6z7@git.example/x.git",
+  ])
+
+  expect failing_values(result) == [
+    `'{"user":"ann","password":"<secret>"}'`,
+    `'-H "Authorization: Bearer <secret>" -s'`,
+    "'X-Api-Key: <secret>'",
+    "'--from-literal=password=<secret>'",
+    "'--password=<secret> --fast'",
+    "'https://<secret>@git.example/x.git'",
+  ]
+}
+
+test "diff shows what only looks like one of those" with scenarios {
+  result = diff_of([
+    `DB={"author":"anne","keymap":"dvorak"}`,
+    "HEADER=Accept: text/plain",
+    "NPM=https://registry.example/@scope/pkg",
+    "REPO=ssh://deploy@git.example/x.git",
+    "URL=https://db.example/q?token=[REDACTED]&page=2",
+  ])
+
+  expect failing_values(result) == [
+    `'{"author":"anne","keymap":"dvorak"}'`,
+    "'Accept: text/plain'",
+    "https://registry.example/@scope/pkg",
+    "ssh://deploy@git.example/x.git",
+    "'https://db.example/q?token=<secret>&page=2'",
+  ]
+}
