@@ -77,3 +77,99 @@ test "however an option is given a secret, just that secret is known" {
   secrets = each(secrets_of([("OPTS", copy line)]), Secrets([], [], ["sh", "-c", copy line]))
   expect secrets.mask("anna: {secret} on mars").text() == "anna: <secret> on mars"
 }
+
+// The forms of README.md that show a secret to be one, each with the symbols that can't end it.
+table Form    | before: Str                | after: Str     | symbols: Str {
+  json        | `{"id":"a","NAME":"`       | `","b":"c"}`   | `x "\',:}`
+  spaced_json | "\{ \"NAME\" :\t \""       | `" }`          | `x "\',:}`
+  header      | "Accept: all\r\nNAME: "    | "\r\nHost: a"  | "x ,;:=&/"
+  bearer      | "-H 'NAME: Bearer "        | "' -s"         | "x ,;:=&/"
+  basic       | `--header="NAME: Basic `   | `" -s`         | "x ,;:=&/"
+  joined      | "-HNAME: Bearer "          | ""             | "x ,;:=&/"
+  printed     | `b'Host: a\nNAME: Bearer ` | "'"            | "x ,;:=&/"
+  user        | "clone https://"           | "@git.example" | "x_-.%=+"
+  bare_user   | "git+HTTP://"              | ":@a/b"        | "x_-.%=+"
+  password    | "redis://ann:"             | "@db/0"        | "x:@%=+"
+  option      | "run --NAME="              | " --fast"      | "x,;&?='-"
+  nested      | "OPTS=--set=NAME="         | "\t--fast"     | "x,;&?='-"
+  query       | "--url=http://a/b?NAME="   | "&page=2"      | "x_-.%=+"
+}
+
+type Picks = List<u8> where it.size <= 8
+
+fn Form.secret(self, picks: Picks) -> Text {
+  "Zq{picks.map(pick => "{Char(@symbols[pick % @symbols.size])}").join("")}7W"
+}
+
+fn Form.holding(self, name: Str, secret: Str) -> Text {
+  is_json = self is :json | :spaced_json
+  spelled = if is_json { secret.replace(`\`, `\\`).replace(`"`, `\"`) } else { "{secret}" }
+  @before.replace("NAME", name) + spelled + @after
+}
+
+fn secrets_given(text: Str) -> List<Secrets> {
+  [secrets_of([("OPTS", "{text}")]), Secrets([], [], command: ["run", "{text}"])]
+}
+
+test "in each form, just the secret is hidden, there and where it's repeated" (picks: Picks) {
+  for form in Form.all {
+    for name in ["password", "X-Api-Key", "auth"] {
+      secret = form.secret(picks)
+      line = form.holding(name, secret)
+      for secrets in secrets_given(line) {
+        expect secrets.mask(line).text() == form.holding(name, "<secret>")
+        expect secrets.mask("no {secret} here").text() == "no <secret> here"
+      }
+    }
+  }
+}
+
+test "in each form, a secret that's too short to look for is still hidden" {
+  form = each(Form.all)
+  line = form.holding("auth", "Zq")
+  for secrets in secrets_given(line) {
+    expect secrets.mask(line).text() == form.holding("auth", "<secret>")
+    expect secrets.mask("Zq").is_whole()
+  }
+}
+
+test "in output, each form is known, but for a header with no scheme" (picks: Picks) {
+  for form in Form.all {
+    line = form.holding("auth", form.secret(picks))
+    expected = if form is :header { copy line } else { form.holding("auth", "<secret>") }
+    expect secrets_of([]).mask(line).text() == expected
+  }
+}
+
+test "no form hides the value of an ordinary name" (picks: Picks) {
+  for form in Form.all.filter(form => form.before.contains("NAME")) {
+    for name in ["author", "X-Monkey"] {
+      line = form.holding(name, form.secret(picks))
+      expect secrets_given(line).all(secrets => secrets.mask(line).is_whole())
+    }
+  }
+}
+
+test "an @ that's past the host doesn't make a user name" {
+  line = each("https://host/a@b", "https://host?a@b", "http://host#a@b", "'http://host','a@b'")
+  expect secrets_given(line).all(secrets => secrets.mask(line).is_whole())
+}
+
+test "a secret is known without the punctuation that a shell would take off" {
+  line = each(
+    "login --password=Zq,7W; make",
+    `login "--password=Zq,7W"`,
+    "id=$(login --password=Zq,7W)",
+    "login --set=key='Zq,7W'",
+    `sh -c "curl -H \"Cookie: Zq,7W\""`,
+    "Cookie:  Zq,7W \n",
+  )
+
+  expect secrets_given(line).all(secrets => secrets.mask("no Zq,7W").text() == "no <secret>")
+}
+
+test "each line of a key in JSON is known" {
+  for secrets in secrets_given(`{"private_key": "first\/line\nsecond\n"}`) {
+    expect secrets.mask("first/line, second").text() == "<secret>, <secret>"
+  }
+}
