@@ -173,3 +173,9 @@ test "each line of a key in JSON is known" {
     expect secrets.mask("first/line, second").text() == "<secret>, <secret>"
   }
 }
+
+test "an = inside a secret doesn't hide what follows the secret" {
+  secrets = secrets_of([])
+  expect secrets.mask("--password=Zq='7W --fast").text() == "--password=<secret> --fast"
+  expect secrets.mask(`{"token":"YQ==","a":"b"}`).text() == `{"token":"<secret>","a":"b"}`
+}
