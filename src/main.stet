@@ -23,22 +23,27 @@ type Command =
 type Words = List<Text> where it.size > 0
 
 data Diff {
-  secret: List<Text>,  // also hide this variable's value
+  secret: List<Text>,              // also hide this variable's value
+  secret_text: List<cli.AnyText>,  // also hide this text
 }
 
 data Narrow {
-  sample: cli.File,          // each trial runs in a fresh copy of this folder
-  script: cli.File?,         // write the reproduction here, and not to reproduce.sh
-  deadline: Duration = 60s,  // how long one trial may take
-  repeats: Repeats = 5,      // how often to run each trial that the answer rests on
-  sought: Text?,             // know the failure by this text, and ignore its other output
-  hold: List<Text>,          // keep this difference as it is in the working launch
-  secret: List<Text>,        // also hide this variable's value
-  scratch: cli.File?,        // make the copies here, and not in /tmp
+  sample: cli.File,                // each trial runs in a fresh copy of this folder
+  script: cli.File?,               // write the reproduction here, and not to reproduce.sh
+  deadline: Duration = 60s,        // how long one trial may take
+  repeats: Repeats = 5,            // how often to run each trial that the answer rests on
+  sought: Text?,                   // know the failure by this text, and ignore its other output
+  hold: List<Text>,                // keep this difference as it is in the working launch
+  secret: List<Text>,              // also hide this variable's value
+  secret_text: List<cli.AnyText>,  // also hide this text
+  scratch: cli.File?,              // make the copies here, and not in /tmp
 } where deadline > 0s, "--deadline has to be above zero"
 
 Command is cli.Cli
-Diff is cli.Cli { secret as "--secret NAME" }
+
+Diff is cli.Cli {
+  secret as "--secret NAME", secret_text as "--secret-text TEXT"
+}
 
 Narrow is cli.Cli {
   sample as "--sample FOLDER",
@@ -46,6 +51,7 @@ Narrow is cli.Cli {
   sought as "--match TEXT",
   hold as "--hold NAME",
   secret as "--secret NAME",
+  secret_text as "--secret-text TEXT",
   scratch as "--scratch FOLDER"
 }
 
@@ -61,21 +67,34 @@ fn load(file: Path) -> Launch {
   capture.parse(contents) catch e { fail error.other("{file}: {e}") }
 }
 
-spec fn knows_secrets(both: Captures, named: [Text]) -> Bool {
-  both.secrets.knows_all(both.working, named) and both.secrets.knows_all(both.failing, named)
+spec fn knows_secrets(both: Captures, named: [Text], texts: [cli.AnyText]) -> Bool {
+  both.secrets.knows_all(both.working, named)
+    and both.secrets.knows_all(both.failing, named)
+    and every secret in texts { both.secrets.looks_for(secret.text()) }
 }
 
 fn load_both(
   working_file: Path,
   failing_file: Path,
   secret_names: [Text],
+  secret_texts: [cli.AnyText],
   command: [Text] = [],
 ) -> Captures {
-  claim if succeeds { knows_secrets(result, secret_names) }
+  claim if succeeds { knows_secrets(result, secret_names, secret_texts) }
+
+  // No text that the user gave is too short to be looked for.
+  claim if succeeds {
+    every secret in secret_texts { result.secrets.texts.has(secret.text().trim()) }
+  }
+
+  told = secret_texts.map(secret => secret.text())
+  if told.any(text => text.trim().size < secrets.min_search_bytes) {
+    fail error.other("--secret-text needs four bytes or more, once it's trimmed")
+  }
 
   working = load(working_file)
   failing = load(failing_file)
-  Captures { working, failing, secrets: Secrets([working, failing], secret_names, command) }
+  Captures { working, failing, secrets: Secrets([working, failing], secret_names, command, told) }
 }
 
 fn job_of(both: Captures, command: [Text], options: Narrow) -> Job {
@@ -237,17 +256,17 @@ fn interruptibly<E>(work: fn() -> u8 fails E) -> u8 {
 }
 
 fn run(command: Command) -> u8 {
-  claim before narrow(both, _, options) { knows_secrets(both, options.secret) }
+  claim before narrow(both, _, options) { knows_secrets(both, options.secret, options.secret_text) }
 
   match command {
     :diff(working, failing, options) => {
-      both = load_both(working.path(), failing.path(), options.secret)
+      both = load_both(working.path(), failing.path(), options.secret, options.secret_text)
       settings = launch.differences(both.working, both.failing)
       io.write_stdout(report.differences(settings.map(setting => both.difference(setting))))
       0
     }
     :narrow(working, failing, words, options) => {
-      both = load_both(working.path(), failing.path(), options.secret, words)
+      both = load_both(working.path(), failing.path(), options.secret, options.secret_text, words)
       interruptibly(() => narrow(both, words, options))
     }
   }

@@ -126,3 +126,22 @@ test "diff shows what only looks like one of those" with scenarios {
     "'https://db.example/q?token=<secret>&page=2'",
   ]
 }
+
+test "each text of --secret-text is hidden, trimmed and a line at a time" with scenarios {
+  result = diff_of(
+    ["A=-u ann:hunter22", "B=-x9-y", "C=second"],
+    "--secret-text ' hunter22 ' --secret-text -x9- --secret-text='first\nsecond'",
+  )
+
+  expect failing_values(result) == ["'-u ann:<secret>'", "'<secret>y'", "'<secret>'"]
+}
+
+test "a --secret-text that's too short to look for is refused, and isn't shown" with scenarios {
+  option = "--secret-text hunter22 --secret-text " + each("Zq7", "'  Zq7 '", "-Zq", "''")
+  command = each("diff shell job {option}", "narrow shell job --sample . {option} -- make")
+  with_captures(() => {
+    result = run_command(command)
+    expect result.exit_code == 2 and result.stdout == ""
+    expect result.stderr.contains("--secret-text") and not result.stderr.contains("Zq")
+  })
+}

@@ -5,7 +5,7 @@ import ./launch { Launch }
 pub const placeholder = "<secret>"
 
 // A shorter secret isn't looked for in other text, where a value such as 1 would match everywhere.
-const min_search_bytes = 4
+pub const min_search_bytes = 4
 
 // These mark a name wherever they appear in it.
 const secret_stems = ["TOKEN", "SECRET", "PASSW", "PASSPHRASE", "CREDENTIAL", "COOKIE", "APIKEY"]
@@ -43,9 +43,14 @@ pub fn Masked.text(self) -> Text {
 // Says whether nothing had to be hidden.
 pub fn Masked.is_whole(self) -> Bool { @parts.size == 1 }
 
+// Says whether a secret is looked for in every text, and so is each of its lines.
+pub spec fn Secrets.looks_for(self, secret: Text) -> Bool {
+  every text in searched_parts(secret) { text.size < 4 or @texts.has(text) }
+}
+
 // Says whether a variable's value is hidden under its own name, and looked for everywhere else.
 pub spec fn Secrets.knows(self, name: Text, value: Text) -> Bool {
-  @names.has(name) and every text in searched_parts(value) { text.size < 4 or @texts.has(text) }
+  @names.has(name) and @looks_for(value)
 }
 
 pub spec fn Secrets.knows_all(self, under: Launch, named: [Text]) -> Bool {
@@ -54,11 +59,19 @@ pub spec fn Secrets.knows_all(self, under: Launch, named: [Text]) -> Bool {
   }
 }
 
-// `named` are variables that the user has declared secret, whatever they look like.
-pub fn Secrets.new(launches: [Launch], named: [Text], command: [Text] = []) -> Secrets {
+// `named` are variables that the user has declared secret, whatever they look like, and `told` are
+// texts.
+pub fn Secrets.new(
+  launches: [Launch],
+  named: [Text],
+  command: [Text] = [],
+  told: [Text] = [],
+) -> Secrets {
   claim every each in launches { result.knows_all(each, named) }
+  claim every text in told { result.looks_for(text) }
 
   var secrets = Secrets { names: Set(), texts: Set() }
+  for text in told { secrets.look_for(searched_parts(text)) }
   for at, word in command {
     secrets.learn_from(word)
     if at > 0 and takes_secret(command[at - 1], word) { secrets.look_for(searched_parts(word)) }

@@ -32,3 +32,29 @@ expect_text out '| > Authorization: Basic <secret>'
 expect_text out '| {"token": "<secret>", "error": "no quota"}'
 expect_text out '| auth: permission denied'
 expect_no_text out reproduce.sh.secrets
+
+echo '[ -z "$QUOTA" ] || { echo "no quota for $2" >&2; exit 1; }' > sample/run
+expect_exit 0 narrow --secret-text hunter22 -- sh run -u ann:hunter22
+expect_text out '| no quota for ann:<secret>'
+expect_hidden hunter22
+expect_exit 1 ./reproduce.sh
+expect_text err 'no quota for ann:hunter22'
+
+# Hiding changes neither what a trial is given nor what's blamed, even if it makes two errors read
+# alike.
+record job QUOTA=0 DISK=full-disk
+cat > sample/run <<'RUN'
+echo "$1 $QUOTA $DISK" >> "$2"
+[ -z "$QUOTA" ] || { echo "error: ${DISK:+over-}limit" >&2; exit 1; }
+RUN
+expect_exit 0 narrow -- sh run hunter22 "$PWD/given"
+expect_blamed 'variable DISK,variable QUOTA'
+mv given given-unhidden
+expect_exit 0 narrow --secret QUOTA --secret-text hunter22 --secret-text full-disk \
+  --secret-text over-limit --secret-text limit -- sh run hunter22 "$PWD/given"
+expect_blamed 'variable DISK,variable QUOTA'
+for secret in hunter22 full-disk over-limit; do expect_hidden $secret; done
+cmp given given-unhidden
+rm given
+expect_exit 1 ./reproduce.sh
+expect_text given 'hunter22 0 full-disk'
