@@ -145,3 +145,19 @@ test "a --secret-text that's too short to look for is refused, and isn't shown" 
     expect result.stderr.contains("--secret-text") and not result.stderr.contains("Zq")
   })
 }
+
+test "a --secret that neither capture has is refused" with scenarios {
+  option = "--secret PIN --secret " + each("LICENSE", "pin")
+  command = each("diff shell job {option}", "narrow shell job --sample . {option} -- make")
+  with_captures(() => {
+    name = option.cut_last(' ').1 else ""
+    expect run_command(command) == CommandResult {
+      exit_code: 2,
+      stderr: "why-it-fails: --secret: neither capture has a variable named {name}\n",
+    }
+  })
+}
+
+test "--secret may name a variable that only the failing launch has" with scenarios {
+  expect failing_values(diff_of(["LICENCE=ZZ-9911-XX"], "--secret LICENCE")) == ["'<secret>'"]
+}
