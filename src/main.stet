@@ -82,9 +82,10 @@ fn load_both(
 ) -> Captures {
   claim if succeeds { knows_secrets(result, secret_names, secret_texts) }
 
-  // No text that the user gave is too short to be looked for.
+  // Nothing that the user asked to hide is passed over.
   claim if succeeds {
-    every secret in secret_texts { result.secrets.texts.has(secret.text().trim()) }
+    (every name in secret_names { result.secrets.names.has(name) })
+      and every secret in secret_texts { result.secrets.texts.has(secret.text().trim()) }
   }
 
   told = secret_texts.map(secret => secret.text())
