@@ -95,6 +95,12 @@ fn load_both(
 
   working = load(working_file)
   failing = load(failing_file)
+  for name in secret_names {
+    if not working.variables.has(name) and not failing.variables.has(name) {
+      fail error.other("--secret: neither capture has a variable named {name}")
+    }
+  }
+
   Captures { working, failing, secrets: Secrets([working, failing], secret_names, command, told) }
 }
 
