@@ -94,3 +94,12 @@ expect_exit 0 narrow -- sh -c 'echo checking; [ "$(ulimit -f)" != 10 ] || exit 4
 seq 9000 > log
 expect_exit 4 sh -c './reproduce.sh >> log'
 expect_text log checking
+
+# The script makes its copy where the trials did, from wherever it's run.
+record job BROKEN=1
+mkdir disk
+in_scratch='[ -z "$BROKEN" ] && exit
+  case $(pwd -P) in "$0"/*) echo no quota; exit 4 ;; *) echo elsewhere; exit 5 ;; esac'
+expect_exit 0 narrow --scratch disk -- sh -c "$in_scratch" "$(pwd -P)/disk"
+expect_text out '| no quota'
+(cd scripts; expect_exit 4 ../reproduce.sh)
