@@ -204,6 +204,7 @@ fn narrow(both: Captures, command: [Text], options: Narrow) -> u8 {
       blamed: found.blame.settings,
       command,
       sample: io.real_path(options.sample.path()),
+      scratch: if options.scratch is none { none } else { io.real_path(scratch) },
       ending: found.original.run.ending,
       deadline: options.deadline,
     }

@@ -13,7 +13,13 @@ const header = "#!/bin/bash\n# Written by why-it-fails.\n"
 
 // Says whether this program wrote a file, as a script or as a script's secrets.
 pub fn is_own(contents: [u8]) -> Bool {
-  starts: List<Text> = [header, "secret_sample=", "export secret_variable_", "secret_word_"]
+  starts: List<Text> = [
+    header,
+    "secret_sample=",
+    "secret_scratch=",
+    "export secret_variable_",
+    "secret_word_",
+  ]
   starts.any(start => contents.starts_with(start))
 }
 
@@ -21,7 +27,8 @@ pub data Reproduction {
   under: Launch,
   blamed: List<Setting>,
   command: List<Text>,
-  sample: Text,  // an absolute path
+  sample: Text,           // an absolute path
+  scratch: Text? = none,  // the same, if the user chose where the copies are made
   ending: Ending,
   deadline: Duration,
 }
@@ -36,11 +43,13 @@ data Outline {
   blamed: List<Name>,
   command: List<Text?>,
   sample: Text?,
+  scratch: Scratch,
   ending: Ending,
   deadline: Duration,
 }
 
 type Assignment = plain(Text) | hidden | folder
+type Scratch = tmp | plain(Text) | hidden
 
 pub fn Reproduction.script(self, secrets: Secrets) -> Script {
   claim result.text == @outline(secrets).text()
@@ -65,6 +74,14 @@ spec fn Assignment.is_safe_copy(self, name: Text, value: Text, secrets: Secrets)
   }
 }
 
+spec fn Scratch.is_safe_copy(self, chosen: Text?, secrets: Secrets) -> Bool {
+  match self {
+    :tmp => chosen is none
+    :plain(path) => chosen == path and secrets.is_clear(path)
+    :hidden => chosen is not none
+  }
+}
+
 fn Reproduction.outline(self, secrets: Secrets) -> Outline {
   // It has the launch's settings and no others, and the blamed differences and no others.
   claim result.without_variables.variables.is_empty()
@@ -85,6 +102,7 @@ fn Reproduction.outline(self, secrets: Secrets) -> Outline {
     }
 
   claim is_safe_copy(result.sample, @sample, secrets)
+  claim result.scratch.is_safe_copy(@scratch, secrets)
   claim result.ending == @ending and result.deadline == @deadline
 
   Outline {
@@ -93,6 +111,7 @@ fn Reproduction.outline(self, secrets: Secrets) -> Outline {
     blamed: @blamed.map(setting => summary.name_of(setting, secrets)),
     command: launcher.operands(@command).map(word => unless_secret(word, secrets)),
     sample: unless_secret(@sample, secrets),
+    scratch: scratch_of(@scratch, secrets),
     ending: @ending,
     deadline: @deadline,
   }
@@ -104,6 +123,11 @@ fn assignment(name: Str, value: Str, secrets: Secrets) -> Assignment {
   :plain(unless_secret("{name}={value}", secrets) else return :hidden)
 }
 
+fn scratch_of(chosen: Text?, secrets: Secrets) -> Scratch {
+  path = chosen else return :tmp
+  :plain(unless_secret(path, secrets) else return :hidden)
+}
+
 fn unless_secret(word: Str, secrets: Secrets) -> Text? {
   if secrets.mask(word).is_whole() { word } else { none }
 }
@@ -112,6 +136,10 @@ fn unless_secret(word: Str, secrets: Secrets) -> Text? {
 fn Reproduction.left_out_of(self, outline: Outline) -> Text {
   var text = ""
   if outline.sample is none { text.add("secret_sample={shlex.quote(@sample)}\n") }
+  if outline.scratch is :hidden and @scratch is some(path) {
+    text.add("secret_scratch={shlex.quote(path)}\n")
+  }
+
   for at, name in @under.names() {
     if outline.assignments[at] is :hidden {
       text.add("export secret_variable_{at}={shlex.quote("{name}={@under.variables[name]}")}\n")
@@ -126,7 +154,8 @@ fn Reproduction.left_out_of(self, outline: Outline) -> Text {
 }
 
 fn Outline.text(self) -> Text {
-  has_secrets = @sample is none or @assignments.has(:hidden) or @command.has(none)
+  has_secrets =
+    @sample is none or @scratch is :hidden or @assignments.has(:hidden) or @command.has(none)
   load_secrets = """
     case $0 in /*) . "$0.secrets" ;; *) . "./$0.secrets" ;; esac
 
@@ -152,7 +181,8 @@ fn Outline.text(self) -> Text {
     sample=$\{1:-$sample}
 
     umask 0077
-    scratch=$(mktemp -d /tmp/why-it-fails.XXXXXX)
+    {@scratch.choice()}
+    scratch=$(mktemp -d "$place/why-it-fails.XXXXXX")
     leader=
     clean_up() \{
       [ -z "$leader" ] || kill -KILL -- "-$leader" 2> /dev/null || true
@@ -161,7 +191,8 @@ fn Outline.text(self) -> Text {
     }
     trap clean_up EXIT
     trap 'exit 130' HUP INT TERM
-    copy="$scratch"/{sample_name}
+    mkdir "$scratch/trial"
+    copy="$scratch"/trial/{sample_name}
     cp -a -- "$sample/." "$copy"
     cd "$copy"
 
@@ -193,6 +224,23 @@ fn Outline.text(self) -> Text {
     done
     exit "$status"
 
+    """
+}
+
+// The lines that set `place` to the folder that the copy is made in.
+fn Scratch.choice(self) -> Text {
+  (path, name) = match self {
+    :tmp => return "place=/tmp"
+    :plain(path) => (shlex.quote(path), "$place")
+    :hidden => ("$secret_scratch", "of --scratch")
+  }
+
+  """
+    place={path}
+    if [ ! -d "$place" ]; then
+      echo "The folder {name} isn't here, so the copy goes in /tmp." >&2
+      place=/tmp
+    fi
     """
 }
 

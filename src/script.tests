@@ -2,6 +2,7 @@ fn script_for(
   variables: [(Text, Text)],
   command: [Text],
   sample: Str = "/home/ann/sample",
+  scratch: Text? = none,
 ) -> Script {
   under = Launch { variables: Map.of_pairs(variables) }
   Reproduction {
@@ -9,6 +10,7 @@ fn script_for(
     blamed: [:umask],
     command,
     sample,
+    scratch,
     ending: :exited(1),
     deadline: 90s,
   }.script(Secrets([under], []))
@@ -29,12 +31,12 @@ test "a secret is kept out of the script, wherever it appears" (tail: Text) {
   expect written.secrets.contains(shlex.quote("TOKEN={token}"))
 }
 
-test "the script doesn't depend on a secret, even in a name or the sample's path" (tail: Text) {
+test "the script doesn't depend on a secret, even in a name or a folder's path" (tail: Text) {
   texts = ["Zq7x{tail.trim()}", "swordfish"].map(secret => {
     variables: List<(Text, Text)> = [("TOKEN", copy secret), ("dir_{secret}", "1")]
 
     // This program's name is too short to hold a line of the secret.
-    script_for(variables, ["sh", "{secret}/in"], "/srv/{secret}/sample").text
+    script_for(variables, ["sh", "{secret}/in"], "/srv/{secret}/sample", "/mnt/{secret}/a").text
   })
 
   expect texts[0] == texts[1]
@@ -48,6 +50,7 @@ test "a word that holds just one line of a secret is kept out of the script" {
 test "both files are known as this program's own, whichever secret comes first" {
   written = each(
     script_for([("TOKEN", "acme")], ["make"], "/srv/acme"),
+    script_for([("TOKEN", "acme")], ["make"], scratch: "/mnt/acme"),
     script_for([("TOKEN", "acme")], ["make"]),
     script_for([], ["make", "--token=acme"]),
   )
