@@ -1,0 +1,31 @@
+#!/bin/sh
+set -e
+# A search that finds the differences leaves a script, or else doesn't start.
+. "$(dirname "$0")/helpers.sh"
+here=$PWD
+mkdir sample scratch
+record shell
+record job QUOTA=0 TOKEN=hunter22
+echo 'echo >> "$1"; [ -z "$QUOTA" ] || { echo "no quota" >&2; exit 4; }' > sample/run
+narrow() {
+  "$PROGRAM" narrow "$here/shell" "$here/job" --sample "$here/sample" --scratch "$here/scratch" \
+    --repeats 2 "$@" -- sh run "$here/trials"
+}
+
+expect_refused() {
+  named=$1
+  shift
+  touch out err
+  before=$(ls -AR)
+  expect_exit 2 "$@"
+  expect_text err "$named"
+  [ ! -e trials ] || fail "$*: it ran trials first"
+  [ ! -s out ] || fail "$*: it printed a report"
+  [ "$(ls -AR)" = "$before" ] || fail "$*: it left something behind: $(ls -AR)"
+}
+
+expect_refused nodir narrow --script nodir/x
+
+# Not even root can write in /proc.
+in_proc() { (cd /proc; narrow); }
+expect_refused reproduce.sh in_proc
