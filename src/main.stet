@@ -221,12 +221,17 @@ fn print_report(both: Captures, plan: Plan, finding: Finding) {
   io.write_stdout(report.finding(both.summary(plan, finding)))
 }
 
+type Abandoned {}
+
 // This comes before the search, which may be long.
 fn check_script_file(file: Path) {
-  contents = io.read(file) catch io.Error { reason: :missing, .. } { return }
-  if not script.is_own(contents) {
+  may_replace = script.is_own(io.read(file)) catch io.Error { reason: :missing, .. } { true }
+  if not may_replace {
     fail error.other("{file} isn't a script of this program's, so name another with --script")
   }
+
+  // An update that's abandoned changes nothing, but it can't begin unless a save could.
+  io.update_private(file, _ => fail Abandoned {}) catch Abandoned(_) {}
 }
 
 fn save_script(file: Path, written: Script, secrets: Secrets) {
