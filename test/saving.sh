@@ -29,3 +29,17 @@ expect_refused nodir narrow --script nodir/x
 # Not even root can write in /proc.
 in_proc() { (cd /proc; narrow); }
 expect_refused reproduce.sh in_proc
+
+expect_script() {
+  expect_exit 4 "$1"
+  expect_text err 'no quota'
+}
+
+# Descriptor 4 is a pipe whose reader has gone.
+mkfifo pipe
+exec 3<> pipe 4> pipe 3<&-
+for redirection in '>&4' '>&4 2>&4' '> /dev/full'; do
+  expect_exit 2 eval "narrow --secret QUOTA $redirection"
+  expect_script ./reproduce.sh
+  rm reproduce.sh reproduce.sh.secrets
+done
