@@ -185,6 +185,9 @@ fn narrow(both: Captures, command: [Text], options: Narrow) -> u8 {
 
   claim if succeeds { (result == 0) == (save_script returned _) }
 
+  // Once the differences are found, nothing that fails keeps it from saving the script.
+  claim after Job.investigate(_, _, _) returned :explained(_) { save_script called }
+
   job = job_of(both, command, options)
   plan = job.plan()
   if plan.differences.is_empty() {
