@@ -199,15 +199,20 @@ fn narrow(both: Captures, command: [Text], options: Narrow) -> u8 {
   check_script_file(script_file)
   check_script_file(secrets_file(script_file))
   scratch: Path = options.scratch?.path() else "/tmp"
+  real_sample = io.real_path(options.sample.path())
+  real_scratch: Text? = if options.scratch is none { none } else { io.real_path(scratch) }
   finding = job.investigate(options.sample.path(), scratch)
-  print_report(both, plan, finding)
+
+  // The script is saved even if nobody is left to read the report.
+  var print_failure: io.Error? = none
+  print_report(both, plan, finding) catch e { print_failure = e }
   if finding is :explained(found) {
     reproduction = Reproduction {
       under: launch.mix(job.working, job.failing, found.blame.settings),
       blamed: found.blame.settings,
       command,
-      sample: io.real_path(options.sample.path()),
-      scratch: if options.scratch is none { none } else { io.real_path(scratch) },
+      sample: real_sample,
+      scratch: real_scratch,
       ending: found.original.run.ending,
       deadline: options.deadline,
     }
@@ -215,6 +220,7 @@ fn narrow(both: Captures, command: [Text], options: Narrow) -> u8 {
     save_script(script_file, reproduction.script(both.secrets), both.secrets)
   }
 
+  if print_failure is some(e) { fail e }
   exit_code(finding)
 }
 
@@ -246,6 +252,7 @@ fn save_script(file: Path, written: Script, secrets: Secrets) {
   }
 
   claim before io.remove(path, _) { path == secrets_file(file) }
+  claim before io.write_stdout(_) { io.save_private(file) returned _ }
 
   if written.secrets.is_empty() {
     io.remove(secrets_file(file))

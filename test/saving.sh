@@ -43,3 +43,11 @@ for redirection in '>&4' '>&4 2>&4' '> /dev/full'; do
   expect_script ./reproduce.sh
   rm reproduce.sh reproduce.sh.secrets
 done
+
+# The sample is moved away in the middle of the search.
+cp sample/run plain-run
+{ echo "mv '$here/sample' '$here/moved' 2> /dev/null"; cat plain-run; } > sample/run
+expect_exit 0 narrow
+mv moved sample
+mv plain-run sample/run
+expect_script ./reproduce.sh
