@@ -51,3 +51,8 @@ expect_exit 0 narrow
 mv moved sample
 mv plain-run sample/run
 expect_script ./reproduce.sh
+
+mkdir elsewhere
+ln -s elsewhere/script link
+expect_exit 0 narrow --secret QUOTA --script link
+expect_script ./link
