@@ -245,7 +245,7 @@ fn check_script_file(file: Path) {
 
 fn save_script(file: Path, written: Script, secrets: Secrets) {
   // The secret values go only in the second file.
-  claim never uses files except [io.save_private, io.remove, file_details.chmod]
+  claim never uses files except [io.save_private, io.remove, make_executable]
   claim before io.save_private(path, contents) {
     (path == file and contents == system.raw_name_bytes(written.text))
       or (path == secrets_file(file) and contents == system.raw_name_bytes(written.secrets))
@@ -261,12 +261,19 @@ fn save_script(file: Path, written: Script, secrets: Secrets) {
   }
 
   io.save_private(file, system.raw_name_bytes(written.text))
-  file_details.chmod(file, 0o700)
+  make_executable(file)
   shown = secrets.mask("{file.display()}").text()
   io.write_stdout("\nTo reproduce it, run the script {shown}\n")
   if not written.secrets.is_empty() {
     io.write_stdout("It reads secret values from {shown}.secrets, so keep that private.\n")
   }
+}
+
+// This follows a link, as a save does and chmod doesn't.
+fn make_executable(file: Path) {
+  claim never uses files except [io.open_to_write, file_details.set_metadata]
+
+  file_details.set_metadata(io.open_to_write(file, create: false), mode: 0o700)
 }
 
 fn secrets_file(script_file: Path) -> Path { "{script_file}.secrets" }
