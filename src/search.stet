@@ -143,6 +143,7 @@ fn Search.explain<E>(edit self, plan: Plan, run: fn([Setting]) -> Run fails E) -
 
   var suspects = copy plan.differences
   loop {
+    // Each round only adds to the record of trials.
     invariant @continues(old self)
 
     suspects = @narrow(suspects, run)

@@ -74,7 +74,13 @@ pub fn Secrets.new(
   claim every text in told { result.looks_for(text) }
 
   var secrets = Secrets { names: Set(), texts: Set() }
-  for text in told { secrets.add_secret(text) }
+  for at, text in told {
+    // Adding a secret forgets none of those before it.
+    invariant every done in told[..at] { secrets.looks_for(done) }
+
+    secrets.add_secret(text)
+  }
+
   for at, word in command {
     secrets.learn_from(word)
     if at > 0 and takes_secret(command[at - 1], word) { secrets.add_secret(word) }
