@@ -1,19 +1,21 @@
 # Notes
 
 ## Open questions about the spec
-- **Is the 8080 of `https://host:8080/@scope/pkg` the start of a password?** Here it is, so `8080/` is hidden, since a password may have a `/` in it. "An `@` in the path doesn't count" is only applied to a user name without a password.
+None.
 
 ## Rules that must always hold
 1. Every difference that it blames is needed: I'm shown that the failure went away when that one was put back.
-2. A trial counts only if it fails the way the original did.
-3. If the same settings gave different results, I'm told that the command is flaky, and nothing is blamed.
-4. Each variable, limit, umask and ignored signal of a trial comes from one of my two captures, and never from the session that I run the search in.
+2. In `narrow`, a trial counts only if it fails the way the original did.
+3. If the same settings gave different results, I'm told that the command is flaky, and nothing is blamed. For `fix`, the only results are working and failing.
+4. Each value, entry, bound, umask and ignored signal of a trial comes from one of my two captures, and never from the session that I run the search in.
 5. Every trial starts in a fresh copy of my sample folder, ends by its deadline, and leaves no process behind.
 6. A secret in one of README.md's forms, or one that I name by `--secret` or `--secret-text`, is in neither the report nor the script.
-7. The script fails as the trials did.
+7. `narrow`'s script fails as the trials did.
 8. Two runs that name different errors are never one failure because a time or a changing ID stands next to the error.
 9. A difference that only changes the quotation marks, or a stamp in one of README.md's forms, is never blamed.
-10. Hiding a secret never changes what a trial is given, or what's blamed.
+10. Hiding a secret never changes what a trial is given, or what's blamed. The one exception is that `fix` changes a list whole if it holds a secret.
+11. A fix is only offered if the failing launch was seen to work with exactly those changes, and to fail with any one change or added entry left out.
+12. Started in the failing launch, `fix`'s script gives the command the settings that were seen to work, apart from the variables that README.md lists.
 
 ## Other rules
 - The original failure is what the command does when it's rerun with all of the failing launch. The report shows it, and `--match` pins it to a text.
@@ -36,8 +38,15 @@
 - `record --pid` refuses another user's process, even for root, and one that has overwritten its variables. A capture is only written to a regular file.
 - A secret of under four bytes is hidden as its variable's value, but isn't looked for in other text. Nor is a secret that the command prints encoded.
 - The forms of secrets are taken literally, so `Authorization:Bearer x` with no space isn't one, nor is JSON whose own quotation marks are escaped. Output is masked a line at a time, so a form isn't known there if it's split over two.
+- A password may have a `/` in it, so `https://host:8080/@scope/pkg` has `8080/` hidden. "An `@` in the path doesn't count" only applies to a user name without a password.
 - A secret is hidden in a variable's name, and in the path of the sample, the script or `--scratch`, too. A message about the program's own trouble goes to standard error unmasked, and quotes a path or a name as I gave it.
-- The script copies the sample as it is when the script is run, with the script itself if that was written there. Its copy has the same name as a trial's, and lies as deep in the same folder. It knows that folder and the sample by their absolute paths, with links resolved when the search began.
-- The script has the working launch's locale and zone unless they're blamed, so its quotation marks and stamps may differ from the report's.
+- `narrow`'s script copies the sample as it is when the script is run, with the script itself if that was written there. Its copy has the same name as a trial's, and lies as deep in the same folder. It knows that folder and the sample by their absolute paths, with links resolved when the search began.
+- `narrow`'s script has the working launch's locale and zone unless they're blamed, so its quotation marks and stamps may differ from the report's.
 - The script and PATH.secrets only replace files that this program wrote. Any other file of either name stops the search before it starts. If PATH is a symbolic link, the script is written where that leads.
-- The script passes the command's output through pipes, and waits up to two seconds for them to close. It then kills what's left of its process group, but doesn't hunt stragglers as a trial does.
+- `narrow`'s script passes the command's output through pipes, and waits up to two seconds for them to close. It then kills what's left of its process group, but doesn't hunt stragglers as a trial does.
+- `fix` takes two trials for the same settings if they gave the command the same launch, whichever changes led to it. If those of a flaky command are neither capture's, the report names the settings that were changed in the failing launch.
+- A list or a limit is changed whole only if entries in front, or the soft bound alone, failed together with the rest of the final fix. One run is enough to show that.
+- A list is also changed whole if the working value has no entries, or if putting them in front would pass the kernel's 128 KB for one variable.
+- If a fix sets PWD, the report shows the working capture's value, but the script sets it to the folder that it's started in, as a trial does.
+- `fix`'s script puts its entries in front even if they're there already. It doesn't cap a soft bound again, so it fails if that day's hard bound is below it.
+- `fix`'s script looks for its secrets beside the name that it was started by, and if there's no such file, beside the file that this name is a link to.

@@ -30,6 +30,11 @@ test "a URL's password is hidden, there and where it's repeated" {
     == "http://bo:<secret>@proxy:80 http://web:80/"
 }
 
+test "a port is taken for the start of a password, if the path after it has an @" {
+  expect secrets_of([]).mask("https://host:8080/@scope/pkg").text()
+    == "https://host:<secret>@scope/pkg"
+}
+
 test "a secret that's labeled inside a value or the command is hidden" {
   under = Launch { variables: Map.of_pairs([("OPTS", "-Xmx1g -Ddb.password=letmein")]) }
   secrets = Secrets([under], [], command: ["fetch", "--api-key=swordfish"])
