@@ -94,7 +94,7 @@ pub fn mix(base: Launch, other: Launch, taken: [Setting]) -> Launch {
   mixed
 }
 
-fn Launch.take_setting(edit self, other: Launch, setting: Setting) {
+pub fn Launch.take_setting(edit self, other: Launch, setting: Setting) {
   match setting {
     :variable(name) => if other.variables.get(name) is some(value) {
       @variables[name] = value

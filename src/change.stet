@@ -1,0 +1,101 @@
+// The changes that a fix may make to the failing launch. A change only says what to take from the
+// working launch, so it has no way to bring in a value of its own.
+import ./launch { Launch, Limit, Resource, Setting }
+
+pub type Change =
+  | whole(Setting)
+  | in_front(name: Text, chosen: Set<Text>)  // some entries of a list
+  | soft_bound(Resource)
+
+pub fn Change.setting(self) -> Setting {
+  match self {
+    :whole(setting) => setting
+    :in_front(name, _) => :variable(name)
+    :soft_bound(resource) => :limit(resource)
+  }
+}
+
+pub data Launches { working: Launch, failing: Launch }
+
+// The entries of a list's working value, in order, without empty or repeated ones.
+pub fn Launches.entries(self, name: Str) -> List<Text> {
+  claim every entry in result {
+    entry != "" and @working.variables.get(name) is some(value) and value.parts(':').has(entry)
+  }
+
+  value = @working.variables.get(name) else return []
+  var entries = Set<Text>()
+  for entry in value.split(':') {
+    if not entry.is_empty() { entries.add(entry) }
+  }
+
+  entries.keys()
+}
+
+// What goes in front of a list.
+pub fn Launches.front(self, name: Str, chosen: Set<Text>) -> Text {
+  @entries(name).filter(entry => chosen.has(entry)).join(":")
+}
+
+// Says whether `under` has the setting of `change` as that change makes it.
+pub spec fn Launches.has_made(self, under: Launch, change: Change) -> Bool {
+  match change {
+    :whole(setting) => under.agrees_with(@working, setting)
+    :in_front(name, chosen) => {
+      own = @failing.variables.get(name) else ""
+      if not (@front(name, chosen) returns _) { return false }
+      front = @front(name, chosen)
+      if front == "" {
+        under.agrees_with(@failing, :variable(name))
+      } else {
+        under.variables.get(name) is some(value)
+          and if own == "" { value == front } else { value == front + ":" + own }
+      }
+    }
+    :soft_bound(resource) => {
+      limit = under.limit(resource)
+      limit.hard == @failing.limit(resource).hard
+        and limit.soft == min(@working.limit(resource).soft, limit.hard)
+    }
+  }
+}
+
+// Says whether `under` is the failing launch with these changes and no others.
+pub spec fn Launches.is_changed_as(self, under: Launch, changes: [Change]) -> Bool {
+  every setting: Setting {
+    if changes.any(change => change.setting() == setting) {
+      any change in changes { change.setting() == setting and @has_made(under, change) }
+    } else {
+      under.agrees_with(@failing, setting)
+    }
+  }
+}
+
+pub fn Launches.changed(self, changes: [Change]) -> Launch {
+  claim @is_changed_as(result, changes)
+
+  var under = copy @failing
+  for change in changes { @make(edit under, change) }
+  under
+}
+
+fn Launches.make(self, edit under: Launch, change: Change) {
+  claim @has_made(under, change)
+  claim every other: Setting {
+    other == change.setting() or under.agrees_with(old under, other)
+  }
+
+  match change {
+    :whole(setting) => under.take_setting(@working, setting)
+    :in_front(name, chosen) => {
+      front = @front(name, chosen)
+      if front.is_empty() { return under.take_setting(@failing, :variable(name)) }
+      own = @failing.variables.get(name) else ""
+      under.variables[name] = if own.is_empty() { front } else { "{front}:{own}" }
+    }
+    :soft_bound(resource) => {
+      hard = @failing.limit(resource).hard
+      under.limits[Int(resource)] = Limit { soft: min(@working.limit(resource).soft, hard), hard }
+    }
+  }
+}
