@@ -1,0 +1,122 @@
+// The trials that it takes to offer a fix. The search only proposes changes, and nothing can be
+// offered without a Fix from here.
+import ./change { Change, Launches }
+import ./evidence { Repeats }
+import ./failure { Run }
+import ./launch { Launch }
+
+// One run of the command. It's known by its launch, since different changes can lead to one launch.
+pub data Attempt { under: Launch, run: Run }
+
+pub type Fix {
+  pub readonly launches: Launches,
+  pub readonly changes: List<Change>,
+  pub readonly attempts: List<Attempt>,
+  pub readonly repeats: Repeats,
+}
+  // With exactly these changes, the failing launch worked again and again.
+  claim successes(@attempts, @launches.changed(@changes)) >= @repeats
+  // With any one change or added entry left out, it failed just as often.
+  claim every rest in one_short(@changes) {
+    failures(@attempts, @launches.changed(rest)) >= @repeats
+  }
+  // No trial says otherwise.
+  claim are_steady(@attempts)
+
+spec fn successes(attempts: [Attempt], under: Launch) -> Int {
+  attempts.count(made => made.under == under and made.run.ending == :exited(0))
+}
+
+spec fn failures(attempts: [Attempt], under: Launch) -> Int {
+  attempts.count(made => made.under == under and made.run.ending != :exited(0))
+}
+
+spec fn are_steady(attempts: [Attempt]) -> Bool {
+  every a in attempts {
+    every b in attempts {
+      if a.under == b.under and a.run.ending == :exited(0) { b.run.ending == :exited(0) }
+    }
+  }
+}
+
+// Returns none unless the attempts show that the changes work, and have nothing to spare.
+pub fn Fix.of(
+  launches: Launches,
+  changes: [Change],
+  attempts: [Attempt],
+  repeats: Repeats,
+) -> Fix? {
+  claim if result is some(fix) {
+    identical(fix.launches, launches)
+      and identical(fix.changes, changes)
+      and identical(fix.attempts, attempts)
+      and fix.repeats == repeats
+  }
+
+  if find_flaky(attempts) is not none { return none }
+  fixed = launches.changed(changes)
+  if attempts.count(made => made.under == fixed and made.run.worked()) < repeats { return none }
+  for rest in one_short(changes) {
+    under = launches.changed(rest)
+    if attempts.count(made => made.under == under and not made.run.worked()) < repeats {
+      return none
+    }
+  }
+
+  Fix { launches, changes, attempts, repeats }
+}
+
+// The first run that had the fix but for one whole change.
+pub fn Fix.run_without(self, at: Size) -> Run {
+  under = @launches.changed(without(@changes, at))
+  (@attempts.first_where(made => made.under == under) else panic("a fix has such runs")).run
+}
+
+// Returns each way to leave out one change, or one added entry.
+pub fn one_short(changes: [Change]) -> List<List<Change>> {
+  claim every at in 0..changes.size {
+    any rest in result { identical(rest, changes[..at] + changes[at + 1..]) }
+  }
+
+  claim every at, change in changes {
+    if change is :in_front(name, chosen) {
+      every entry in chosen {
+        any rest in result {
+          identical(rest, with_change(changes, at, :in_front(name, chosen.difference(Set.of([
+            entry,
+          ])))))
+        }
+      }
+    }
+  }
+
+  var all = List<List<Change>>()
+  for at, change in changes {
+    all.push(without(changes, at))
+    :in_front(name, chosen) = change else continue
+    for entry in chosen {
+      all.push(with_change(changes, at, :in_front(name, chosen.difference(Set.of([entry])))))
+    }
+  }
+
+  all
+}
+
+fn without(changes: [Change], at: Size) -> List<Change> { changes[..at] + changes[at + 1..] }
+
+pub fn with_change(changes: [Change], at: Size, take change: Change) -> List<Change> {
+  changes[..at] + [change] + changes[at + 1..]
+}
+
+// Returns a launch under which the command has both worked and failed.
+pub fn find_flaky(attempts: [Attempt]) -> Launch? {
+  claim (result is none) == are_steady(attempts)
+
+  for a in attempts {
+    if a.run.worked() and attempts.any(b => not b.run.worked() and a.under == b.under) {
+      return a.under
+    }
+  }
+
+  none
+}
