@@ -3,6 +3,7 @@
 import ./evidence { Blame, Repeats, Trial }
 import ./failure { Matcher, Outcome, Run, Symptom }
 import ./launch { Setting }
+import ./paring
 import ./wording { Variable }
 
 pub data Plan {
@@ -196,8 +197,7 @@ fn Search.trials(self) -> List<Trial> {
   })
 }
 
-// Puts back ever smaller groups of suspects, for as long as the failure stays, until none can be
-// spared. A few culprits among n differences take about 2 log n trials each.
+// Puts back suspects for as long as the failure stays.
 fn Search.narrow<E>(
   edit self,
   take suspects: List<Setting>,
@@ -208,21 +208,15 @@ fn Search.narrow<E>(
     every setting in result { (old suspects).has(setting) }
   }
 
-  var group = suspects.size
-  loop {
+  var left = paring.start(suspects)
+  while left.proposal() is some(rest) {
     invariant @continues(old self)
-    invariant every setting in suspects { (old suspects).has(setting) }
+    invariant every setting in left.items { (old suspects).has(setting) }
 
-    group = max(min(group, suspects.size).ceil_div(2), 1)
-    size_before = suspects.size
-    var at = 0
-    while at < suspects.size {
-      rest = suspects[..at] + suspects[min(at + group, suspects.size)..]
-      if @reproduces(rest, run) { suspects = rest } else { at += group }
-    }
-
-    if group == 1 and suspects.size == size_before { return suspects }
+    left.answer(@reproduces(rest, run))
   }
+
+  left.items
 }
 
 fn Search.reproduces<E>(edit self, mixture: [Setting], run: fn([Setting]) -> Run fails E) -> Bool {
