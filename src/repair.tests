@@ -1,0 +1,187 @@
+import ./launch { Limit, Resource }
+
+const works = Run { ending: :exited(0) }
+const no_space = Run { ending: :exited(1), errors: "no space\n" }
+
+// Reads variables such as "A=1 B=2".
+fn launch_of(variables: Str, nofile: Limit = Limit { soft: 32, hard: 64 }) -> Launch {
+  var under = Launch {}
+  for word in variables.words() {
+    (name, value) = word.cut('=')
+    under.variables[name] = value else ""
+  }
+
+  under.limits[Int(Resource.nofile)] = nofile
+  under
+}
+
+fn has_entry(under: Launch, name: Str, entry: Str) -> Bool {
+  under.variables.get(name) is some(value) and value.split(':').has(entry)
+}
+
+fn repair_of(working: Launch, failing: Launch, command: fn(Launch) -> Run) -> Repair {
+  search(Launches { working, failing }, 3, Secrets([working, failing], []), command)
+}
+
+fn changes_for(working: Launch, failing: Launch, is_enough: fn(Launch) -> Bool) -> List<Change> {
+  found = repair_of(working, failing, under => if is_enough(under) { works } else { no_space })
+  :fixed(offered) = found else panic("there's no fix")
+  offered.changes
+}
+
+fn in_front(name: Str, entries: [Text]) -> Change { :in_front(name, Set.of(entries)) }
+
+test "four causes among eighty, each hiding the next, are found in one search" {
+  causes: List<Text> = ["V17", "V3", "V40", "V79"]
+  failing = launch_of(List.filled_by(80, at => "V{at}=job").join(" "))
+  found = repair_of(launch_of(""), failing, under => {
+    cause = causes.first_where(name => under.variables.has(name)) else return works
+    Run { ending: :exited(1), errors: cause }
+  })
+
+  :fixed(offered) = found else panic("there's no fix")
+  expect offered.changes == causes.map(name => Change.whole(:variable(name)))
+  expect List.filled_by(4, at => offered.run_without(at).errors) == causes
+  expect offered.attempts.size <= 80
+}
+
+test "a list gets just the entries that it needs" {
+  changes = changes_for(launch_of("PATH=/a:/d::/c:/b:/d"), launch_of("PATH=/job"), under => {
+    has_entry(under, "PATH", "/b") and has_entry(under, "PATH", "/d")
+  })
+
+  expect changes == [in_front("PATH", ["/d", "/b"])]
+}
+
+test "an entry that the failing value has may be needed in front" {
+  changes = changes_for(launch_of("PATH=/bin:/usr/bin"), launch_of("PATH=/usr/bin:/bin"), under => {
+    under.variables["PATH"].starts_with("/bin:")
+  })
+
+  expect changes == [in_front("PATH", ["/bin"])]
+}
+
+test "a list is changed whole if entries in front don't help" {
+  working = launch_of(each("PATH=/new", "PATH=:", "PATH=", ""))
+  expect changes_for(working, launch_of("PATH=/old"), under => not has_entry(under, "PATH", "/old"))
+    == [:whole(:variable("PATH"))]
+}
+
+test "a variable is never split if it's no list, holds a secret or would get too long" {
+  long = "x".repeat(70_000)
+  cases: List<(Text, Text, Text)> = [
+    ("PATHS", "/a:/b", "/job"),
+    ("path", "/a:/b", "/job"),
+    ("KEY_PATH", "/a:/b", "/job"),
+    ("PATH", "https://ann:hunter22@repo:/b", "/job"),
+    ("PATH", "/a:/b", "https://ann:hunter22@repo"),
+    ("PATH", "/a{long}:/b", "/job{long}"),
+  ]
+
+  (name, good, bad) = cases[each(0..cases.size)]
+  changes = changes_for(launch_of("{name}={good}"), launch_of("{name}={bad}"), under => {
+    expect under.variables[name] == good or under.variables[name] == bad
+    has_entry(under, name, "/b")
+  })
+
+  expect changes == [:whole(:variable(name))]
+}
+
+test "a change is dropped if the job's own entries make it needless" {
+  changes = changes_for(launch_of("PATH=/a:/b"), launch_of("BATCH=1 PATH=/job"), under => {
+    has_entry(under, "PATH", "/b")
+      and (has_entry(under, "PATH", "/job") or not under.variables.has("BATCH"))
+  })
+
+  expect changes == [in_front("PATH", ["/b"])]
+}
+
+test "a hard bound is changed only if the soft one isn't enough" {
+  working = launch_of("", Limit { soft: 256, hard: 1024 })
+  hard: u64 = each(32, 64, 100, 1024, 4096)
+  failing = launch_of("", Limit { soft: 32, hard })
+  expected: Change = if hard < 100 { :whole(:limit(:nofile)) } else { :soft_bound(:nofile) }
+  expect changes_for(working, failing, under => under.limit(:nofile).soft >= 100) == [expected]
+}
+
+test "there's nothing to fix if the working launch fails or the failing one works" {
+  expect repair_of(launch_of(""), launch_of("A=1"), _ => no_space)
+    == :working_launch_fails(no_space)
+  expect repair_of(launch_of(""), launch_of("A=1"), _ => works) == :failing_launch_works(3)
+}
+
+test "one run that goes the other way is flaky, even if other changes led to its launch" {
+  // With /b in front, the failing launch is the working one. So every run has others to differ
+  // from.
+  odd = each(0..12)
+  var runs = 0
+  found = repair_of(launch_of("PATH=/b"), launch_of(""), under => {
+    runs += 1
+    if has_entry(under, "PATH", "/b") == (runs - 1 == odd) { no_space } else { works }
+  })
+
+  expect found is :flaky(_, _)
+}
+
+test "a command that fails in a new way each time isn't flaky" {
+  var runs = 0
+  found = repair_of(launch_of(""), launch_of("A=1"), under => {
+    runs += 1
+    Run { ending: :exited(if under.variables.has("A") { runs } else { 0 }) }
+  })
+
+  expect found is :fixed(offered) and offered.run_without(0).ending == :exited(4)
+}
+
+// These are the settings of the next test. Each launch that it may try is a number, with a bit for
+// each of them that the launch has.
+type Trait = a | b | c | job_entry | mode | soft | hard
+
+fn traits_of(under: Launch) -> Int {
+  path = under.variables["PATH"]
+  fronts = ["", "/a:", "/b:", "/c:", "/a:/b:", "/a:/c:", "/b:/c:", "/a:/b:/c:"]
+  expect path == "/a::/b:/c:/a" or fronts.any(front => path == "{front}/job")
+  limit = under.limit(:nofile)
+  expect ["32:64", "64:64", "256:1024"].has(limit.text())
+  Trait.all.sum(each => {
+    has_it = match each {
+      :a | :b | :c => has_entry(under, "PATH", "/{each.name}")
+      :job_entry => has_entry(under, "PATH", "/job")
+      :mode => under.variables.has("MODE")
+      :soft => limit.soft > 32
+      :hard => limit.hard > 64
+    }
+
+    if has_it { 1 << Int(each) } else { 0 }
+  })
+}
+
+test "whatever the command needs, its fix works and can't be made smaller" (
+  is_enough: [Bool; 128],
+) {
+  working = launch_of("MODE=1 PATH=/a::/b:/c:/a", Limit { soft: 256, hard: 1024 })
+  failing = launch_of("PATH=/job")
+  var answers = is_enough
+  answers[traits_of(working)] = true
+  answers[traits_of(failing)] = false
+  changes = changes_for(working, failing, under => answers[traits_of(under)])
+  fixed = Launches { working, failing }.changed(changes)
+  expect answers[traits_of(fixed)]
+
+  changed = launch.differences(failing, fixed)
+  expect changes.map(each => each.setting()) == changed
+  var smaller = changed.map(setting => launch.mix(fixed, failing, [copy setting]))
+  path = fixed.variables["PATH"]
+  shorter: List<Text> = if path.ends_with("/job") {
+    ["/a:", "/b:", "/c:"].map(entry => path.replace(entry, "")).filter(rest => rest != path)
+  } else {
+    ["/a:/b:/c:/job"]
+  }
+
+  smaller += shorter.map(rest => launch.mix(fixed, launch_of("PATH={rest}"), [:variable("PATH")]))
+  if fixed.limit(:nofile).hard > 64 {
+    smaller.push(launch.mix(fixed, launch_of("", Limit { soft: 64, hard: 64 }), [:limit(:nofile)]))
+  }
+
+  expect smaller.all(under => not answers[traits_of(under)])
+}
