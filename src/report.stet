@@ -3,7 +3,9 @@ import shlex
 import system
 import ./failure { Ending }
 import ./launch { bound_text }
-import ./summary { Answer, Cause, Difference, Mixture, Name, Quote, Summary, Value, Verdict }
+import ./summary {
+  Answer, Cause, Difference, Mixture, Name, Offer, Quote, Remedy, Summary, Value, Verdict,
+}
 
 const quoted_line_bytes = 300
 
@@ -14,9 +16,11 @@ pub fn differences(all: [Difference]) -> Text {
 
 pub fn finding(found: Summary) -> Text {
   claim if found is :explained(answer) { result == explanation(answer) }
+  claim if found is :fixed(offer) { result == offer_text(offer) }
 
   match found {
     :explained(answer) => explanation(answer)
+    :fixed(offer) => offer_text(offer)
     :flaky(mixture, runs) => flakiness(mixture, runs)
     :working_launch_fails(run) =>
       "The command fails under the working launch too:\n{quote_text(run)}"
@@ -92,12 +96,33 @@ fn remainder(verdict: Verdict) -> Text {
   "With all of that put back, the failing launch {rest}"
 }
 
+fn offer_text(offer: Offer) -> Text {
+  total = offer.differences.with_noun("difference", "differences")
+  needed = offer.remedies.size.with_noun("change", "changes")
+  "Out of {total}, the failing launch needs {needed}:\n"
+    + offer.remedies.map(remedy_text).join("")
+    + "\nWith only that changed, the command worked all {offer.repeats} times.\n"
+}
+
+fn remedy_text(remedy: Remedy) -> Text {
+  label = if remedy.is_in_front { "in front:" } else { "needs:   " }
+  var text = "\n  {title(remedy.name)}\n"
+  text.add("    failing:  {value_text(remedy.failing)}\n")
+  text.add("    {label} {value_text(remedy.needs)}\n")
+  if remedy.failing is :limit(had) and remedy.needs is :limit(needed) and needed.hard > had.hard {
+    text.add("    note:     the scheduler has to raise the hard bound\n")
+  }
+
+  text + "    without it:\n" + quote_text(remedy.without, indent: "      ")
+}
+
 fn flakiness(mixture: Mixture, runs: [Quote]) -> Text {
   where_run = match mixture {
     :working => "the working launch"
     :failing => "the failing launch"
     :between(names) =>
       "the working launch with the failing one's {names.map(short_title).join(", ")}"
+    :changed(names) => "the failing launch with changes to {names.map(short_title).join(", ")}"
   }
 
   var tally = Map<Text, Int>()

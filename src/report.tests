@@ -1,5 +1,7 @@
+import ./change { Launches }
 import ./failure { Run }
-import ./launch { Launch, Setting }
+import ./launch { Launch, Limit, Resource, Setting }
+import ./repair
 import ./search { Plan }
 import ./secrets { Secrets }
 import ./summary { Captures }
@@ -169,4 +171,87 @@ test "flaky runs that end alike are shown with their errors, on either stream" {
 
   expect text.contains("1 of 3:\n  exit code 2\n  | no space\n")
   expect text.contains("2 of 3:\n  exit code 2\n  | no memory\n")
+}
+
+// Reports on the search for a fix, given what the command does under each launch.
+fn fix_report_on(command: fn(Launch) -> Run, failing_hard: u64 = 64) -> Text {
+  var working = Launch { variables: Map.of_pairs([("TOKEN", "hunter22"), ("PATH", "/a:/my b")]) }
+  var failing = Launch { variables: Map.of_pairs([("PATH", "/job")]), umask: 0o077 }
+  working.limits[Int(Resource.nofile)] = Limit { soft: 256, hard: 1024 }
+  failing.limits[Int(Resource.nofile)] = Limit { soft: 32, hard: failing_hard }
+
+  launches = Launches { working, failing }
+  both = Captures { working, failing, secrets: Secrets([working, failing], []) }
+  finding(both.repair_summary(launches, repair.search(launches, 2, both.secrets, command)))
+}
+
+test "a fix shows each change, and what the command did without it" {
+  text = fix_report_on(under => {
+    if not under.variables["PATH"].contains("/my b") {
+      return Run { ending: :exited(127), output: "starting\n", errors: "no tool for hunter22\n" }
+    }
+
+    if not under.variables.has("TOKEN") { return Run { ending: :exited(1), output: "who?\n" } }
+    if under.limit(:nofile).soft < 100 { Run { ending: :timed_out } } else { works }
+  })
+
+  expect text == """
+    Out of 4 differences, the failing launch needs 3 changes:
+
+      variable PATH
+        failing:  /job
+        in front: '/my b'
+        without it:
+          exit code 127
+          | no tool for <secret>
+
+      variable TOKEN
+        failing:  (unset)
+        needs:    '<secret>'
+        without it:
+          exit code 1
+          | who?
+
+      limit nofile (max open files)
+        failing:  soft 32, hard 64
+        needs:    soft 256, hard 1024
+        note:     the scheduler has to raise the hard bound
+        without it:
+          still running at the deadline
+
+    With only that changed, the command worked all 2 times.
+
+    """
+}
+
+test "a hard bound that's kept or lowered needs no note" {
+  most: u64 = each(1024, 4096)
+  text = fix_report_on(under => {
+    limit = under.limit(:nofile)
+    if limit.soft >= 100 and limit.hard <= most { works } else { Run { ending: :exited(1) } }
+  }, failing_hard: 4096)
+
+  expect text.contains("    needs:    soft 256, hard {most}\n    without it:\n")
+}
+
+test "a command that's flaky with some changes made is reported with their names" {
+  var runs = 0
+  text = fix_report_on(under => {
+    has_token = under.variables.has("TOKEN")
+    is_just_token = has_token and under.umask == 0o077 and under.variables["PATH"] == "/job"
+    if is_just_token { runs += 1 }
+    if not has_token or (is_just_token and runs == 2) { Run { ending: :exited(1) } } else { works }
+  })
+
+  expect text == """
+    The command is flaky, so nothing is blamed.
+    These runs were all under the failing launch with changes to TOKEN.
+
+    2 of 3:
+      it worked
+
+    1 of 3:
+      exit code 1
+
+    """
 }

@@ -1,8 +1,11 @@
 // Picks out what the report tells. Every text here is Masked, and the report is worded from nothing
 // else, so it has no way to reach a value, a name or a line of output as it really was.
+import ./change { Change, Launches }
 import ./evidence { Repeats }
 import ./failure { Ending, Outcome, Run }
+import ./fix { Fix }
 import ./launch { Launch, Limit, Resource, Setting, Signal, Umask }
+import ./repair { Repair }
 import ./search { Explanation, Finding, Plan, Result }
 import ./secrets { Masked, Secrets }
 
@@ -32,10 +35,20 @@ pub data Answer {
   remainder: Verdict,
 }
 
-pub type Mixture = working | failing | between(List<Name>)
+// One change of a fix. `needs` is the new value, or else the entries to put in front.
+pub data Remedy { name: Name, failing: Value, needs: Value, is_in_front: Bool, without: Quote }
+
+pub data Offer { differences: Size, repeats: Repeats, remedies: List<Remedy> }
+
+pub type Mixture =
+  | working
+  | failing
+  | between(List<Name>)  // the working launch, with these from the failing one
+  | changed(List<Name>)  // the failing launch, with changes to these
 
 pub type Summary =
   | explained(Answer)
+  | fixed(Offer)
   | flaky(Mixture, List<Quote>)
   | working_launch_fails(Quote)
   | failing_launch_works(Repeats)
@@ -57,6 +70,13 @@ spec fn Quote.hides(self, secrets: Secrets) -> Bool {
   every line in @lines { secrets.are_hidden_in(line) }
 }
 
+spec fn Remedy.hides(self, secrets: Secrets) -> Bool {
+  @name.hides(secrets)
+    and @failing.hides(secrets)
+    and @needs.hides(secrets)
+    and @without.hides(secrets)
+}
+
 spec fn Summary.hides(self, secrets: Secrets) -> Bool {
   match self {
     :explained(answer) => {
@@ -66,8 +86,9 @@ spec fn Summary.hides(self, secrets: Secrets) -> Bool {
           cause.difference.hides(secrets) and cause.put_back.quote.hides(secrets)
         }
     }
+    :fixed(offer) => every remedy in offer.remedies { remedy.hides(secrets) }
     :flaky(mixture, quotes) => {
-      (if mixture is :between(names) {
+      (if mixture is :between(names) | :changed(names) {
         every name in names { name.hides(secrets) }
       }) and every quote in quotes { quote.hides(secrets) }
     }
@@ -151,6 +172,54 @@ fn Captures.mixture(self, plan: Plan, settings: [Setting]) -> Mixture {
   if settings.is_empty() { return :working }
   if settings == plan.differences { return :failing }
   :between(settings.map(setting => name_of(setting, @secrets)))
+}
+
+pub fn Captures.repair_summary(self, launches: Launches, found: Repair) -> Summary {
+  claim result.hides(@secrets)
+  claim (result is :flaky(_, _)) == (found is :flaky(_, _))
+  claim (result is :fixed(_)) == (found is :fixed(_))
+
+  // It has each change of the fix, and no other.
+  claim if found is :fixed(offered) and result is :fixed(offer) {
+    offer.remedies.size == offered.changes.size
+      and every at, remedy in offer.remedies { remedy.name.is_of(offered.changes[at].setting()) }
+  }
+
+  match found {
+    :fixed(offered) => :fixed(Offer {
+      differences: launch.differences(launches.working, launches.failing).size,
+      repeats: offered.repeats,
+      remedies: List.filled_by(offered.changes.size, at => {
+        @remedy(launches, offered.changes[at], offered.run_without(at))
+      }),
+    })
+    :flaky(under, runs) => :flaky(@mixture_of(launches, under), @quote_flaky(runs))
+    :working_launch_fails(run) => :working_launch_fails(@quote_run(run))
+    :failing_launch_works(repeats) => :failing_launch_works(repeats)
+  }
+}
+
+fn Captures.remedy(self, launches: Launches, needed: Change, without: Run) -> Remedy {
+  claim result.hides(@secrets) and result.name.is_of(needed.setting())
+
+  difference = @difference(needed.setting())
+  Remedy {
+    name: difference.name,
+    failing: difference.failing,
+    needs: match needed {
+      :whole(_) => difference.working
+      :in_front(name, chosen) => :text(@secrets.mask_variable(name, launches.front(name, chosen)))
+      :soft_bound(resource) => :limit(launches.changed([copy needed]).limit(resource))
+    },
+    is_in_front: needed is :in_front(_, _),
+    without: @quote_run(without),
+  }
+}
+
+fn Captures.mixture_of(self, launches: Launches, under: Launch) -> Mixture {
+  if under == launches.working { return :working }
+  if under == launches.failing { return :failing }
+  :changed(launch.differences(under, launches.failing).map(setting => name_of(setting, @secrets)))
 }
 
 fn Captures.verdict(self, result: Result) -> Verdict {
