@@ -1,11 +1,14 @@
-// Runs the search on real processes.
+// Runs a search on real processes.
 import error
 import io
 import unix { ProcessControl, Terminal }
+import ./change { Launches }
 import ./evidence { Repeats }
 import ./failure { Run }
 import ./launch { Launch, Resource, Setting }
+import ./repair { Repair }
 import ./search { Finding, Plan }
+import ./secrets { Secrets }
 import ./trial { Runner }
 import ./wording { Variable }
 import ./workspace { Workspace }
@@ -54,11 +57,7 @@ pub fn Job.investigate(self, sample: Path, scratch: Path) -> Finding {
     last search.investigate returned finding and identical(finding, result)
   }
 
-  @check_limits()
-
-  // The user's own umask could otherwise lock this program out of its folders.
-  _ = ProcessControl.umask(0o077)
-  runner = Runner(@command, @deadline, @sought else "")
+  runner = @prepare(can_hold: true)
   workspace.with_workspace(scratch, sample, folders => {
     folder_text = folders.folder_text()
     var trials = 0
@@ -69,7 +68,7 @@ pub fn Job.investigate(self, sample: Path, scratch: Path) -> Finding {
       claim if succeeds { last Job.run_trial returned run and run == result }
 
       trials += 1
-      show_progress(trials, mixture)
+      show_progress(trials, mixture.size)
       @run_trial(mixture, runner, folders, folder_text)
     })
   })
@@ -110,15 +109,55 @@ spec fn Job.is_mixed_as(self, under: Launch, mixture: [Setting], folder: [u8]) -
   }
 }
 
+pub fn Job.launches(self) -> Launches { Launches { working: @working, failing: @failing } }
+
+pub fn Job.find_fix(self, secrets: Secrets, sample: Path, scratch: Path) -> Repair {
+  claim before Runner.new(command, deadline, _) { command == @command and deadline == @deadline }
+  claim before repair.search(launches, repeats, _, _) {
+    identical(launches, @launches()) and repeats == @repeats
+  }
+
+  claim if succeeds {
+    last repair.search returned found and identical(found, result)
+  }
+
+  runner = @prepare(can_hold: false)
+  workspace.with_workspace(scratch, sample, folders => {
+    folder_text = folders.folder_text()
+    var trials = 0
+    repair.search(@launches(), @repeats, secrets, under => {
+      // Each time that the search asks, the command runs once, in a fresh folder, under just that
+      // launch, and the search is given that run.
+      claim Runner.run.calls.size <= 1
+      claim before Runner.run(_, _, _) { Workspace.refresh returned _ }
+      claim before Runner.run(_, given, _) { identical(given, under.in_folder(folder_text)) }
+      claim if succeeds { last Runner.run returned run and run == result }
+
+      trials += 1
+      show_progress(trials, launch.differences(under, @failing).size)
+      folders.refresh()
+      runner.run(under.in_folder(folder_text), folders.folder())
+    })
+  })
+}
+
+fn Job.prepare(self, can_hold: Bool) -> Runner {
+  @check_limits(can_hold)
+
+  // The user's own umask could otherwise lock this program out of its folders.
+  _ = ProcessControl.umask(0o077)
+  Runner(@command, @deadline, @sought else "")
+}
+
 // Making do with this session's lower bound would let that bound into the trials.
-fn Job.check_limits(self) {
+fn Job.check_limits(self, can_hold: Bool) {
   if trial.unreachable_limits(@working).first() is some(resource) {
     fail error.other(out_of_reach("working", resource))
   }
 
   if trial.unreachable_limits(@failing).first() is some(resource) {
     var message = out_of_reach("failing", resource)
-    message.add(", or leave it out with --hold {resource.name}")
+    if can_hold { message.add(", or leave it out with --hold {resource.name}") }
     fail error.other(message)
   }
 }
@@ -153,8 +192,8 @@ pub fn hold(working: Launch, failing: Launch, names: [Text]) -> Launch {
   launch.mix(failing, working, differences.filter(setting => names.has(setting.name())))
 }
 
-fn show_progress(trial_number: Int, mixture: [Setting]) {
+fn show_progress(trial_number: Int, differences: Size) {
   if not Terminal.is_terminal(:error) { return }
-  taken = mixture.size.with_noun("difference", "differences")
+  taken = differences.with_noun("difference", "differences")
   io.print_error("trial {trial_number}: {taken}")
 }

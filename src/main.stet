@@ -5,9 +5,11 @@ import io
 import sockets { Signals }
 import system
 import ./capture
+import ./change { Launches }
 import ./evidence { Repeats }
 import ./investigation { Job }
 import ./launch { Launch, Setting }
+import ./repair { Repair }
 import ./report
 import ./script { Reproduction, Script }
 import ./search { Finding, Plan }
@@ -19,6 +21,8 @@ type Command =
   | diff(working: cli.File, failing: cli.File, Diff)  // list how two captures differ
   // find the differences that break a command
   | narrow(working: cli.File, failing: cli.File, command: Words, Narrow)
+  // find the changes that make a command work
+  | fix(working: cli.File, failing: cli.File, command: Words, FixOptions)
 
 type Words = List<Text> where it.size > 0
 
@@ -34,6 +38,15 @@ data Narrow {
   repeats: Repeats = 5,            // how often to run each trial that the answer rests on
   sought: Text?,                   // know the failure by this text, and ignore its other output
   hold: List<Text>,                // keep this difference as it is in the working launch
+  secret: List<Text>,              // also hide this variable's value
+  secret_text: List<cli.AnyText>,  // also hide this text
+  scratch: cli.File?,              // make the copies here, and not in /tmp
+} where deadline > 0s, "--deadline has to be above zero"
+
+data FixOptions {
+  sample: cli.File,                // each trial runs in a fresh copy of this folder
+  deadline: Duration = 60s,        // how long one trial may take
+  repeats: Repeats = 5,            // how often to run each trial that the answer rests on
   secret: List<Text>,              // also hide this variable's value
   secret_text: List<cli.AnyText>,  // also hide this text
   scratch: cli.File?,              // make the copies here, and not in /tmp
@@ -55,11 +68,27 @@ Narrow is cli.Cli {
   scratch as "--scratch FOLDER"
 }
 
+FixOptions is cli.Cli {
+  sample as "--sample FOLDER",
+  repeats as "--repeats N",
+  secret as "--secret NAME",
+  secret_text as "--secret-text TEXT",
+  scratch as "--scratch FOLDER"
+}
+
+const nothing_to_try = "The launches have no differences to try.\n"
+
 // Exit code 2 is for a wrong command line, or any trouble of this program's own.
 table exit_code(finding: Finding) -> u8 {
   :explained(_) => 0
   :working_launch_fails(_) or :failing_launch_works or :sought_text_missing(_) => 1
   :flaky(_, _)  => 3
+}
+
+table repair_exit_code(found: Repair) -> u8 {
+  :fixed(_)    => 0
+  :working_launch_fails(_) or :failing_launch_works(_) => 1
+  :flaky(_, _) => 3
 }
 
 fn load(file: Path) -> Launch {
@@ -191,7 +220,7 @@ fn narrow(both: Captures, command: [Text], options: Narrow) -> u8 {
   job = job_of(both, command, options)
   plan = job.plan()
   if plan.differences.is_empty() {
-    io.write_stdout("The launches have no differences to try.\n")
+    io.write_stdout(nothing_to_try)
     return 1
   }
 
@@ -228,6 +257,56 @@ fn print_report(both: Captures, plan: Plan, finding: Finding) {
   claim if succeeds { io.printed() == report.finding(both.summary(plan, finding)) }
 
   io.write_stdout(report.finding(both.summary(plan, finding)))
+}
+
+fn fix(both: Captures, command: [Text], options: FixOptions) -> u8 {
+  // There's one search, of the two captures, and the report is of what it found.
+  claim Job.find_fix.calls.size <= 1
+  claim before Job.find_fix(job, secrets, _, _) {
+    identical(job.working, both.working.in_folder("."))
+      and identical(job.failing, both.failing.in_folder("."))
+      and job.command == command
+      and job.deadline == options.deadline
+      and job.repeats == options.repeats
+      and identical(secrets, both.secrets)
+  }
+
+  claim if succeeds {
+    after Job.find_fix(_, _, _, _) returned _ { print_repair returned _ }
+  }
+
+  claim before print_repair(captures, launches, reported) {
+    identical(captures, both)
+      and any Job.find_fix(job, _, _, _) returned found {
+        identical(found, reported) and identical(launches, job.launches())
+      }
+  }
+
+  job = Job {
+    working: both.working.in_folder("."),
+    failing: both.failing.in_folder("."),
+    command,
+    deadline: options.deadline,
+    repeats: options.repeats,
+    sought: none,
+  }
+
+  if job.working == job.failing {
+    io.write_stdout(nothing_to_try)
+    return 1
+  }
+
+  found = job.find_fix(both.secrets, options.sample.path(), options.scratch?.path() else "/tmp")
+  print_repair(both, job.launches(), found)
+  repair_exit_code(found)
+}
+
+fn print_repair(both: Captures, launches: Launches, found: Repair) {
+  claim if succeeds {
+    io.printed() == report.finding(both.repair_summary(launches, found))
+  }
+
+  io.write_stdout(report.finding(both.repair_summary(launches, found)))
 }
 
 type Abandoned {}
@@ -287,6 +366,7 @@ fn interruptibly<E>(work: fn() -> u8 fails E) -> u8 {
 
 fn run(command: Command) -> u8 {
   claim before narrow(both, _, options) { knows_secrets(both, options.secret, options.secret_text) }
+  claim before fix(both, _, options) { knows_secrets(both, options.secret, options.secret_text) }
 
   match command {
     :diff(working, failing, options) => {
@@ -298,6 +378,10 @@ fn run(command: Command) -> u8 {
     :narrow(working, failing, words, options) => {
       both = load_both(working.path(), failing.path(), options.secret, options.secret_text, words)
       interruptibly(() => narrow(both, words, options))
+    }
+    :fix(working, failing, words, options) => {
+      both = load_both(working.path(), failing.path(), options.secret, options.secret_text, words)
+      interruptibly(() => fix(both, words, options))
     }
   }
 }

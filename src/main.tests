@@ -74,6 +74,20 @@ test "narrow runs nothing if it has nothing to try, or is asked for the impossib
   })
 }
 
+test "fix runs nothing if it has nothing to try, or is given a wrong option" with scenarios {
+  with_captures(() => {
+    expect run_command("fix job job --sample . -- make")
+      == CommandResult { exit_code: 1, stdout: "The launches have no differences to try.\n" }
+
+    for option in [
+      "--match x", "--hold PIN", "--repeats 1", "--deadline 0s", "--secret pin", "--secret-text Zq",
+    ] {
+      result = run_command("fix shell job --sample . {option} -- make")
+      expect result.exit_code == 2 and result.stderr.contains(option.cut(' ').0)
+    }
+  })
+}
+
 // Returns what diff says of a launch that has these variables, against one that has none.
 fn diff_of(variables: [Text], options: Str = "") -> CommandResult {
   job = variables.map(variable => "{variable}\0").join("") + rows
