@@ -37,6 +37,11 @@ pub fn Launches.front(self, name: Str, chosen: Set<Text>) -> Text {
   @entries(name).filter(entry => chosen.has(entry)).join(":")
 }
 
+// The working soft bound, as far as the failing hard bound allows.
+pub fn Launches.capped_soft_bound(self, resource: Resource) -> u64 {
+  min(@working.limit(resource).soft, @failing.limit(resource).hard)
+}
+
 // Says whether `under` has the setting of `change` as that change makes it.
 pub spec fn Launches.has_made(self, under: Launch, change: Change) -> Bool {
   match change {
@@ -95,7 +100,7 @@ fn Launches.make(self, edit under: Launch, change: Change) {
     }
     :soft_bound(resource) => {
       hard = @failing.limit(resource).hard
-      under.limits[Int(resource)] = Limit { soft: min(@working.limit(resource).soft, hard), hard }
+      under.limits[Int(resource)] = Limit { soft: @capped_soft_bound(resource), hard }
     }
   }
 }

@@ -8,13 +8,17 @@ import ./report
 import ./secrets { Secrets }
 import ./summary { Name }
 
-// Every script begins with this, which tells it from a file that mustn't be replaced.
+// Every script begins with one of these, which tells it from a file that mustn't be replaced.
 const header = "#!/bin/bash\n# Written by why-it-fails.\n"
+
+// With -p, bash takes no options, functions or file to run from the job's variables.
+pub const wrapper_header = "#!/bin/bash -p\n# Written by why-it-fails.\n"
 
 // Says whether this program wrote a file, as a script or as a script's secrets.
 pub fn is_own(contents: [u8]) -> Bool {
   starts: List<Text> = [
     header,
+    wrapper_header,
     "secret_sample=",
     "secret_scratch=",
     "export secret_variable_",
@@ -58,7 +62,7 @@ pub fn Reproduction.script(self, secrets: Secrets) -> Script {
   Script { text: outline.text(), secrets: @left_out_of(outline) }
 }
 
-spec fn is_safe_copy(shown: Text?, word: Text, secrets: Secrets) -> Bool {
+pub spec fn is_safe_copy(shown: Text?, word: Text, secrets: Secrets) -> Bool {
   if shown is some(text) { text == word and secrets.is_clear(text) }
 }
 
@@ -128,7 +132,7 @@ fn scratch_of(chosen: Text?, secrets: Secrets) -> Scratch {
   :plain(unless_secret(path, secrets) else return :hidden)
 }
 
-fn unless_secret(word: Str, secrets: Secrets) -> Text? {
+pub fn unless_secret(word: Str, secrets: Secrets) -> Text? {
   if secrets.mask(word).is_whole() { word } else { none }
 }
 
