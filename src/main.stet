@@ -15,6 +15,7 @@ import ./script { Reproduction, Script }
 import ./search { Finding, Plan }
 import ./secrets { Secrets }
 import ./summary { Captures }
+import ./wrapper { Wrapper }
 
 // Finds the differences between two launches of a command that make it fail.
 type Command =
@@ -45,6 +46,7 @@ data Narrow {
 
 data FixOptions {
   sample: cli.File,                // each trial runs in a fresh copy of this folder
+  script: cli.File?,               // write the script here, and not to fix.sh
   deadline: Duration = 60s,        // how long one trial may take
   repeats: Repeats = 5,            // how often to run each trial that the answer rests on
   secret: List<Text>,              // also hide this variable's value
@@ -203,12 +205,12 @@ fn narrow(both: Captures, command: [Text], options: Narrow) -> u8 {
       and any Job.investigate(job, _, _) returned finding { reproduces(reproduction, job, finding) }
   }
 
-  claim before save_script(_, written, secrets) {
+  claim before save_script(_, written, secrets, _) {
     identical(secrets, both.secrets) and last Reproduction.script returned made and made == written
   }
 
   // Each file that's replaced or removed was first found to be this program's, or missing.
-  claim before save_script(file, _, _) {
+  claim before save_script(file, _, _, _) {
     check_script_file(file) returned _ and check_script_file(secrets_file(file)) returned _
   }
 
@@ -246,7 +248,8 @@ fn narrow(both: Captures, command: [Text], options: Narrow) -> u8 {
       deadline: options.deadline,
     }
 
-    save_script(script_file, reproduction.script(both.secrets), both.secrets)
+    advice = "To reproduce it, run the script"
+    save_script(script_file, reproduction.script(both.secrets), both.secrets, advice)
   }
 
   if print_failure is some(e) { fail e }
@@ -282,6 +285,28 @@ fn fix(both: Captures, command: [Text], options: FixOptions) -> u8 {
       }
   }
 
+  // The script is of just the changes that were found.
+  claim before Wrapper.script(wrapper, secrets) {
+    identical(secrets, both.secrets)
+      and any Job.find_fix(job, _, _, _) returned :fixed(offered) {
+        identical(wrapper.launches, job.launches()) and identical(wrapper.changes, offered.changes)
+      }
+  }
+
+  claim before save_script(_, written, secrets, _) {
+    identical(secrets, both.secrets) and last Wrapper.script returned made and made == written
+  }
+
+  // Each file that's replaced or removed was first found to be this program's, or missing.
+  claim before save_script(file, _, _, _) {
+    check_script_file(file) returned _ and check_script_file(secrets_file(file)) returned _
+  }
+
+  claim if succeeds { (result == 0) == (save_script returned _) }
+
+  // Once a fix is found, nothing that fails keeps it from saving the script.
+  claim after Job.find_fix(_, _, _, _) returned :fixed(_) { save_script called }
+
   job = Job {
     working: both.working.in_folder("."),
     failing: both.failing.in_folder("."),
@@ -296,8 +321,21 @@ fn fix(both: Captures, command: [Text], options: FixOptions) -> u8 {
     return 1
   }
 
+  script_file: Path = options.script?.path() else "fix.sh"
+  check_script_file(script_file)
+  check_script_file(secrets_file(script_file))
   found = job.find_fix(both.secrets, options.sample.path(), options.scratch?.path() else "/tmp")
-  print_repair(both, job.launches(), found)
+
+  // The script is saved even if nobody is left to read the report.
+  var print_failure: io.Error? = none
+  print_repair(both, job.launches(), found) catch e { print_failure = e }
+  if found is :fixed(offered) {
+    written = Wrapper { launches: job.launches(), changes: offered.changes }.script(both.secrets)
+    advice = "To apply it, start the command through the script"
+    save_script(script_file, written, both.secrets, advice)
+  }
+
+  if print_failure is some(e) { fail e }
   repair_exit_code(found)
 }
 
@@ -322,7 +360,8 @@ fn check_script_file(file: Path) {
   io.update_private(file, _ => fail Abandoned {}) catch Abandoned(_) {}
 }
 
-fn save_script(file: Path, written: Script, secrets: Secrets) {
+// `advice` is printed in front of the script's name.
+fn save_script(file: Path, written: Script, secrets: Secrets, advice: Str) {
   // The secret values go only in the second file.
   claim never uses files except [io.save_private, io.remove, make_executable]
   claim before io.save_private(path, contents) {
@@ -342,7 +381,7 @@ fn save_script(file: Path, written: Script, secrets: Secrets) {
   io.save_private(file, system.raw_name_bytes(written.text))
   make_executable(file)
   shown = secrets.mask("{file.display()}").text()
-  io.write_stdout("\nTo reproduce it, run the script {shown}\n")
+  io.write_stdout("\n{advice} {shown}\n")
   if not written.secrets.is_empty() {
     io.write_stdout("It reads secret values from {shown}.secrets, so keep that private.\n")
   }

@@ -54,6 +54,8 @@ Out of 5 differences, the failing launch needs 3 changes:
       | others cannot read it
 
 With only that changed, the command worked all 5 times.
+
+To apply it, start the command through the script fix.sh
 END
 
 # A list gets just the entries that it needs.
@@ -75,6 +77,8 @@ Out of 2 differences, the failing launch needs 1 change:
       | no libb
 
 With only that changed, the command worked all 5 times.
+
+To apply it, start the command through the script fix.sh
 END
 
 # One list has to be changed whole, one is unset, and one has its entries in the wrong order.
@@ -112,6 +116,8 @@ Out of 3 differences, the failing launch needs 3 changes:
       | wrong tool
 
 With only that changed, the command worked all 2 times.
+
+To apply it, start the command through the script fix.sh
 END
 
 # The soft bounds are enough, and one of them is capped.
@@ -140,6 +146,8 @@ Out of 2 differences, the failing launch needs 2 changes:
       | too many open files
 
 With only that changed, the command worked all 5 times.
+
+To apply it, start the command through the script fix.sh
 END
 
 # A hard bound has to be raised, and one of two signals matters.
@@ -168,6 +176,8 @@ Out of 3 differences, the failing launch needs 2 changes:
       | the writer never stops
 
 With only that changed, the command worked all 5 times.
+
+To apply it, start the command through the script fix.sh
 END
 
 # A list that holds a secret is changed whole.
@@ -177,7 +187,7 @@ command_is <<'END'
 [ -n "$DB_TOKEN" ] || no "cannot sign in"
 has "$LIBPATH" /opt/b || no "no libb for $DB_TOKEN"
 END
-expect_exit 0 fix
+expect_exit 0 fix --script mend
 expect_report <<'END'
 Out of 2 differences, the failing launch needs 2 changes:
 
@@ -196,6 +206,9 @@ Out of 2 differences, the failing launch needs 2 changes:
       | no libb for <secret>
 
 With only that changed, the command worked all 5 times.
+
+To apply it, start the command through the script mend
+It reads secret values from mend.secrets, so keep that private.
 END
 
 # Failures aren't compared.
@@ -218,9 +231,12 @@ Out of 1 difference, the failing launch needs 1 change:
       | no quota
 
 With only that changed, the command worked all 5 times.
+
+To apply it, start the command through the script fix.sh
 END
 
 # This one fails on every other run in the job.
+rm fix.sh
 mkdir work
 echo 0 > work/count
 command_is <<'END'
@@ -252,6 +268,7 @@ for ending in 'exit 0' 'no "it never works"'; do
   expect_exit 1 fix
   expect_report < narrowed
 done
+[ ! -e fix.sh ] || fail "it wrote a script without a fix"
 
 # Each trial has a deadline, a fresh folder that PWD names, and nothing from this session.
 record shell PWD=/home/ann

@@ -56,3 +56,29 @@ mkdir elsewhere
 ln -s elsewhere/script link
 expect_exit 0 narrow --secret QUOTA --script link
 expect_script ./link
+
+# The same goes for fix.
+fix() {
+  "$PROGRAM" fix shell job --sample sample --repeats 2 "$@" -- sh run "$here/trials"
+}
+
+rm trials
+expect_refused nodir fix --script nodir/x
+for file in fix.sh fix.sh.secrets; do
+  echo mine > $file
+  expect_refused "isn't a script of this program's" fix
+  rm $file
+done
+
+for redirection in '>&4' '> /dev/full'; do
+  expect_exit 2 eval "fix $redirection"
+  expect_exit 0 env QUOTA=0 ./fix.sh sh sample/run trials
+  rm fix.sh
+done
+
+# Each command may replace the other's script, and secrets that are no longer needed are removed.
+expect_exit 0 fix --script link
+[ ! -e link.secrets ] || fail "the old secrets were left"
+expect_exit 0 env QUOTA=0 ./link sh sample/run trials
+expect_exit 0 narrow --script link
+expect_script ./link
