@@ -34,7 +34,22 @@ pub fn Launches.entries(self, name: Str) -> List<Text> {
 
 // What goes in front of a list.
 pub fn Launches.front(self, name: Str, chosen: Set<Text>) -> Text {
-  @entries(name).filter(entry => chosen.has(entry)).join(":")
+  // It brings in no entry that the working value lacks, and no empty one, which would stand for
+  // the current folder.
+  claim result == "" or every entry in result.parts(':') {
+    entry != "" and @working.variables.get(name) is some(value) and value.parts(':').has(entry)
+  }
+
+  entries = @entries(name).filter(entry => chosen.has(entry))
+  proof splits_back(entries)
+  entries.join(":")
+}
+
+proof fn splits_back(entries: [[u8]]) {
+  require every entry in entries { not entry.has(':') }
+  claim entries.is_empty() or entries.join(":").parts(':') == entries
+
+  if entries.size > 1 { splits_back(entries[..entries.size - 1]) }
 }
 
 // The working soft bound, as far as the failing hard bound allows.
@@ -78,6 +93,14 @@ pub spec fn Launches.is_changed_as(self, under: Launch, changes: [Change]) -> Bo
 
 pub fn Launches.changed(self, changes: [Change]) -> Launch {
   claim @is_changed_as(result, changes)
+
+  // Each bound is one that a capture has for that limit.
+  claim every resource: Resource {
+    (working, failing) = (@working.limit(resource), @failing.limit(resource))
+    limit = result.limit(resource)
+    (limit.hard == working.hard or limit.hard == failing.hard)
+      and (limit.soft == working.soft or limit.soft == failing.soft or limit.soft == failing.hard)
+  }
 
   var under = copy @failing
   for change in changes { @make(edit under, change) }
