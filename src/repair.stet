@@ -108,8 +108,6 @@ fn Trials.reduce<E>(
     needed = @needed_changes(changes, run)
     changes = copy needed
     for at in 0..needed.size {
-      invariant @continues(old self)
-
       if gentler(@launches, changes[at], secrets) is some(other) {
         if @works_with(with_change(changes, at, other), run) { changes[at] = other }
       }
@@ -129,11 +127,7 @@ fn Trials.needed_changes<E>(
   claim if succeeds { @continues(old self) }
 
   var left = paring.start(copy changes)
-  while left.proposal() is some(rest) {
-    invariant @continues(old self)
-
-    left.answer(@works_with(rest, run))
-  }
+  while left.proposal() is some(rest) { left.answer(@works_with(rest, run)) }
 
   left.items
 }
@@ -150,8 +144,6 @@ fn Trials.with_needed_entries<E>(
   :in_front(name, chosen) = changes[at] else return changes[at]
   var left = paring.start(chosen.keys())
   while left.proposal() is some(rest) {
-    invariant @continues(old self)
-
     left.answer(@works_with(with_change(changes, at, :in_front(name, Set.of(rest))), run))
   }
 

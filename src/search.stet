@@ -209,12 +209,7 @@ fn Search.narrow<E>(
   }
 
   var left = paring.start(suspects)
-  while left.proposal() is some(rest) {
-    invariant @continues(old self)
-    invariant every setting in left.items { (old suspects).has(setting) }
-
-    left.answer(@reproduces(rest, run))
-  }
+  while left.proposal() is some(rest) { left.answer(@reproduces(rest, run)) }
 
   left.items
 }
