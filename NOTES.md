@@ -49,4 +49,5 @@ None.
 - A list is also changed whole if the working value has no entries, or if putting them in front would pass the kernel's 128 KB for one variable.
 - If a fix sets PWD, the report shows the working capture's value, but the script sets it to the folder that it's started in, as a trial does.
 - `fix`'s script puts its entries in front even if they're there already. It doesn't cap a soft bound again, so it fails if that day's hard bound is below it.
-- `fix`'s script looks for its secrets beside the name that it was started by, and if there's no such file, beside the file that this name is a link to.
+- `fix`'s script hands on the job's variables as a trial gets them: of two with one name the first is kept, an entry with no name or no `=` is dropped, and with more than about 14,000 it fails without running the command. Their order may change.
+- `fix`'s script looks for its secrets beside the name that it was started by, and if there's no such file, beside the file that this name is a link to. A file that lacks one of them counts as unreadable.
