@@ -16,6 +16,8 @@ None.
 10. Hiding a secret never changes what a trial is given, or what's blamed. The one exception is that `fix` changes a list whole if it holds a secret.
 11. A fix is only offered if the failing launch was seen to work with exactly those changes, and to fail with any one change or added entry left out.
 12. Started in the failing launch, `fix`'s script gives the command the settings that were seen to work, apart from the variables that README.md lists.
+13. An entry of a list is only listed if one launch's value has it and the other's doesn't.
+14. The lines that say how a list differs change nothing about what's tried, what's blamed or what's in a script.
 
 ## Other rules
 - The original failure is what the command does when it's rerun with all of the failing launch. The report shows it, and `--match` pins it to a text.
@@ -39,6 +41,8 @@ None.
 - A secret of under four bytes is hidden as its variable's value, but isn't looked for in other text. Nor is a secret that the command prints encoded.
 - The forms of secrets are taken literally, so `Authorization:Bearer x` with no space isn't one, nor is JSON whose own quotation marks are escaped. Output is masked a line at a time, so a form isn't known there if it's split over two.
 - A password may have a `/` in it, so `https://host:8080/@scope/pkg` has `8080/` hidden. "An `@` in the path doesn't count" only applies to a user name without a password.
+- A list's entries are compared as they really are, and each is shown with whatever is hidden of it in the whole value. So two lines may read alike, and a secret with colons in it is a `<secret>` in each entry that it reaches. An empty entry beside one of those colons is a `<secret>` too.
+- A list whose name makes it secret, or that `--secret` names, has no `lacks:`, `adds:` or `order:` lines, since its value is hidden altogether.
 - A secret is hidden in a variable's name, and in the path of the sample, the script or `--scratch`, too. A message about the program's own trouble goes to standard error unmasked, and quotes a path or a name as I gave it.
 - `narrow`'s script copies the sample as it is when the script is run, with the script itself if that was written there. Its copy has the same name as a trial's, and lies as deep in the same folder. It knows that folder and the sample by their absolute paths, with links resolved when the search began.
 - `narrow`'s script has the working launch's locale and zone unless they're blamed, so its quotation marks and stamps may differ from the report's.
