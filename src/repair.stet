@@ -6,6 +6,7 @@ import ./evidence { Repeats }
 import ./failure { Run }
 import ./fix { Attempt, Fix, with_change }
 import ./launch { Launch }
+import ./lists
 import ./paring
 import ./secrets { Secrets }
 
@@ -75,7 +76,7 @@ fn gentler(launches: Launches, whole: Change, secrets: Secrets) -> Change? {
   :whole(:variable(name)) = whole else return none
   values = [launches.working, launches.failing].map(from => "{from.variables.get(name) else ""}")
   has_secret = values.any(value => not secrets.mask_variable(name, value).is_whole())
-  if not name.ends_with("PATH") or has_secret { return none }
+  if not lists.is_list(name) or has_secret { return none }
 
   in_front = Change.in_front(name, Set.of(launches.entries(name)))
   under = launches.changed([copy in_front])
