@@ -376,6 +376,31 @@ pub fn Secrets.mask(self, text: Str) -> Masked {
   // It doesn't get there by hiding everything.
   claim if @is_clear(text) and @labeled_in(text).is_empty() { result.is_whole() }
 
+  @shown_between(text, @hidden_bytes(text), 0, text.size)
+}
+
+// Masks each entry of a list where it stands. Taken alone, an entry may be just a piece of a
+// secret, or have lost the label in front of one.
+pub fn Secrets.mask_entries(self, list: Str) -> List<Masked> {
+  is_hidden = @hidden_bytes(list)
+  var entries = List<Masked>(), start = 0
+  for entry in list.split(':') {
+    end = start + entry.size
+
+    // An empty entry has no byte to hide, so it goes by the colons beside it.
+    if entry.is_empty() and is_hidden[max(start - 1, 0)..min(end + 1, list.size)].has(true) {
+      entries.push(Masked { parts: ["", ""] })
+    } else {
+      entries.push(@shown_between(list, is_hidden, start, end))
+    }
+
+    start = end + 1
+  }
+
+  entries
+}
+
+fn Secrets.hidden_bytes(self, text: Str) -> List<Bool> {
   var is_hidden = List.filled(text.size, false)
   for secret in @texts {
     invariant every done in @texts { _rest.has(done) or covers(is_hidden, text, done) }
@@ -389,20 +414,25 @@ pub fn Secrets.mask(self, text: Str) -> Masked {
     mark(edit is_hidden, text, found.secret, after: found.label)
   }
 
-  var parts = List<Text>(), from = 0
-  for at in 0..text.size {
+  is_hidden
+}
+
+// What may be shown of `text[start..end]`.
+fn Secrets.shown_between(self, text: Str, is_hidden: [Bool], start: Size, end: Size) -> Masked {
+  var parts = List<Text>(), from = start
+  for at in start..end {
     // The part that's being read has no hidden byte, so no secret can lie within it.
-    invariant from <= at and every i in from..at { not is_hidden[i] }
+    invariant start <= from <= at and every i in from..at { not is_hidden[i] }
     invariant every part in parts { @is_clear(part) }
 
     if not is_hidden[at] { continue }
     proof shown_part_is_clear(self, is_hidden, text, from, at)
-    if at == 0 or not is_hidden[at - 1] { parts.push(text[from..at]) }
+    if at == start or not is_hidden[at - 1] { parts.push(text[from..at]) }
     from = at + 1
   }
 
-  proof shown_part_is_clear(self, is_hidden, text, from, text.size)
-  parts.push(text[from..])
+  proof shown_part_is_clear(self, is_hidden, text, from, end)
+  parts.push(text[from..end])
   Masked { parts }
 }
 

@@ -184,3 +184,43 @@ test "an = inside a secret doesn't hide what follows the secret" {
   expect secrets.mask("--password=Zq='7W --fast").text() == "--password=<secret> --fast"
   expect secrets.mask(`{"token":"YQ==","a":"b"}`).text() == `{"token":"<secret>","a":"b"}`
 }
+
+fn entries_of(list: Str, told: [Text] = []) -> List<Text> {
+  Secrets([], [], told: told).mask_entries(list).map(entry => entry.text())
+}
+
+test "an entry keeps hidden what its list hides, though it wouldn't be a secret alone" {
+  expect entries_of("/a:https://ann:pw@repo/x:/b")
+    == ["/a", "https", "//ann", "<secret>@repo/x", "/b"]
+  expect entries_of("/é:/ann:hunter22/é", told: ["ann:hunter22"])
+    == ["/é", "/<secret>", "<secret>/é"]
+  expect entries_of("/a?token=x:y&z") == ["/a?token=<secret>", "<secret>&z"]
+}
+
+test "an empty entry is hidden only beside a secret's colon" {
+  expect entries_of("ab::cd", told: ["ab::cd"]) == ["<secret>", "<secret>", "<secret>"]
+  expect entries_of(":abc:", told: [":abc:"]) == ["<secret>", "<secret>", "<secret>"]
+  expect entries_of(":abcd::", told: ["abcd"]) == ["", "<secret>", "", ""]
+}
+
+table Piece | text: Str {
+  colon     | ":"
+  folder    | "/é"
+  secret    | "ab:cd"
+  half      | "ab"
+  login     | "x://ann:pw@h"
+  label     | " key="
+  space     | " "
+}
+
+test "a list's entries show just what the whole list shows" (pieces: List<Piece>) {
+  list = pieces.map(piece => piece.text).join("")
+  secrets = Secrets([], [], told: ["ab:cd"])
+  entries = secrets.mask_entries(list)
+  expect entries.size == list.count(":") + 1
+  expect entries.flat_map(entry => entry.parts).join("")
+    == secrets.mask(list).parts.join("").replace(":", "")
+  for at, entry in list.split(':').list() {
+    expect not entries[at].is_whole() or entries[at].text() == entry
+  }
+}
