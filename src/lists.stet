@@ -2,6 +2,8 @@
 
 pub fn is_list(name: Str) -> Bool { name.ends_with("PATH") }
 
+pub fn entries(list: Str) -> List<Text> { list.split(':').map(entry => "{entry}") }
+
 // An entry is given by its position, since it may have a secret in it.
 pub data Comparison {
   lacks: List<Size>,  // in the working list

@@ -88,16 +88,21 @@ test "fix runs nothing if it has nothing to try, or is given a wrong option" wit
   })
 }
 
-// Returns what diff says of a launch that has these variables, against one that has none.
-fn diff_of(variables: [Text], options: Str = "") -> CommandResult {
-  job = variables.map(variable => "{variable}\0").join("") + rows
-  files: [(Str, [u8])] = [("shell", rows), ("job", job)]
+fn diff_between(working: [Text], failing: [Text], options: Str = "") -> CommandResult {
+  shell = working.map(variable => "{variable}\0").join("") + rows
+  job = failing.map(variable => "{variable}\0").join("") + rows
+  files: [(Str, [u8])] = [("shell", shell), ("job", job)]
   var result = CommandResult {}
   scenarios.run(main, autostart: false, files: files, () => {
     result = run_command("diff shell job {options}")
   })
 
   result
+}
+
+// Returns what diff says of a launch that has these variables, against one that has none.
+fn diff_of(variables: [Text], options: Str = "") -> CommandResult {
+  diff_between([], variables, options)
 }
 
 fn failing_values(result: CommandResult) -> List<Text> {
@@ -175,6 +180,190 @@ test "a --secret that neither capture has is refused" with scenarios {
 
 test "--secret may name a variable that only the failing launch has" with scenarios {
   expect failing_values(diff_of(["LICENCE=ZZ-9911-XX"], "--secret LICENCE")) == ["'<secret>'"]
+}
+
+test "diff says what a list lacks and adds, and that its order differs" with scenarios {
+  result = diff_between(["PATH=/opt/tools:/usr/bin:/bin"], ["PATH=/bin:/usr/bin:/sched/bin"])
+
+  expected = """
+    The launches have 1 difference.
+
+      variable PATH
+        working:  /opt/tools:/usr/bin:/bin
+        failing:  /bin:/usr/bin:/sched/bin
+        lacks:    /opt/tools
+        adds:     /sched/bin
+        order:    differs
+
+    """
+
+  expect result == CommandResult { stdout: expected }
+}
+
+test "a list's entries are listed once each, in their own value's order" with scenarios {
+  result = diff_between(
+    ["CLASSPATH=/lib/z.jar:/lib/a.jar:/lib/m.jar:/lib/z.jar:/lib/b.jar:/lib/c.jar"],
+    ["CLASSPATH=/lib/y.jar:/lib/a.jar:/lib/d.jar:/lib/c.jar:/lib/y.jar"],
+  )
+
+  expected = """
+    The launches have 1 difference.
+
+      variable CLASSPATH
+        working:  /lib/z.jar:/lib/a.jar:/lib/m.jar:/lib/z.jar:/lib/b.jar:/lib/c.jar
+        failing:  /lib/y.jar:/lib/a.jar:/lib/d.jar:/lib/c.jar:/lib/y.jar
+        lacks:    /lib/z.jar
+        lacks:    /lib/m.jar
+        lacks:    /lib/b.jar
+        adds:     /lib/y.jar
+        adds:     /lib/d.jar
+
+    """
+
+  expect result == CommandResult { stdout: expected }
+}
+
+test "the order of a list goes by where each entry first appears" with scenarios {
+  result =
+    diff_between(["LIBPATH=/a:/b:/a", "MANPATH=/a:/b:/a"], ["LIBPATH=/a:/b:/b", "MANPATH=/b:/a:/b"])
+
+  expected = """
+    The launches have 2 differences.
+
+      variable LIBPATH
+        working:  /a:/b:/a
+        failing:  /a:/b:/b
+
+      variable MANPATH
+        working:  /a:/b:/a
+        failing:  /b:/a:/b
+        order:    differs
+
+    """
+
+  expect result == CommandResult { stdout: expected }
+}
+
+test "entries are compared exactly and quoted as values, and an empty one counts" with scenarios {
+  result = diff_between(
+    ["LIBPATH=/opt/my libs:/opt/a:/opt/ab", "MANPATH=/usr/man:", "PYTHONPATH=:/app"],
+    ["LIBPATH=/opt/a/:/opt/ab", "MANPATH=/usr/man", "PYTHONPATH=/app::"],
+  )
+
+  expected = """
+    The launches have 3 differences.
+
+      variable LIBPATH
+        working:  '/opt/my libs:/opt/a:/opt/ab'
+        failing:  /opt/a/:/opt/ab
+        lacks:    '/opt/my libs'
+        lacks:    /opt/a
+        adds:     /opt/a/
+
+      variable MANPATH
+        working:  /usr/man:
+        failing:  /usr/man
+        lacks:    ''
+
+      variable PYTHONPATH
+        working:  :/app
+        failing:  /app::
+        order:    differs
+
+    """
+
+  expect result == CommandResult { stdout: expected }
+}
+
+test "entries are only listed for a name that ends in PATH, with two values that aren't empty"
+    with scenarios {
+  result = diff_between(
+    ["CLASSPATH=/a:/b", "GOPATH=/home/ann/go", "LIBPATH=", "PATHS=/a:/b"],
+    ["GOPATH=/srv/go", "LIBPATH=/a:/b", "PATHS=/b:/c"],
+  )
+
+  expected = """
+    The launches have 4 differences.
+
+      variable CLASSPATH
+        working:  /a:/b
+        failing:  (unset)
+
+      variable GOPATH
+        working:  /home/ann/go
+        failing:  /srv/go
+        lacks:    /home/ann/go
+        adds:     /srv/go
+
+      variable LIBPATH
+        working:  ''
+        failing:  /a:/b
+
+      variable PATHS
+        working:  /a:/b
+        failing:  /b:/c
+
+    """
+
+  expect result == CommandResult { stdout: expected }
+}
+
+test "a list's entries give away no part of a secret, and the others are still listed"
+    with scenarios {
+  result = diff_between(
+    ["CLASSPATH=/a.jar:https://ann:pw1@repo/b.jar:/c.jar", "LIBPATH=/l:/ann:hunter22/lib"],
+    ["CLASSPATH=/a.jar:https://ann:pw2@repo/b.jar", "LIBPATH=/l:/job"],
+    "--secret-text ann:hunter22",
+  )
+
+  expected = """
+    The launches have 2 differences.
+
+      variable CLASSPATH
+        working:  '/a.jar:https://ann:<secret>@repo/b.jar:/c.jar'
+        failing:  '/a.jar:https://ann:<secret>@repo/b.jar'
+        lacks:    '<secret>@repo/b.jar'
+        lacks:    /c.jar
+        adds:     '<secret>@repo/b.jar'
+
+      variable LIBPATH
+        working:  '/l:/<secret>/lib'
+        failing:  /l:/job
+        lacks:    '/<secret>'
+        lacks:    '<secret>/lib'
+        adds:     /job
+
+    """
+
+  expect result == CommandResult { stdout: expected }
+}
+
+test "nothing is said of the entries of a secret variable" with scenarios {
+  result = diff_between(
+    ["KEY_PATH=/a:/b:", "LIBPATH=/c:/d"],
+    ["KEY_PATH=/b:/a:/e", "LIBPATH=/d:/f"],
+    "--secret LIBPATH",
+  )
+
+  expected = """
+    The launches have 2 differences.
+
+      variable KEY_PATH
+        working:  '<secret>'
+        failing:  '<secret>'
+
+      variable LIBPATH
+        working:  '<secret>'
+        failing:  '<secret>'
+
+    """
+
+  expect result == CommandResult { stdout: expected }
+}
+
+test "an entry stays on one line, and can't steer the terminal" with scenarios {
+  expect diff_between(["PATH=/a"], ["PATH=/a:/b\n\u{1b}[2J"]).stdout
+    .ends_with(`    adds:     '/b\x0a\x1b[2J'` + "\n")
 }
 
 // Where a script may be asked for. The name that it's given is always top/folder/script.

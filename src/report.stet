@@ -3,8 +3,9 @@ import shlex
 import system
 import ./failure { Ending }
 import ./launch { bound_text }
+import ./secrets { Masked }
 import ./summary {
-  Answer, Cause, Difference, Mixture, Name, Offer, Quote, Remedy, Summary, Value, Verdict,
+  Answer, Cause, Difference, Entries, Mixture, Name, Offer, Quote, Remedy, Summary, Value, Verdict,
 }
 
 const quoted_line_bytes = 300
@@ -165,6 +166,15 @@ fn entry(difference: Difference) -> Text {
   "\n  {title(difference.name)}\n"
     + "    working:  {value_text(difference.working)}\n"
     + "    failing:  {value_text(difference.failing)}\n"
+    + entries_text(difference.entries)
+}
+
+fn entries_text(entries: Entries) -> Text {
+  var text = ""
+  for lacked in entries.lacks { text.add("    lacks:    {quoted_text(lacked)}\n") }
+  for added in entries.adds { text.add("    adds:     {quoted_text(added)}\n") }
+  if entries.is_reordered { text.add("    order:    differs\n") }
+  text
 }
 
 pub fn title(name: Name) -> Text {
@@ -190,12 +200,14 @@ fn short_title(name: Name) -> Text {
 fn value_text(value: Value) -> Text {
   match value {
     :unset => "(unset)"
-    :text(masked) => printable(shlex.quote(masked.text()))
+    :text(masked) => quoted_text(masked)
     :limit(limit) => "soft {bound_text(limit.soft)}, hard {bound_text(limit.hard)}"
     :umask(umask) => umask.to_radix(8, 4)
     :is_ignored(is_ignored) => if is_ignored { "ignored" } else { "not ignored" }
   }
 }
+
+fn quoted_text(masked: Masked) -> Text { printable(shlex.quote(masked.text())) }
 
 // Keeps a value on one line, and keeps it from steering the terminal.
 fn printable(text: Str) -> Text {

@@ -5,6 +5,7 @@ import ./evidence { Repeats }
 import ./failure { Ending, Outcome, Run }
 import ./fix { Fix }
 import ./launch { Launch, Limit, Resource, Setting, Signal, Umask }
+import ./lists
 import ./repair { Repair }
 import ./search { Explanation, Finding, Plan, Result }
 import ./secrets { Masked, Secrets }
@@ -18,7 +19,10 @@ pub data Captures { working: Launch, failing: Launch, secrets: Secrets }
 pub type Name = variable(Masked) | limit(Resource) | umask | signal(Signal)
 
 pub type Value = unset | text(Masked) | limit(Limit) | umask(Umask) | is_ignored(Bool)
-pub data Difference { name: Name, working: Value, failing: Value }
+pub data Difference { name: Name, working: Value, failing: Value, entries: Entries }
+
+// How the entries of a list differ. It's empty for any other setting.
+pub data Entries { lacks: List<Masked> = [], adds: List<Masked> = [], is_reordered: Bool = false }
 
 // How a run ended, and the last of its lines.
 pub data Quote { ending: Ending, lines: List<Masked>, is_shortened: Bool }
@@ -62,8 +66,16 @@ spec fn Value.hides(self, secrets: Secrets) -> Bool {
   if self is :text(text) { secrets.are_hidden_in(text) }
 }
 
+spec fn Entries.hides(self, secrets: Secrets) -> Bool {
+  (every entry in @lacks { secrets.are_hidden_in(entry) })
+    and every entry in @adds { secrets.are_hidden_in(entry) }
+}
+
 spec fn Difference.hides(self, secrets: Secrets) -> Bool {
-  @name.hides(secrets) and @working.hides(secrets) and @failing.hides(secrets)
+  @name.hides(secrets)
+    and @working.hides(secrets)
+    and @failing.hides(secrets)
+    and @entries.hides(secrets)
 }
 
 spec fn Quote.hides(self, secrets: Secrets) -> Bool {
@@ -256,7 +268,28 @@ pub fn Captures.difference(self, setting: Setting) -> Difference {
     name: name_of(setting, @secrets),
     working: @value(@working, setting),
     failing: @value(@failing, setting),
+    entries: if setting is :variable(name) { @entries(name) } else { Entries {} },
   }
+}
+
+fn Captures.entries(self, name: Text) -> Entries {
+  // Even the number of lines would tell something of a value that's hidden altogether.
+  if not lists.is_list(name) or @secrets.names.has(name) { return Entries {} }
+  working = @working.variables.get(name) else return Entries {}
+  failing = @failing.variables.get(name) else return Entries {}
+  if working.is_empty() or failing.is_empty() { return Entries {} }
+
+  found = lists.compare(lists.entries(working), lists.entries(failing))
+  Entries {
+    lacks: masked_entries(working, found.lacks, @secrets),
+    adds: masked_entries(failing, found.adds, @secrets),
+    is_reordered: found.is_reordered,
+  }
+}
+
+fn masked_entries(list: Str, positions: [Size], secrets: Secrets) -> List<Masked> {
+  masked = secrets.mask_entries(list)
+  positions.map(at => masked[at])
 }
 
 pub fn name_of(setting: Setting, secrets: Secrets) -> Name {
