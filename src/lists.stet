@@ -2,7 +2,11 @@
 
 pub fn is_list(name: Str) -> Bool { name.ends_with("PATH") }
 
-pub fn entries(list: Str) -> List<Text> { list.split(':').map(entry => "{entry}") }
+pub fn entries(list: Str) -> List<Text> {
+  claim result == list.parts(':')
+
+  list.split(':').map(entry => "{entry}")
+}
 
 // An entry is given by its position, since it may have a secret in it.
 pub data Comparison {
@@ -11,8 +15,19 @@ pub data Comparison {
   is_reordered: Bool,
 }
 
+// Says whether `positions` has, in order, where each entry that only `own` has first appears.
+pub spec fn are_only_in(positions: [Size], own: [[u8]], other: [[u8]]) -> Bool {
+  (every at in positions { at < own.size })
+    and (every i in 1..positions.size { positions[i - 1] < positions[i] })
+    and every at, entry in own {
+      positions.has(at) == (not other.has(entry) and not own[..at].has(entry))
+    }
+}
+
 // An entry that's repeated counts where it first appears.
 pub fn compare(working: [Text], failing: [Text]) -> Comparison {
+  claim are_only_in(result.lacks, working, failing) and are_only_in(result.adds, failing, working)
+
   Comparison {
     lacks: only_in(working, failing),
     adds: only_in(failing, working),
@@ -21,8 +36,13 @@ pub fn compare(working: [Text], failing: [Text]) -> Comparison {
 }
 
 fn only_in(own: [Text], other: [Text]) -> List<Size> {
+  claim are_only_in(result, own, other)
+
   var seen = Set.of(other), positions = List<Size>()
   for at, entry in own {
+    invariant every text: Text { seen.has(text) == (other.has(text) or own[..at].has(text)) }
+    invariant are_only_in(positions, own[..at], other)
+
     if seen.add(entry) { positions.push(at) }
   }
 

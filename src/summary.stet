@@ -137,10 +137,43 @@ spec fn Value.is_of(self, setting: Setting, from: Launch, secrets: Secrets) -> B
   }
 }
 
+// Says whether `shown` is the entry of `list` at `at`, with no piece of a secret. Like a name, it
+// can only be compared if none of it is hidden.
+spec fn is_entry(shown: Masked, list: [u8], at: Int, secrets: Secrets) -> Bool {
+  0 <= at < list.parts(':').size
+    and secrets.stay_out_of(shown, list)
+    and if shown.is_whole() { shown.parts[0] == list.parts(':')[at] }
+}
+
+// Says whether `shown` has each entry that only `own` has, and no other.
+spec fn shows_only_in(shown: [Masked], own: [u8], other: [u8], secrets: Secrets) -> Bool {
+  any positions: List<Size> {
+    lists.are_only_in(positions, own.parts(':'), other.parts(':'))
+      and shown.size == positions.size
+      and every i, entry in shown { is_entry(entry, own, positions[i], secrets) }
+  }
+}
+
+spec fn Entries.is_of(self, setting: Setting, both: Captures) -> Bool {
+  if setting is :variable(name)
+      and name.ends_with("PATH")
+      and not both.secrets.names.has(name)
+      and both.working.variables.get(name) is some(working)
+      and both.failing.variables.get(name) is some(failing)
+      and working != ""
+      and failing != "" {
+    shows_only_in(@lacks, working, failing, both.secrets)
+      and shows_only_in(@adds, failing, working, both.secrets)
+  } else {
+    @lacks.is_empty() and @adds.is_empty() and not @is_reordered
+  }
+}
+
 spec fn Difference.is_of(self, setting: Setting, both: Captures) -> Bool {
   @name.is_of(setting)
     and @working.is_of(setting, both.working, both.secrets)
     and @failing.is_of(setting, both.failing, both.secrets)
+    and @entries.is_of(setting, both)
 }
 
 pub fn Captures.summary(self, plan: Plan, finding: Finding) -> Summary {
@@ -273,6 +306,8 @@ pub fn Captures.difference(self, setting: Setting) -> Difference {
 }
 
 fn Captures.entries(self, name: Text) -> Entries {
+  claim result.hides(@secrets) and result.is_of(:variable(name), self)
+
   // Even the number of lines would tell something of a value that's hidden altogether.
   if not lists.is_list(name) or @secrets.names.has(name) { return Entries {} }
   working = @working.variables.get(name) else return Entries {}
@@ -288,6 +323,11 @@ fn Captures.entries(self, name: Text) -> Entries {
 }
 
 fn masked_entries(list: Str, positions: [Size], secrets: Secrets) -> List<Masked> {
+  claim result.size == positions.size
+  claim every i, entry in result {
+    secrets.are_hidden_in(entry) and is_entry(entry, list, positions[i], secrets)
+  }
+
   masked = secrets.mask_entries(list)
   positions.map(at => masked[at])
 }
