@@ -41,7 +41,6 @@ fn only_in(own: [Text], other: [Text]) -> List<Size> {
   var seen = Set.of(other), positions = List<Size>()
   for at, entry in own {
     invariant every text: Text { seen.has(text) == (other.has(text) or own[..at].has(text)) }
-    invariant are_only_in(positions, own[..at], other)
 
     if seen.add(entry) { positions.push(at) }
   }

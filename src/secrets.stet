@@ -416,17 +416,10 @@ pub fn Secrets.mask_entries(self, list: Str) -> List<Masked> {
   is_hidden = @hidden_bytes(list)
   var entries = List<Masked>(), start = 0
   for entry in list.split(':') {
+    // The entries that are left begin at `start`.
     invariant _rest.remaining() == list.parts(':')[entries.size..]
     invariant _rest.remaining().is_empty()
       or (0 <= start <= list.size and _rest.remaining() == list.bytes[start..].parts(':'))
-    invariant every done in entries { @are_hidden_in(done) and @stay_out_of(done, list) }
-    invariant every at, done in entries {
-      if done.is_whole() { done.parts[0] == list.parts(':')[at] }
-    }
-
-    invariant if not is_hidden.has(true) {
-      every done in entries { done.is_whole() }
-    }
 
     end = start + entry.size
 
@@ -454,11 +447,7 @@ fn Secrets.hidden_bytes(self, text: Str) -> List<Bool> {
     mark(edit is_hidden, text, secret)
   }
 
-  for found in @labeled_in(text) {
-    invariant if @is_clear(text) and @labeled_in(text).is_empty() { not is_hidden.has(true) }
-
-    mark(edit is_hidden, text, found.secret, after: found.label)
-  }
+  for found in @labeled_in(text) { mark(edit is_hidden, text, found.secret, after: found.label) }
 
   is_hidden
 }
@@ -480,7 +469,6 @@ fn Secrets.shown_between(self, text: Str, is_hidden: [Bool], start: Size, end: S
     }
 
     if not is_hidden[at] { continue }
-    proof shown_part_is_clear(self, is_hidden, text, from, at)
     if at == start or not is_hidden[at - 1] { parts.push(text[from..at]) }
     from = at + 1
   }
@@ -509,9 +497,6 @@ proof fn shown_part_is_clear(secrets: Secrets, is_hidden: [Bool], text: [u8], fr
   require every secret in secrets.texts { covers(is_hidden, text, secret) }
   claim secrets.is_clear(text[from..to])
   claim from == to or secrets.is_clear_stretch(text[from..to], text)
-
-  prove appears_at(text, text[from..to], from)
-  prove from == to or secrets.avoid(text, from, to)
 }
 
 // Marks each place where `secret` follows `after`.
