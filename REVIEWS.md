@@ -52,3 +52,64 @@ Each of these is as README.md or NOTES.md says, and was seen to happen.
 - **A needed difference can be missed.** If B turns `error 3221225477` into `error 3221225781`, it isn't blamed, since both are taken for times. A command that prints `errno=13` or `errno=24` at random isn't flaky.
 - **A needless one can be blamed.** With `B=1` against `B=2`, the message `failed with B=$B` gets B blamed, since the value is so short.
 - **Secrets close to a known form are shown.** `Authorization:Bearer [REDACTED]` with no space, which curl accepts, goes into reproduce.sh.
+
+## 2027-01-07, at be867fb
+
+### What was tried
+This looked where the review above didn't, and its bugs aren't repeated. All of it ran the built programs, as root, with bash 5.2. These held up:
+- Real failures of Python, Go, Java, make and dd, under a shell's launch and a scheduler's, with low limits on files, stack, file size, CPU time and address space. The cause was found each time, once with LANG beside it (see below).
+- 1,700 searches whose errors had 17 kinds of random names and numbers. None blamed the wrong thing. Four were called flaky: three fit bug 1, and one is a case that NOTES.md names.
+- 1,200 searches and diffs with random Unicode, broken UTF-8 and pieces of times and secrets. Nothing panicked, and each script exited as it should.
+- Odd names of samples, odd words in commands, a sample of 23,000 files, and a search that's paused past a trial's deadline.
+- Trials that remove their folder, swap it for a link, nest it 3,000 deep or keep starting daemons.
+- fix.sh with open and closed descriptors, exported functions and 12,000 variables.
+
+Not tried, again: another user's process, or a folder that can't be written to.
+
+### Bugs, worst first
+`w`, `f` and `s` are as above. `narrow CMD` stands for `why-it-fails narrow w f --sample s -- CMD`.
+
+**1. A steady failure is called flaky because an unrelated variable's value turns up inside a changing number or name.** `w` has `A=1 COLUMNS=120 HISTSIZE=500`, and `f` has just `A=2`.
+
+    narrow perl -e '$ENV{A} == 1 and exit; printf STDERR "step $_: loss %.3f\n", rand for 1..100; die "no quota\n"'
+
+A should be blamed. NOTES.md says that a changing number "doesn't make a command flaky", and that "a value that's only part of a longer number or ID isn't a quotation", as 120 is of 0.120. In 37 searches of 40, it said that the command is flaky and exited with 3. With `COLUMNS=80 HISTSIZE=5000`, all 40 blamed A. `EDITOR=vim` does the same when one failing run's temporary name is `/tmp/tmp2byvimo_`.
+
+**2. A difference that only adds a warning is blamed, if the command goes on to print more than 64 KB when it works.** Give `f` also `LC_ALL=en_US.UTF-8`, where that locale isn't installed, so that bash warns as it starts.
+
+    narrow bash -c 'test $A = 1 || { echo no quota >&2; exit 1; }; seq 20000 >&2'
+
+Only A should be blamed. A run that worked printed the same warning, so README.md and NOTES.md call that line harmless. It says "needs these 2 together", A and LC_ALL. With `seq 100`, it blames A alone.
+
+**3. A command that makes its own process group can't be searched, and the report wrongly says that the working launch fails.** Job scripts do this to clean up their children.
+
+    narrow perl -e 'setpgrp or die "setpgrp: $!\n"; exit($ENV{A} != 1)'
+
+With `A=1`, that works when it's started from a script, and `setpgrp` works in an interactive shell too. So A should be blamed. `narrow` and `fix` both say "The command fails under the working launch too", with "setpgrp: Operation not permitted". Python's `os.setpgrp()` gets the same.
+
+**4. reproduce.sh doesn't fail as the trials did,** against rule 7, in two cases.
+- Run `narrow sh -c 'sleep 0.2; test $A = 1 || exit 7'`. Then, in an interactive bash, run `export SHELLOPTS; ./reproduce.sh`. It should exit with 7, and does without the export. It exits with 0, so a setting of the session makes the failure seem gone. `env SHELLOPTS=monitor ./reproduce.sh` does the same.
+- Run `narrow bash -c 'sleep 100 & trap "" TERM; kill -- -$$ || exit 9; test $A = 1'`, which kills its own process group. The trials exit with 1, and the report says so. The script prints "No such process" and exits with 9.
+
+**5. The search kills a process of the user's that no trial started.** Here a helper starts a daemon while the search is running:
+
+    bash -c '(sleep 0.5; sleep 8 & echo $! > pid) & exec why-it-fails narrow w f --sample s -- sh -c "sleep 0.1; test \$A = 1"'
+
+`sleep 8` should outlive the search, since only a trial's stragglers are to be cleaned up. It's dead when the search ends, with nothing said. With `exec sleep 2` in place of the search, it's alive.
+
+**6. A sample with a link to /dev/stdout is refused.** Containers send their logs there that way. After `ln -s /dev/stdout s/access.log`, `narrow sh -c 'test $A = 1'` should blame A, since the link doesn't lead into the sample. `narrow` and `fix` exit with 2 and say `"/proc/self": access is denied`, even to root, and don't name the link. Links to /dev/stderr and /etc/mtab are refused in the same way.
+
+**7. Two recorders that write one file at once can leave a capture of neither launch.** That can happen when two jobs with the same `record` line overlap.
+
+    A=1 record c & (ulimit -Sn 64; A=2 record c) & wait
+
+`c` should have one launch or the other. In 46 tries of 100, it had one's variables followed by the other's limits, and then its own. A file with two sets of limits isn't refused either. After `cat w f > c`, as `>>` in the `cat` line would give, `diff w c` exits with 0 and takes `c` for `w`'s variables with `f`'s limits. It also lists a made-up variable, whose name is `w`'s status.
+
+**8. A duration makes a command flaky if its unit changes and there's a space before it.** The command fails with "failed after 980 ms" and "failed after 1.2 s" by turns. NOTES.md says that durations such as 9 ms are left out, so A should be blamed, as it is for `980ms` and `1.2s`. It exits with 3.
+
+### For the owner to decide
+Each of these is as README.md or NOTES.md says, and was seen to happen.
+- **Silent failures at different steps count as one.** Take `A=1 B=1` against `A=2 B=2`, and the script `set -e; echo fetch; test $A = 1; echo load; test $B = 1; echo done`. The job dies after "fetch", because of A. `narrow` blames B, and reproduce.sh dies after "load". The report does say that there's a second cause. Should it count if a trial prints a harmless line that the original never reached?
+- **The core limit is blamed for a crash that it doesn't cause.** If only the job allows core files, and a shell's child crashes, "Segmentation fault (core dumped)" isn't "Segmentation fault". So `core` is listed beside the real cause.
+- **A put-back that "fails another way" may show no other error.** A Python test that ran out of open files had LANG blamed too. Only the last six lines of each run are quoted, and they differed just in a temporary path, so the report doesn't show why. Should it quote the lines that differ?
+- **More secrets close to a known form are shown.** `diff` prints `password: "[REDACTED]"`, `password = [REDACTED]` and `{'password': '[REDACTED]'}` whole, which is how YAML, INI files and Python write them.
