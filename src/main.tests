@@ -129,6 +129,32 @@ test "diff hides a secret in JSON, a header, a URL's user name or an option" wit
   ]
 }
 
+test "diff hides a secret wherever its form stands, and leaves its marks" with scenarios {
+  result = diff_of([
+    "CONN=conn=password=swordfish",
+    `DATA=-d "key=hunter22&page=2"`,
+    "LIBS=/opt/a:pwd=letmein9",
+    "ORACLE=(USER=ann)(PASSWORD=opensesame)",
+    "OTHER=--user ann --password  tr0ub4dor --fast",
+    `PLAIN=-d "author=anne" conn=keymap=dvorak`,
+    `RUN1=run token="Z,;&7Z" now`,
+    "RUN2=run my.pass='Y77Y' now",
+    "URL=https://h/#key=k-7781-zz",
+  ])
+
+  expect failing_values(result) == [
+    "'conn=password=<secret>'",
+    `'-d "key=<secret>&page=2"'`,
+    "'/opt/a:pwd=<secret>'",
+    "'(USER=ann)(PASSWORD=<secret>'",
+    "'--user ann --password  <secret> --fast'",
+    `'-d "author=anne" conn=keymap=dvorak'`,
+    `'run token="<secret>" now'`,
+    `'run my.pass='\''<secret>'\'' now'`,
+    "'https://h/#key=<secret>'",
+  ]
+}
+
 test "diff shows what only looks like one of those" with scenarios {
   result = diff_of([
     `DB={"author":"anne","keymap":"dvorak"}`,

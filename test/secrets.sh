@@ -58,3 +58,23 @@ cmp given given-unhidden
 rm given
 expect_exit 1 ./reproduce.sh
 expect_text given '[REDACTED] 0 full-disk'
+
+# A form counts inside a shell's line too, and so does a URL that has a second @.
+repo=REPO=git+https://ann:swordfish@git.example/lib.git@v1.2
+record shell $repo
+record job $repo QUOTA=0
+cat > sample/run <<'RUN'
+[ -n "$QUOTA" ] || exit 0
+p=${CONN#*=}
+echo "db refused ${p%% *}" >&2
+echo "api refused $2" >&2
+echo "bad login ann/swordfish" >&2
+exit 1
+RUN
+expect_exit 0 narrow -- sh -c "$(printf 'CONN="password=[REDACTED] host=db" sh run \\\n--token\ttk90125xyz')"
+expect_blamed 'variable QUOTA'
+for line in 'db refused ' 'api refused ' 'bad login ann/'; do expect_text out "| $line<secret>"; done
+for secret in [REDACTED] tk90125xyz swordfish; do expect_hidden $secret; done
+expect_exit 1 ./reproduce.sh
+expect_text err 'db refused [REDACTED]'
+expect_text err 'api refused tk90125xyz'
