@@ -9,7 +9,7 @@ None.
 3. If the same settings gave different results, I'm told that the command is flaky, and nothing is blamed. For `fix`, the only results are working and failing.
 4. Each value, entry, bound, umask and ignored signal of a trial comes from one of my two captures, and never from the session that I run the search in.
 5. Every trial starts in a fresh copy of my sample folder, ends by its deadline, and leaves no process behind.
-6. A secret in one of README.md's forms, or one that I name by `--secret` or `--secret-text`, is in neither the report nor the script.
+6. A secret in one of README.md's forms, or one that I name by `--secret` or `--secret-text`, is in neither the report nor the script, wherever in the text it stands.
 7. `narrow`'s script fails as the trials did.
 8. Two runs that name different errors are never one failure because a time or a changing ID stands next to the error.
 9. A difference that only changes the quotation marks, or a stamp in one of README.md's forms, is never blamed.
@@ -40,7 +40,9 @@ None.
 - `record --pid` refuses another user's process, even for root, and one that has overwritten its variables. A capture is only written to a regular file.
 - A secret of under four bytes is hidden as its variable's value, but isn't looked for in other text. Nor is a secret that the command prints encoded.
 - The forms of secrets are taken literally, so `Authorization:Bearer x` with no space isn't one, nor is JSON whose own quotation marks are escaped. Output is masked a line at a time, so a form isn't known there if it's split over two.
-- A password may have a `/` in it, so `https://host:8080/@scope/pkg` has `8080/` hidden. "An `@` in the path doesn't count" only applies to a user name without a password.
+- A mark or a bracket doesn't end an unquoted value, so `'key=VALUE'` is shown as `'key=<secret>`. Between double marks, `\"` doesn't end the value. More of a value that's joined to its closing mark, as in `'it'\''s'`, is hidden too.
+- A `NAME=VALUE` inside another's unquoted value is also hidden where it's repeated alone, as is what a URL's password would be if it ended at an earlier `@`. That goes for the first eight in one value.
+- A password may have a `/` or an `@` in it, so it's hidden up to the URL's last `@`, and `https://host:8080/@scope/pkg` has `8080/` hidden. "An `@` in the path doesn't count" only applies to a user name without a password.
 - A list's entries are compared as they really are, and each is shown with whatever is hidden of it in the whole value. So two lines may read alike, and a secret with colons in it is a `<secret>` in each entry that it reaches. An empty entry beside one of those colons is a `<secret>` too.
 - A list whose name makes it secret, or that `--secret` names, has no `lacks:`, `adds:` or `order:` lines, since its value is hidden altogether.
 - A secret is hidden in a variable's name, and in the path of the sample, the script or `--scratch`, too. A message about the program's own trouble goes to standard error unmasked, and quotes a path or a name as I gave it.
