@@ -120,6 +120,48 @@ With only that changed, the command worked all 2 times.
 To apply it, start the command through the script fix.sh
 END
 
+# A name may end in PATH and hold just one folder, which has to be replaced.
+record shell OUT_PATH=good MODEL_PATH=/opt/model LIBPATH=/opt/b
+record job OUT_PATH=blocked/out LIBPATH=/opt/job:/opt/more
+touch sample/blocked
+command_is <<'END'
+has "$LIBPATH" /opt/b || no "no libb"
+[ -n "$MODEL_PATH" ] || no "no model"
+mkdir -p "$OUT_PATH" 2> /dev/null || no "nowhere to write"
+echo hi > "$OUT_PATH/result"
+END
+expect_exit 0 fix
+expect_report <<'END'
+Out of 3 differences, the failing launch needs 3 changes:
+
+  variable LIBPATH
+    failing:  /opt/job:/opt/more
+    in front: /opt/b
+    without it:
+      exit code 1
+      | no libb
+
+  variable MODEL_PATH
+    failing:  (unset)
+    needs:    /opt/model
+    without it:
+      exit code 1
+      | no model
+
+  variable OUT_PATH
+    failing:  blocked/out
+    needs:    good
+    without it:
+      exit code 1
+      | nowhere to write
+
+With only that changed, the command worked all 5 times.
+
+To apply it, start the command through the script fix.sh
+END
+OUT_PATH=blocked/out ./fix.sh sh sample/run
+expect_text good/result hi
+
 # The soft bounds are enough, and one of them is capped.
 (limit n 256 1024; record shell)
 (limit n 32 512; limit t 5 600; record job)
