@@ -87,6 +87,27 @@ test "a variable is never split if it's no list, holds a secret or would get too
   expect changes == [:whole(:variable(name))]
 }
 
+type Entry = good | other | empty
+type Entries = List<Entry> where it.size <= 3
+
+// With no entries, the variable is unset.
+fn launch_with(entries: [Entry]) -> Launch {
+  value = entries.map(entry => if entry is :empty { "" } else { "/{entry.name}" }).join(":")
+  launch_of(if entries.is_empty() { "" } else { "OUT_PATH={value}" })
+}
+
+test "no trial is given a list, unless a capture has one" (working: Entries, failing: Entries) {
+  if not working.has(:good) or failing.has(:good) { return }
+  has_list = working.size > 1 or failing.size > 1
+  changes = changes_for(launch_with(working), launch_with(failing), under => {
+    expect has_list or under == launch_with(working) or under == launch_with(failing)
+    has_entry(under, "OUT_PATH", "/good")
+  })
+
+  expect changes
+    == [if has_list { in_front("OUT_PATH", ["/good"]) } else { :whole(:variable("OUT_PATH")) }]
+}
+
 test "a change is dropped if the job's own entries make it needless" {
   changes = changes_for(launch_of("PATH=/a:/b"), launch_of("BATCH=1 PATH=/job"), under => {
     has_entry(under, "PATH", "/b")
