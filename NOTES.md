@@ -18,6 +18,7 @@ None.
 12. Started in the failing launch, `fix`'s script gives the command the settings that were seen to work, apart from the variables that README.md lists.
 13. An entry of a list is only listed if one launch's value has it and the other's doesn't.
 14. The lines that say how a list differs change nothing about what's tried, what's blamed or what's in a script.
+15. `fix` puts nothing in front of a variable unless one of its two values has a colon.
 
 ## Other rules
 - The original failure is what the command does when it's rerun with all of the failing launch. The report shows it, and `--match` pins it to a text.

@@ -78,6 +78,9 @@ fn gentler(launches: Launches, whole: Change, secrets: Secrets) -> Change? {
   has_secret = values.any(value => not secrets.mask_variable(name, value).is_whole())
   if not lists.is_list(name) or has_secret { return none }
 
+  // With no colon in either, it may well name one folder, and joining the two would name a third.
+  if not values.any(value => value.has(':')) { return none }
+
   in_front = Change.in_front(name, Set.of(launches.entries(name)))
   under = launches.changed([copy in_front])
   joined = try under.variables.get(name)

@@ -132,13 +132,14 @@ test "there's nothing to fix if the working launch fails or the failing one work
 }
 
 test "one run that goes the other way is flaky, even if other changes led to its launch" {
-  // With /b in front, the failing launch is the working one. So every run has others to differ
+  // With /b:/c in front, the failing launch is the working one. So every run has others to differ
   // from.
-  odd = each(0..12)
+  odd = each(0..20)
   var runs = 0
-  found = repair_of(launch_of("PATH=/b"), launch_of(""), under => {
+  found = repair_of(launch_of("PATH=/b:/c"), launch_of(""), under => {
     runs += 1
-    if has_entry(under, "PATH", "/b") == (runs - 1 == odd) { no_space } else { works }
+    has_both = has_entry(under, "PATH", "/b") and has_entry(under, "PATH", "/c")
+    if has_both == (runs - 1 == odd) { no_space } else { works }
   })
 
   expect found is :flaky(_, _)
