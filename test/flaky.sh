@@ -1,0 +1,66 @@
+#!/bin/sh
+set -e
+# Which changes from run to run make a real command flaky, and which don't.
+. "$(dirname "$0")/helpers.sh"
+mkdir sample
+
+narrow() {
+  echo 0 > count
+  rm -f reproduce.sh
+  "$PROGRAM" narrow shell job --sample sample "$@" -- sh run "$PWD/count"
+}
+
+# command_is START: the command runs START, counts the runs that get past it in n, and goes on with
+# the input.
+command_is() {
+  printf '%s\n' "$1" 'read n < "$1"; echo $((n + 1)) > "$1"' > sample/run
+  cat >> sample/run
+}
+
+# The original failure needs both variables. The input is what happens once B is put back.
+put_back_is() {
+  command_is '[ $A = 1 ] && exit 0; [ $B = 2 ] && { echo "no quota" >&2; exit 1; }'
+}
+
+record shell A=1 B=1
+record job A=2 B=2
+
+put_back_is <<'END'
+[ $((n % 2)) = 1 ] && kill -KILL $$
+echo "disk full" >&2
+exit 7
+END
+expect_exit 3 narrow
+diff - out <<'END' || fail "that isn't the report that was expected"
+The command is flaky, so nothing is blamed.
+These runs were all under the working launch with the failing one's A.
+
+3 of 6:
+  exit code 7
+  | disk full
+
+3 of 6:
+  killed by SIGKILL
+END
+[ ! -e reproduce.sh ] || fail "it wrote a script for a flaky command"
+expect_exit 3 narrow --match 'no quota'
+
+# Its errors differ, which doesn't count with --match.
+put_back_is <<'END'
+[ $((n % 2)) = 1 ] && echo "east is full" >&2 || echo "west is busy" >&2
+exit 7
+END
+expect_exit 3 narrow
+expect_text out '| east is full'
+expect_text out '| west is busy'
+expect_exit 0 narrow --match 'no quota'
+expect_blamed 'variable A,variable B'
+
+# Only a number and a name change, in a line that the failing launch never prints.
+put_back_is <<'END'
+echo "worker $((4100 + n)): $(mktemp -u): disk full" >&2
+exit 7
+END
+expect_exit 0 narrow
+expect_blamed 'variable A,variable B'
+expect_text out 'each put-back gave its result all 5 times'
