@@ -76,8 +76,16 @@ spec fn Result.tells_of(self, mixture: [Setting], matcher: Matcher, attempts: [A
     and any made in attempts { made.mixture == mixture and made.run == @run }
 }
 
+// Says whether the same settings always gave the same exit code, signal or hang.
+spec fn end_alike(attempts: [Attempt]) -> Bool {
+  every a in attempts {
+    every b in attempts { a.mixture != b.mixture or a.run.ending == b.run.ending }
+  }
+}
+
 pub fn investigate<E>(plan: Plan, run: fn([Setting]) -> Run fails E) -> Finding {
   claim if succeeds and result is :explained(found) { found.rests_on(plan, attempts_made()) }
+  claim if succeeds and result is :explained(_) { end_alike(attempts_made()) }
 
   first = attempt_repeatedly([], plan.repeats, run)
   working = first.map(made => made.run)

@@ -1,5 +1,6 @@
 import sim
 import time
+import ./failure { Ending }
 
 const works = Run { ending: :exited(0) }
 const no_space = Run { ending: :exited(1), errors: "no space\n" }
@@ -328,4 +329,42 @@ test "repeats are flaky just if their errors differ, on either stream" (
   })
 
   expect (finding is :flaky(_, _)) == (is_full.has(true) and is_full.has(false))
+}
+
+data Mishap { is_crash: Bool, is_full: Bool }
+
+fn Mishap.ending(self) -> Ending {
+  if @is_crash { :killed(11) } else { :exited(7) }
+}
+
+// The failure needs V0 and V1. One of the mixtures that the answer rests on has the usual mishap,
+// but for one run, and prints a number and a name that no other mixture shows to vary.
+test "another failure is flaky just if its runs end differently or name different errors" (
+  usual: Mishap,
+  odd: Mishap,
+  is_on_output: Bool,
+  has_match: Bool,
+) {
+  unsteady: List<Setting> = sim.one_of([[v(0)], [v(1)], [v(2)]])
+  odd_turn = sim.one_of([1, 2, 3])
+  var turns = 0
+  plan = Plan { ..plan_of(3), sought: if has_match { "no space" } else { none } }
+  finding = investigate(plan, mixture => {
+    if mixture != unsteady {
+      return if mixture.has(v(0)) and mixture.has(v(1)) { no_space } else { works }
+    }
+
+    turns += 1
+    mishap = if turns == odd_turn { odd } else { usual }
+    name = ["AbQdEf", "xKQbZr", "qwerty", "pLmNoK"][turns - 1]
+    line = "[{4100 + turns}] /tmp/tmp.{name}: {if mishap.is_full { "disk full" } else { "denied" }}"
+    run = Run { ending: mishap.ending() }
+    if is_on_output { Run { ..run, output: line } } else { Run { ..run, errors: line } }
+  })
+
+  if usual.is_crash != odd.is_crash or (usual.is_full != odd.is_full and not has_match) {
+    expect finding is :flaky(mixture, runs) and mixture == unsteady and runs.size == turns
+  } else {
+    expect explanation_of(finding).blame.settings == [v(0), v(1)]
+  }
 }
