@@ -23,6 +23,7 @@ None.
 ## Other rules
 - The original failure is what the command does when it's rerun with all of the failing launch. The report shows it, and `--match` pins it to a text.
 - A failure has gone away even if another takes its place. The report says of each blamed difference whether putting it back makes the command work or fail another way.
+- The runs of a put-back that fails another way are compared with each other as the failing launch's are, and their own repeats show which numbers and names vary. With `--match`, only their endings are. By rule 3, the same goes for the failing launch with all the blamed differences put back.
 - A difference is put back into the reproduction, which is the working launch plus the blamed differences. If the failing launch has a second, separate cause, the report says so.
 - A number that changes between repeats is left out, whether it's a process ID or `errno=24` against `errno=13`, so it doesn't make a command flaky. An error in words does.
 - Two runs are the same failure if they end alike and print the same lines, in any order, in the last 64 KB of each stream. A line that one run has there may be in the 64 KB before that in the other. The text of `--match` is sought in all of the output.
@@ -32,7 +33,7 @@ None.
 - A number that reads as part of its neighbor goes with it: the 24 of `4982.24`, the 13 of `13:01:46:40`, the -11 of `2027-01-06 01:46:40 -11`, and the 404 of `01:46:40,404 gone`. Three digits after a clock and a comma count if another comma or the end of the line follows, unless they vary.
 - A name with no digit is taken for random if every repeat has a new one, of one size and in one place, and the names have mixed capitals, some have digits, or their path has "tmp" in it. With `--repeats 2`, two errors of one size can pass for such a name.
 - A quoted value of under three bytes, or a default printed in its place, isn't recognized. Its variable is then listed, with a put-back that "fails another way" and a hint to use `--match`. The one default that's known is /tmp, for TMPDIR. A value that's only part of a longer number or ID isn't a quotation.
-- If standard output is never the same twice, only standard error is compared, and the report says so. If that has only harmless lines, the command is flaky. `--match ''` compares just the ending.
+- If standard output is never the same twice, only standard error is compared, and the report says so. If that has only harmless lines, the command is flaky, unless they're a put-back's and the failing launch's standard output was left out too. `--match ''` compares just the ending.
 - The blamed set has nothing to spare, but a smaller one may exist elsewhere. Flakiness rarer than about one run in `--repeats` may be missed.
 - A limit's soft and hard bounds are one difference. A hard bound that this session can't raise itself to stops the search before it starts.
 - PWD, if a launch has it, names the trial's folder, so its value is never blamed. Other paths to the real sample aren't redirected, and a sample is refused if a link in its copy would lead into the original. A link to a folder above the sample is allowed.

@@ -83,11 +83,13 @@ pub spec fn Matcher.is_cleared_by(self, line: Text, run: Run) -> Bool {
 
 // Returns the strictest matcher under which the repeats of the failing launch are all one failure,
 // or none if there's no such matcher. `sought` is a text that the user knows the failure by.
+// `may_be_blind` allows one that leaves out standard output though nothing else tells the failure.
 pub fn Matcher.for_runs(
   working: [Run],
   failing: [Run],
   variables: [Variable],
   sought: Text?,
+  may_be_blind: Bool = false,
 ) -> Matcher? {
   require not failing.is_empty()
 
@@ -114,7 +116,7 @@ pub fn Matcher.for_runs(
     var matcher = Matcher { focus, wording: repeats, original, harmless: Set() }
     for run in working { matcher.learn_from(matcher.symptom(run)) }
 
-    if matcher.is_blind() { continue }
+    if matcher.is_blind() and not may_be_blind { continue }
     if failing.all(run => matcher.judge(run) is :same_failure) { return matcher }
 
     // Output that comes up again isn't chatter to leave out, but one of several failures.
@@ -122,6 +124,18 @@ pub fn Matcher.for_runs(
   }
 
   none
+}
+
+// Says whether the repeats of some other failure name the same errors. They're compared as the
+// failing launch's were, so it's they that show what varies. `worked` are the runs that worked.
+pub fn Matcher.finds_alike(self, runs: [Run], worked: [Run], variables: [Variable]) -> Bool {
+  require not runs.is_empty()
+
+  if @focus is :text(_) { return true }
+
+  // Most are alike even with their harmless lines, which take long to find.
+  if Matcher.for_runs([], runs, variables, none)?.focus == :all_output { return true }
+  Matcher.for_runs(worked, runs, variables, none, may_be_blind: @focus is :errors) is not none
 }
 
 // A command that says nothing telling on standard error can't be known by it.

@@ -149,6 +149,7 @@ fn Search.explain<E>(edit self, plan: Plan, run: fn([Setting]) -> Run fails E) -
 
   claim if succeeds { @continues(old self) }
   claim if succeeds and result is :explained(found) { found.rests_on(plan, @attempts) }
+  claim if succeeds and result is :explained(_) { end_alike(@attempts) }
 
   var suspects = copy plan.differences
   loop {
@@ -165,6 +166,7 @@ fn Search.explain<E>(edit self, plan: Plan, run: fn([Setting]) -> Run fails E) -
     trials = @trials()
     if evidence.find_flaky(trials) is some(mixture) { return :flaky(mixture, @runs_of(mixture)) }
     if @matcher.is_blind() { return :flaky(plan.differences, @runs_of(plan.differences)) }
+    if @find_unsteady(plan) is some(mixture) { return :flaky(mixture, @runs_of(mixture)) }
 
     // This only fails if the checks have just shown a line to be harmless, and so a suspect to be
     // spare. The next round drops that suspect, so the loop ends.
@@ -193,6 +195,27 @@ fn Search.repeat<E>(
 
     for mixture in mixtures { @note(attempt(mixture, run)) }
   }
+}
+
+// Returns a mixture that has failed in two ways. If neither was the original's, its outcomes are
+// all the same.
+fn Search.find_unsteady(self, plan: Plan) -> List<Setting>? {
+  claim if result is none { end_alike(@attempts) }
+
+  for a in @attempts {
+    if @attempts.any(b => a.run.ending != b.run.ending and a.mixture == b.mixture) {
+      return a.mixture
+    }
+  }
+
+  worked = @attempts.filter(made => made.run.worked()).map(made => made.run)
+  for mixture in Set.of(@attempts.map(made => made.mixture)) {
+    if @matcher.outcome(@symptoms[@first_of(mixture)]) is not :other_failure { continue }
+    runs = @runs_of(mixture)
+    if runs.size > 1 and not @matcher.finds_alike(runs, worked, plan.variables) { return mixture }
+  }
+
+  none
 }
 
 fn Search.trials(self) -> List<Trial> {

@@ -368,3 +368,39 @@ test "another failure is flaky just if its runs end differently or name differen
     expect explanation_of(finding).blame.settings == [v(0), v(1)]
   }
 }
+
+// Searches a command that V0 and V1 break, which does `alone(turn)` with just V0.
+fn finding_given(chatter: Bool, alone: fn(Int) -> Run) -> Finding {
+  var turns = 0, runs = 0
+  investigate(plan_of(2), mixture => {
+    runs += 1
+    output = if chatter { "{"z".repeat(runs)}\n" } else { "" }
+    if mixture.is_empty() { return Run { ..works, output, errors: "tried 2 times\n" } }
+    if mixture == [v(1)] { return Run { ..works, output, errors: "odd locale\n" } }
+    if mixture != [v(0)] { return Run { ..no_space, output } }
+    turns += 1
+    run = alone(turns)
+    Run { ..run, output: output + run.output }
+  })
+}
+
+test "a put-back isn't flaky for a harmless line, or for output that the search leaves out" {
+  finding = finding_given(each(false, true), turn => {
+    warning = if turn % 2 == 0 { "odd locale\n" } else { "" }
+    Run { ending: :exited(7), errors: "tried {turn} times\n{warning}" }
+  })
+
+  expect finding is :explained(_)
+}
+
+test "a put-back that has a new error on standard output each time is flaky" {
+  finding = finding_given(false, turn => {
+    Run {
+      ending: :exited(7),
+      output: ["full", "gone", "busy", "lost"][turn - 1],
+      errors: "odd locale",
+    }
+  })
+
+  expect finding is :flaky(mixture, _) and mixture == [v(0)]
+}
