@@ -64,3 +64,24 @@ END
 expect_exit 0 narrow
 expect_blamed 'variable A,variable B'
 expect_text out 'each put-back gave its result all 5 times'
+
+# Numbers and names that change come upon the values of variables that the command never reads.
+record shell COLUMNS=120 HISTSIZE=500 EDITOR=vim USER=ann
+record job QUOTA=0 USER=batch
+command_is '[ -n "$QUOTA" ] || exit 0' <<'END'
+echo "loss 0.$((118 + n))" >&2
+echo "read $((497 + n)) rows" >&2
+[ $((n % 4)) = 2 ] && echo /tmp/tmp2byvimo_ >&2 || mktemp -u /tmp/tmpXXXXXXXX >&2
+exit 7
+END
+expect_exit 0 narrow
+expect_blamed 'variable QUOTA'
+
+# Each of many such lines quotes a variable too.
+command_is '[ -n "$QUOTA" ] || exit 0' <<'END'
+for step in $(seq 600); do echo "$USER: step $step: loss 0.$((100 + (step * 7 + n * 131) % 900))"; done >&2
+echo "no quota" >&2
+exit 1
+END
+expect_exit 0 narrow
+expect_blamed 'variable QUOTA'
