@@ -229,3 +229,76 @@ test "whatever changing IDs stand next to an error, the error decides" (
     expect Matcher.for_runs([], mixed, [], none) is none
   }
 }
+
+// Returns three bytes of `noise`, or all of it, to be a variable's value.
+fn part_of(edit rng: Rng, noise: Str) -> Text {
+  if noise.size <= 3 or rng.below(4) == 0 { return noise }
+  start = rng.below(noise.size - 2)
+  noise[start..start + 3]
+}
+
+const quoted_values: List<(Text, Text)> = [
+  ("ann", "batch"),
+  ("4711", "4712"),
+  ("4711", ""),
+  ("", "4711"),
+]
+
+test "whatever values turn up in changing IDs, the error decides, and a quoted value doesn't" (
+  kind: Noise,
+  seed: u64,
+) {
+  var rng = random.new(seed)
+  layout = rng.choice(layouts()) else panic("there are layouts")
+  (error, other) = rng.choice(error_pairs) else panic("there are errors")
+  (working, failing) = rng.choice(quoted_values) else panic("there are values")
+  noises = List.filled_by(12, _ => kind.drawn(edit rng))
+
+  // One value turns up in a repeat, and one in a later run.
+  var variables: List<Variable> = [Variable { name: "OWNER", working, failing }]
+  for (name, noise) in [("A", noises[rng.below(5)]), ("B", noises[5 + rng.below(7)])] {
+    value = part_of(edit rng, noise)
+
+    // A value that's in the rest of the line, or in each repeat, is there for more than chance.
+    is_steady = noises[..5].all(each => each.contains(value))
+    if is_steady or "{layout} {error} {other} 4711 4712".contains(value) { continue }
+    variables.push(
+      if rng.below(2) == 0 {
+        Variable { name, working: value }
+      } else {
+        Variable { name, failing: value }
+      }
+    )
+  }
+
+  repeats = noises[..5].map(noise => logged("for {failing}: {layout}", noise, error))
+  matcher = Matcher.for_runs([], repeats, variables, none) else panic("it was called flaky")
+  for noise in noises {
+    for owner in [working, failing] {
+      expect matcher.judge(logged("for {owner}: {layout}", noise, error)) == :same_failure
+      expect matcher.judge(logged("for {owner}: {layout}", noise, other)) == :other_failure
+    }
+  }
+}
+
+test "a value may be quoted in one place, and turn up by chance in another" {
+  (working, failing) = each(("120", "500"), ("120", ""), ("", "120"))
+  layout = each(
+    "width VALUE: read NOISE rows",
+    "read NOISE rows, VALUE wide, loss 0.NOISE",
+    "VALUE\nNOISE",
+    "worker VALUE died\nworker NOISE died",
+    "lock VALUE.NOISE is held",
+    "/tmp/jobVALUE_NOISE",
+  )
+
+  first = each(116, 120)
+  repeats = List.filled_by(3, at => logged(layout.replace("VALUE", failing), "{first + at}", ""))
+  variables = [Variable { name: "COLUMNS", working, failing }]
+  matcher = Matcher.for_runs([], repeats, variables, none) else panic("it was called flaky")
+  for value in [working, failing] {
+    for noise in ["119", "120", "500"] {
+      expect matcher.judge(logged(layout.replace("VALUE", value), noise, "")) == :same_failure
+    }
+  }
+}
