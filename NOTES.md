@@ -6,7 +6,7 @@ None.
 ## Rules that must always hold
 1. Every difference that it blames is needed: I'm shown that the failure went away when that one was put back.
 2. In `narrow`, a trial counts only if it fails the way the original did.
-3. If the same settings gave different results, I'm told that the command is flaky, and nothing is blamed. For `fix`, the only results are working and failing.
+3. If the same settings gave different results, I'm told that the command is flaky, and nothing is blamed. For `fix`, the only results are working and failing. A number that changes by chance never makes a command flaky.
 4. Each value, entry, bound, umask and ignored signal of a trial comes from one of my two captures, and never from the session that I run the search in.
 5. Every trial starts in a fresh copy of my sample folder, ends by its deadline, and leaves no process behind.
 6. A secret in one of README.md's forms, or one that I name by `--secret` or `--secret-text`, is in neither the report nor the script, wherever in the text it stands.
@@ -32,6 +32,8 @@ None.
 - Besides README.md's stamps, a time is a date such as 2027-01-06, a clock with seconds, a duration such as 0.25s or 9 ms, or any number of ten digits or more, so errors 3221225477 and 3221225781 are one failure unless `--match` names one. A fraction, a zone or a date that's joined to a clock goes with it.
 - A number that reads as part of its neighbor goes with it: the 24 of `4982.24`, the 13 of `13:01:46:40`, the -11 of `2027-01-06 01:46:40 -11`, and the 404 of `01:46:40,404 gone`. Three digits after a clock and a comma count if another comma or the end of the line follows, unless they vary.
 - A name with no digit is taken for random if every repeat has a new one, of one size and in one place, and the names have mixed capitals, some have digits, or their path has "tmp" in it. With `--repeats 2`, two errors of one size can pass for such a name.
+- A number or a random name that changes between repeats is left out even where it has a variable's value in it. The value only counts as quoted there if every repeat has it in that same place, as in `job4711_$RANDOM`.
+- A line that really quotes one value, and has another by chance, is known by trying each reading of it. With more than five values in the line, those that are equal are read alike, and only the five shortest can be chance.
 - A quoted value of under three bytes, or a default printed in its place, isn't recognized. Its variable is then listed, with a put-back that "fails another way" and a hint to use `--match`. The one default that's known is /tmp, for TMPDIR. A value that's only part of a longer number or ID isn't a quotation.
 - If standard output is never the same twice, only standard error is compared, and the report says so. If that has only harmless lines, the command is flaky, unless they're a put-back's and the failing launch's standard output was left out too. `--match ''` compares just the ending.
 - The blamed set has nothing to spare, but a smaller one may exist elsewhere. Flakiness rarer than about one run in `--repeats` may be missed.

@@ -1,5 +1,6 @@
 // Decides whether a run failed the way the original did.
-import ./wording { Variable, Wording }
+import ./quotations { Variable }
+import ./wording { Wording }
 
 pub type Ending = exited(Int) | killed(Int) | timed_out
 

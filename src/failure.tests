@@ -287,6 +287,7 @@ test "a value may be quoted in one place, and turn up by chance in another" {
     "width VALUE: read NOISE rows",
     "read NOISE rows, VALUE wide, loss 0.NOISE",
     "VALUE\nNOISE",
+    "for VALUE: read 7 rows\nfor VALUE: read NOISE rows\nfor VALUE: read NOISE0 rows",
     "worker VALUE died\nworker NOISE died",
     "lock VALUE.NOISE is held",
     "/tmp/jobVALUE_NOISE",
@@ -301,4 +302,25 @@ test "a value may be quoted in one place, and turn up by chance in another" {
       expect matcher.judge(logged(layout.replace("VALUE", value), noise, "")) == :same_failure
     }
   }
+}
+
+test "a long line may have many values, some steady and some by chance" {
+  line = "ann: " + "step 120 loss 0.NOISE, ".repeat(9)
+  repeats = ["119", "120", "121"].map(noise => logged(line, noise, ""))
+  variables = [
+    Variable { name: "COLUMNS", working: "120" },
+    Variable { name: "HISTSIZE", working: "500" },
+    Variable { name: "USER", working: "batch", failing: "ann" },
+  ]
+
+  matcher = Matcher.for_runs([], repeats, variables, none) else panic("it was called flaky")
+  expect matcher.judge(logged(line.replace("ann", "batch"), "500", "")) == :same_failure
+}
+
+test "a changing name may begin with a quoted value" {
+  repeats = ["QbZr", "xKfW", "pLmN"].map(name => failed("/tmp/batch{name}: full"))
+  variables = [Variable { name: "USER", working: "ann", failing: "batch" }]
+  matcher = Matcher.for_runs([], repeats, variables, none) else panic("it was called flaky")
+  expect matcher.judge(failed("/tmp/{each("ann", "batch")}{each("wXyZ", "annQ")}: full"))
+    == :same_failure
 }

@@ -6,11 +6,11 @@ import ./change { Launches }
 import ./evidence { Repeats }
 import ./failure { Run }
 import ./launch { Launch, Resource, Setting }
+import ./quotations { Variable }
 import ./repair { Repair }
 import ./search { Finding, Plan }
 import ./secrets { Secrets }
 import ./trial { Runner }
-import ./wording { Variable }
 import ./workspace { Workspace }
 
 pub data Job {

@@ -4,7 +4,7 @@ import ./evidence { Blame, Repeats, Trial }
 import ./failure { Matcher, Outcome, Run, Symptom }
 import ./launch { Setting }
 import ./paring
-import ./wording { Variable }
+import ./quotations { Variable }
 
 pub data Plan {
   differences: List<Setting>,

@@ -1,9 +1,11 @@
 // Learns which pieces of a command's lines change by chance, from repeats under one launch.
 import ./pieces { Split, Splitter }
+import ./stretches { Stretch }
 
 pub type Variation {
   splitter: Splitter,
   varying: Map<Text, Set<Size>>,  // for each shape of line, the pieces that change from run to run
+  pub readonly steady_lines: Set<Text>,  // the repeats' lines, without those pieces
 }
 
 spec fn differ_at(a: Split, b: Split, at: Int) -> Bool {
@@ -29,16 +31,21 @@ pub fn Variation.new(repeats: [Set<Text>]) -> Variation {
   }
 
   splitter = Splitter(repeats)
-  var varying = Map<Text, Set<Size>>()
+  var varying = Map<Text, Set<Size>>(), steady_lines = Set<Text>()
   for shape, splits in group_by_shape(splitter, repeats) {
     invariant every done, positions in varying {
       every at in positions { was_seen_to_differ(done, at, repeats) }
     }
 
-    varying[shape] = varying_pieces(splits.values())
+    changing = varying_pieces(splits.values())
+    for _, each in splits {
+      steady_lines.extend(each.map(split => split.without(changing)))
+    }
+
+    varying[shape] = changing
   }
 
-  Variation { splitter, varying }
+  Variation { splitter, varying, steady_lines }
 }
 
 // The lines of each shape, by the repeat that printed them.
@@ -117,4 +124,11 @@ pub fn Variation.steady_part(self, line: Str) -> Text? {
 
   split = @splitter.split(line)
   split.without(try @varying.get(split.shape))
+}
+
+// Returns the pieces that `steady_part` leaves out, in order.
+pub fn Variation.varying_in(self, line: Str) -> List<Stretch> {
+  split = @splitter.split(line)
+  positions = @varying.get(split.shape) else return []
+  positions.keys().sorted().map(at => split.pieces[at])
 }
