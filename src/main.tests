@@ -109,6 +109,24 @@ fn failing_values(result: CommandResult) -> List<Text> {
   result.stdout.lines().filter_map(line => "{try line.strip_prefix("    failing:  ")}")
 }
 
+test "a GLIBC_TUNABLES that glibc has cut at its colons is no difference" with scenarios {
+  tunables: List<Text> = [
+    "GLIBC_TUNABLES=glibc.malloc.arena_max=2", "glibc.malloc.tcache_count=0",
+    "glibc.malloc.check=3",
+  ]
+  expected = """
+    The launches have 1 difference.
+
+      variable TZ
+        working:  UTC0
+        failing:  EST5
+
+    """
+
+  expect diff_between([tunables.join(":"), "TZ=UTC0"], tunables + ["TZ=EST5"])
+    == CommandResult { stdout: expected }
+}
+
 test "diff hides a secret in JSON, a header, a URL's user name or an option" with scenarios {
   result = diff_of([
     `DB={"user":"ann","password":"hunter22"}`,

@@ -57,6 +57,7 @@ own=(
   _=/job SHLVL=7 OLDPWD=/gone IFS=x PS1=a PS4=b OPTIND=4 RANDOM=4 LINENO=4 PPID=4 UID=4 BASH=/job
   SHELLOPTS=noexec:xtrace BASHOPTS=failglob "BASH_ENV=$here/startup" POSIXLY_CORRECT=1 FUNCNEST=1
   BASH_COMPAT=31 LC_ALL=C.UTF-8 PATH=/nowhere v0=a v1=b entry=c launch=d is_settled=e limits=f
+  GLIBC_TUNABLES=glibc.malloc.arena_max=2:glibc.malloc.tcache_count=0
 )
 for signals in HUP,INT,QUIT,CHLD,TERM,TSTP,XFSZ,40 HUP; do
   (

@@ -7,7 +7,8 @@ set -e
 odd_launch() {
   umask 277
   exec prlimit --nofile=50:500 --rttime=7:9 --core=0:0 \
-    env -i --ignore-signal STET_NOTE=kept 'odd name=a=b' EMPTY= "RAW=$(printf 'a\377\nb')" "$@"
+    env -i --ignore-signal STET_NOTE=kept 'odd name=a=b' EMPTY= "RAW=$(printf 'a\377\nb')" \
+    GLIBC_TUNABLES=glibc.malloc.arena_max=2:glibc.malloc.tcache_count=0 "$@"
 }
 
 (odd_launch cat /proc/self/environ /proc/self/status /proc/self/limits) > by-cat
