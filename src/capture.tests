@@ -40,3 +40,23 @@ test "a number that's out of range is refused" {
     row: "Max open files",
   }
 }
+
+// Each is a setting's value, and whether glibc knew the one before it and so cut the variable
+// there.
+type Tunables = List<(u8, Bool)> where it.size <= 8
+
+test "a capture gives the variables that were set, wherever glibc cut them" (more: Tunables) {
+  var value = "glibc.malloc.check=3", left = copy value
+  for (setting, is_cut) in more {
+    value.add(":glibc.cpu.x{setting % 3}={setting}")
+    left.add("{if is_cut { "\0" } else { ":" }}glibc.cpu.x{setting % 3}={setting}")
+  }
+
+  environ = "glibc.a=1\0GLIBC_TUNABLES={left}\0glibcx=2\0glibc.b=3\0GLIBC_TUNABLES=4\0glibc.c=5\0"
+  expect parse(concat([environ, rows])).variables == Map.of_pairs([
+    ("glibc.a", "1"),
+    ("GLIBC_TUNABLES", value),
+    ("glibcx", "2"),
+    ("glibc.b", "3"),
+  ])
+}

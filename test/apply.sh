@@ -72,6 +72,19 @@ for signals in HUP,INT,QUIT,CHLD,TERM,TSTP,XFSZ,40 HUP; do
   expect_same_launch
 done
 
+# A capture can't tell every GLIBC_TUNABLES from its neighbors, so the command itself says what it got.
+variables() { start "$@" /usr/bin/env -0 | grep -azvE '^(ODD|EMPTY|LIBPATH)=' | sort -z; }
+pieces=(glibc.malloc.check=0 glibc.malloc.arena_max=2 glibc.unknown=1 A=1 '*' '')
+for value in "${pieces[@]}"; do
+  for second in "${pieces[@]}"; do
+    for tunables in "$value" "$value:$second" "$value:$second:glibc.malloc.tcache_count=0:$value"; do
+      job=(glibc.before=1 "GLIBC_TUNABLES=$tunables" glibc.malloc.check=0 A=2 tunables=3)
+      cmp -s <(variables "${job[@]}") <(variables "${job[@]}" ./fix.sh) ||
+        fail "GLIBC_TUNABLES=$tunables didn't pass through"
+    done
+  done
+done
+
 # Entries stand alone if the list is unset or empty.
 for list in OTHER= LIBPATH=; do
   [ "$(start $list ./fix.sh printenv LIBPATH)" = /opt/a:/opt/c ] || fail "$list: wrong entries"
