@@ -15,7 +15,7 @@ None.
 9. A difference that only changes the quotation marks, or a stamp in one of README.md's forms, is never blamed.
 10. Hiding a secret never changes what a trial is given, or what's blamed. The one exception is that `fix` changes a list whole if it holds a secret.
 11. A fix is only offered if the failing launch was seen to work with exactly those changes, and to fail with any one change or added entry left out.
-12. Started in the failing launch, `fix`'s script gives the command the settings that were seen to work, apart from the variables that README.md lists.
+12. Started in the failing launch, `fix`'s script gives the command the settings that were seen to work, and passes the rest through, apart from the variables that README.md lists.
 13. An entry of a list is only listed if one launch's value has it and the other's doesn't.
 14. The lines that say how a list differs change nothing about what's tried, what's blamed or what's in a script.
 15. `fix` puts nothing in front of a variable unless one of its two values has a colon.
@@ -41,6 +41,7 @@ None.
 - PWD, if a launch has it, names the trial's folder, so its value is never blamed. Other paths to the real sample aren't redirected, and a sample is refused if a link in its copy would lead into the original. A link to a folder above the sample is allowed.
 - Signals 32 and 33 belong to the C library, and are neither compared nor set.
 - Variables reach a trial sorted by name. Of two with one name, the first is kept. A mixture of more than about 14,000 can't be started, and stops the search.
+- If glibc cut GLIBC_TUNABLES before a part that doesn't begin with `glibc.`, such as the empty one after a last colon, `record --pid` and the `cat` line don't capture it whole. `record FILE` does, and `fix`'s script passes it through.
 - `record --pid` refuses another user's process, even for root, and one that has overwritten its variables. A capture is only written to a regular file.
 - A secret of under four bytes is hidden as its variable's value, but isn't looked for in other text. Nor is a secret that the command prints encoded.
 - The forms of secrets are taken literally, so `Authorization:Bearer x` with no space isn't one, nor is JSON whose own quotation marks are escaped. Output is masked a line at a time, so a form isn't known there if it's split over two.

@@ -36,13 +36,30 @@ pub fn of_this_process() -> Launch {
 // Reads them as getenv does: the first of two with one name wins, and an entry needs a name.
 fn parse_variables(environ: [u8]) -> Map<Text, Text> {
   var variables = Map<Text, Text>()
-  for entry in environ.split(0) {
+  for entry in entries(environ) {
     if entry.cut('=') is (name, some(value)) and not name.is_empty() {
       _ = variables.get_or_insert(system.decode_file_name(name), system.decode_file_name(value))
     }
   }
 
   variables
+}
+
+// As a program starts, glibc may write a NUL over each colon of GLIBC_TUNABLES. This puts them
+// back.
+pub fn entries(environ: [u8]) -> List<List<u8>> {
+  var whole = List<List<u8>>()
+  for entry in environ.split(0) {
+    if entry.starts_with("glibc.")
+        and whole.last() is some(last)
+        and last.starts_with("GLIBC_TUNABLES=") {
+      whole[whole.size - 1].extend(concat([":", entry]))
+    } else {
+      whole.push(entry)
+    }
+  }
+
+  whole
 }
 
 // Returns the rest of the row that begins with `label`.

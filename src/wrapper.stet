@@ -150,6 +150,20 @@ const opening = """
 
   # bash alters some of the variables that it's started with, so they're read from the kernel.
   mapfile -d '' launch < /proc/self/environ || stop "can't read the job's variables"
+
+  # There, glibc may have cut GLIBC_TUNABLES at its colons, and it's bash that has it whole. If the
+  # job has two, bash has only the last, so the pieces of the first are known by their look.
+  tunables=GLIBC_TUNABLES=$\{GLIBC_TUNABLES-}:
+  for at in "$\{!launch[@]}"; do
+    [[ $\{launch[at]} == GLIBC_TUNABLES=* ]] || continue
+    for ((next = at + 1; next < $\{#launch[@]}; next++)); do
+      joined=$\{launch[at]}:$\{launch[next]}
+      [[ $tunables == "$joined:"* ]] ||
+        [[ $tunables != "$\{launch[at]}:"* && $\{launch[next]} == glibc.* ]] || break
+      launch[at]=$joined launch[next]=
+    done
+  done
+
   for entry in "$\{launch[@]}"; do
     if [[ $entry =~ ^([A-Za-z_][A-Za-z0-9_]*)= ]]; then export -n "$\{BASH_REMATCH[1]}"; fi
   done

@@ -86,7 +86,7 @@ fn is_owned_by(status: Str, user: Int) -> Bool {
 fn is_intact(environ: [u8]) -> Bool {
   if environ.is_empty() { return true }
   entries = environ.strip_suffix("\0") else return false
-  entries.split(0).all(entry => entry.has('='))
+  capture.entries(entries).all(entry => entry.has('='))
 }
 
 // Records what this program was started with. It only returns by failing.
