@@ -127,15 +127,25 @@ fn held_by(lines: [Text], quotations: [Quotation]) -> List<List<Quotation>> {
   held
 }
 
+spec fn were_found(found: Map<Size, Quotation>, line: [u8], quotations: [Quotation]) -> Bool {
+  every start, quotation in found {
+    quotations.has(quotation) and appears_at(line, quotation.value, start)
+  }
+}
+
 fn places_in(line: Str, quotations: [Quotation]) -> List<Place> {
   claim are_in(result, line) and every place in result { quotations.has(place.quotation) }
 
   // A newline covers each value that's found, so that it's neither a part of another nor its ID.
   var found = Map<Size, Quotation>(), left = copy line.bytes
   for quotation in quotations {
+    invariant were_found(found, line, quotations)
+
     value = quotation.value
     var from = 0
     while line.bytes[from..].find_bytes(value) is some(offset) {
+      invariant from >= 0 and were_found(found, line, quotations)
+
       start = from + offset
       from = start + 1
       end = start + value.size
@@ -148,6 +158,9 @@ fn places_in(line: Str, quotations: [Quotation]) -> List<Place> {
 
   var places = List<Place>(), start = 0
   while places.size < found.size {
+    invariant start >= 0 and are_in(places, line)
+    invariant every place in places { place.end <= start and quotations.has(place.quotation) }
+
     if found.get(start) is some(quotation) {
       places.push(Place { start, end: start + quotation.value.size, quotation })
       start += quotation.value.size
@@ -199,6 +212,9 @@ pub fn Line.reading(self, by_chance: Set<Size> = Set()) -> Text {
 
   var quoted = List<Place>()
   for at, place in @places {
+    invariant are_in(quoted, @text)
+    invariant every done in quoted { @places[..at].has(done) }
+
     if not by_chance.has(at) { quoted.push(place) }
   }
 
