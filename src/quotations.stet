@@ -144,8 +144,6 @@ fn places_in(line: Str, quotations: [Quotation]) -> List<Place> {
     value = quotation.value
     var from = 0
     while line.bytes[from..].find_bytes(value) is some(offset) {
-      invariant from >= 0 and were_found(found, line, quotations)
-
       start = from + offset
       from = start + 1
       end = start + value.size
@@ -158,7 +156,6 @@ fn places_in(line: Str, quotations: [Quotation]) -> List<Place> {
 
   var places = List<Place>(), start = 0
   while places.size < found.size {
-    invariant start >= 0 and are_in(places, line)
     invariant every place in places { place.end <= start and quotations.has(place.quotation) }
 
     if found.get(start) is some(quotation) {
@@ -212,7 +209,6 @@ pub fn Line.reading(self, by_chance: Set<Size> = Set()) -> Text {
 
   var quoted = List<Place>()
   for at, place in @places {
-    invariant are_in(quoted, @text)
     invariant every done in quoted { @places[..at].has(done) }
 
     if not by_chance.has(at) { quoted.push(place) }
@@ -227,6 +223,7 @@ fn unquoted(text: Str, places: [Place]) -> Text {
 
   var kept = "", from = 0
   for at, place in places {
+    // All that's before `from` has been dealt with.
     invariant from == if at == 0 { 0 } else { places[at - 1].end }
 
     // Wherever the next place starts, copying up to there gives the right answer so far.
