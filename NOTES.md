@@ -1,7 +1,7 @@
 # Notes
 
 ## Open questions about the spec
-None.
+- Should a unit that changes along with its number make a command flaky? `980 ms` against `1.2 s` does today, since the unit is a word of its own, though `980ms` against `1.2s` doesn't.
 
 ## Rules that must always hold
 1. Every difference that it blames is needed: I'm shown that the failure went away when that one was put back.

@@ -1,6 +1,7 @@
 # Reviews
 
 ## 2027-01-07, at 8ec56e2
+Bugs 1, 2 and 3 have since been fixed, and so has the first of the gaps for the owner.
 
 ### What was tried
 All of it ran the built programs, as root, with glibc 2.36 and bash 5.2. These held up:
@@ -54,6 +55,7 @@ Each of these is as README.md or NOTES.md says, and was seen to happen.
 - **Secrets close to a known form are shown.** `Authorization:Bearer [REDACTED]` with no space, which curl accepts, goes into reproduce.sh.
 
 ## 2027-01-07, at be867fb
+Bug 1 has since been fixed.
 
 ### What was tried
 This looked where the review above didn't, and its bugs aren't repeated. All of it ran the built programs, as root, with bash 5.2. These held up:
