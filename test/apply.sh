@@ -2,11 +2,9 @@
 set -e
 # The script that fix writes makes just its changes, and then becomes the command.
 . "$(dirname "$0")/helpers.sh"
-here=$PWD
+usual_options='--repeats 2' notes=seen
 mkdir sample elsewhere
 umask 022
-
-fix() { "$PROGRAM" fix shell job --sample sample --repeats 2 "$@" -- sh run "$here/seen"; }
 
 # start [OPTION]... [NAME=VALUE]... COMMAND... starts it with just those variables and signals.
 start() { env -i --default-signal "$@"; }

@@ -5,18 +5,6 @@ set -e
 mkdir sample
 umask 022
 
-command_is() {
-  cat > sample/run <<'END'
-no() { echo "$1" >&2; exit "${2:-1}"; }
-has() { case ":$1:" in *":$2:"*) return 0;; esac; return 1; }
-END
-  cat >> sample/run
-}
-
-fix() { "$PROGRAM" fix shell job --sample sample "$@" -- sh run; }
-
-expect_report() { diff - out || fail "that isn't the report that was expected"; }
-
 # limit OPTION SOFT HARD
 limit() { ulimit "-S$1" "$2"; ulimit "-H$1" "$3"; }
 
@@ -305,7 +293,7 @@ END
 # If there's nothing to fix, the answer is narrow's.
 for ending in 'exit 0' 'no "it never works"'; do
   echo "$ending" | command_is
-  expect_exit 1 "$PROGRAM" narrow shell job --sample sample -- sh run
+  expect_exit 1 narrow
   mv out narrowed
   expect_exit 1 fix
   expect_report < narrowed

@@ -1,4 +1,5 @@
 # Shared by the scripts here, each of which starts in an empty folder.
+here=$(pwd -P)
 
 # Runs a command, saves what it prints in the files out and err, and checks its exit code.
 expect_exit() {
@@ -12,6 +13,9 @@ expect_exit() {
 expect_text() { grep -qF -- "$2" "$1" || fail "expected '$2' in $1, but got: $(cat "$1")"; }
 
 expect_no_text() { ! grep -qF -- "$2" "$1" || fail "didn't expect '$2' in $1: $(cat "$1")"; }
+
+# Checks that out has exactly the report that's given as input.
+expect_report() { diff - out || fail "that isn't the report that was expected"; }
 
 fail() {
   echo "$1" >&2
@@ -38,4 +42,30 @@ record() {
 expect_blamed() {
   blamed=$(sed -nE 's/^  (variable .*|limit [a-z]+|umask|signal .*)( \(.*)?$/\1/p' out | paste -sd,)
   [ "$blamed" = "$1" ] || fail "expected it to blame '$1', but got: $(cat out)"
+}
+
+# A script may change these, for all of its searches from then on.
+sample=sample   # the folder that's copied
+usual_options=  # these come before a search's own
+notes=notes     # the file here that the command `run` is given, to write what it has seen in
+
+# narrow [OPTION]... [-- COMMAND...] searches the captures named shell and job, and so does fix.
+# With no command, it's the sample's file `run`.
+narrow() { search narrow "$@"; }
+fix() { search fix "$@"; }
+
+search() {
+  kind=$1
+  shift
+  case " $* " in *' -- '*) ;; *) set -- "$@" -- sh run "$here/$notes" ;; esac
+  "$PROGRAM" "$kind" shell job --sample "$sample" $usual_options "$@"
+}
+
+# Makes its input the text of `run`, which can call `no MESSAGE [CODE]` and `has LIST ENTRY`.
+command_is() {
+  cat > "$sample/run" <<'END'
+no() { echo "$1" >&2; exit "${2:-1}"; }
+has() { case ":$1:" in *":$2:"*) return 0;; esac; return 1; }
+END
+  cat >> "$sample/run"
 }

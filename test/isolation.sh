@@ -2,7 +2,7 @@
 set -e
 # What a trial is given, and what it leaves behind.
 . "$(dirname "$0")/helpers.sh"
-here=$PWD
+usual_options='--scratch scratch --repeats 2'
 mkdir -p sample/locked scratch
 echo original > sample/input
 ln -s input sample/link
@@ -10,7 +10,6 @@ chmod 640 sample/input
 chmod 555 sample/locked
 touch -d 2020-02-02 sample/input
 
-narrow() { "$PROGRAM" narrow shell job --sample sample --scratch scratch --repeats 2 "$@"; }
 is_gone() { ! kill -0 "$1" 2> /dev/null; }
 expect_all_gone() {
   for pid in $(cat "$1"); do is_gone "$pid" || fail "process $pid was left behind"; done

@@ -2,8 +2,8 @@
 set -e
 # fix with about as many variables as a trial can be given, and about as long a list.
 . "$(dirname "$0")/helpers.sh"
+usual_options='--repeats 2'
 mkdir sample
-fix() { "$PROGRAM" fix shell job --sample sample --repeats 2 "$@"; }
 
 record shell $(seq -f 'V%g=shell' 12000)
 record job $(seq -f 'V%g=job' 12000)

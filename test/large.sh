@@ -2,24 +2,26 @@
 set -e
 # About as many variables as a trial can be given, a large sample, and output without end.
 . "$(dirname "$0")/helpers.sh"
-mkdir empty sample
+sample=empty
+mkdir empty full
 
 record shell $(seq -f 'V%g=shell' 12000)
 record job $(seq -f 'V%g=job' 12000)
-expect_exit 0 "$PROGRAM" narrow shell job --sample empty --repeats 2 -- sh -c '[ $V77$V9000 != jobjob ]'
+expect_exit 0 narrow --repeats 2 -- sh -c '[ $V77$V9000 != jobjob ]'
 expect_text out 'Out of 12,000 differences'
 expect_blamed 'variable V77,variable V9000'
 expect_exit 1 ./reproduce.sh
 
 # Beyond that it stops, and doesn't take its own trouble for the command's failure.
 record job $(seq -f 'V%g=job' 20000)
-expect_exit 2 "$PROGRAM" narrow shell job --sample empty --repeats 2 -- true
+expect_exit 2 narrow --repeats 2 -- true
 expect_text err "it's too large"
 
-(cd sample; seq 2000 | xargs touch)
+(cd full; seq 2000 | xargs touch)
 record shell
 record job BROKEN=1
-expect_exit 0 "$PROGRAM" narrow shell job --sample sample --repeats 2 --deadline 2s -- \
+sample=full
+expect_exit 0 narrow --repeats 2 --deadline 2s -- \
   sh -c '[ -e 2000 ] && { [ -z "$BROKEN" ] || yes spinning; }'
 expect_text out '| spinning'
 expect_blamed 'variable BROKEN'
@@ -35,6 +37,7 @@ lines
 lines >&2
 exit 1
 END
-expect_exit 0 "$PROGRAM" narrow shell job --sample empty -- sh "$PWD/log"
+sample=empty
+expect_exit 0 narrow -- sh "$PWD/log"
 expect_text out '| {"time":'
 expect_blamed 'variable BROKEN'

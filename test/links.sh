@@ -2,18 +2,15 @@
 set -e
 # No link in the sample lets a trial change the original.
 . "$(dirname "$0")/helpers.sh"
-here=$(pwd -P)
 mkdir sample
 echo original > sample/data
 ln -s sample alias
 record shell
 record job BROKEN=1
 
-write_through_link() {
-  "$PROGRAM" narrow shell job --sample sample --repeats 2 -- sh -c 'echo x > link; [ -z "$BROKEN" ]'
-}
+write_through_link() { narrow --repeats 2 -- sh -c 'echo x > link; [ -z "$BROKEN" ]'; }
 
-expect_refused() {
+expect_link_refused() {
   ln -sfn "$1" sample/link
   expect_exit 2 write_through_link
   expect_text err 'back into the sample'
@@ -23,9 +20,9 @@ expect_refused() {
 for top in "$here" "/$here/." "../../../../../../../../../../../..$here"; do
   for folder in alias sample alias/../sample; do
     for file in data new; do
-      expect_refused "$top/$folder/$file"
+      expect_link_refused "$top/$folder/$file"
       ln -sfn "$folder/$file" hop
-      expect_refused "$top/hop"
+      expect_link_refused "$top/hop"
     done
   done
 done

@@ -2,6 +2,7 @@
 set -e
 # narrow says how a list that it blames differs, and still takes it for one difference.
 . "$(dirname "$0")/helpers.sh"
+notes=given
 mkdir sample
 
 record shell LIBPATH=/opt/a:/opt/b:/opt/c MANPATH=/usr/man
@@ -10,8 +11,8 @@ cat > sample/run <<'END'
 echo "$LIBPATH" >> "$1"
 case :$LIBPATH: in *:/opt/b:*) ;; *) echo "no libb" >&2; exit 1;; esac
 END
-expect_exit 0 "$PROGRAM" narrow shell job --sample sample -- sh run "$PWD/given"
-diff - out <<'END'
+expect_exit 0 narrow
+expect_report <<'END'
 Under the failing launch, the command fails like this:
   exit code 1
   | no libb
@@ -49,6 +50,5 @@ record job "LIBPATH=$(seq -s: -f '/o/%g' 20000 -1 7001)"
 expect_entries() { grep -E '^    (lacks|adds|order):' out | cmp - expected; }
 expect_exit 0 "$PROGRAM" diff shell job
 expect_entries
-expect_exit 0 "$PROGRAM" narrow shell job --sample sample --repeats 2 -- \
-  sh -c 'case $LIBPATH in /o/1:*) ;; *) exit 1 ;; esac'
+expect_exit 0 narrow --repeats 2 -- sh -c 'case $LIBPATH in /o/1:*) ;; *) exit 1 ;; esac'
 expect_entries

@@ -19,15 +19,13 @@ record shell LC_ALL=C $(seq -f 'DESK_%g=yes' 38)
   ulimit -Sn 40
   umask 077
   env -i --default-signal --ignore-signal=HUP PATH=/usr/bin:/bin LC_ALL=C.UTF-8 \
-    $(seq -f 'QUEUE_%g=batch' 38) "$BIN/record" scheduler
+    $(seq -f 'QUEUE_%g=batch' 38) "$BIN/record" job
 )
-expect_exit 0 "$PROGRAM" narrow shell scheduler --sample sample -- ./job
+expect_exit 0 narrow -- ./job
 expect_text out 'Out of 80 differences'
 expect_text out 'Too many open files'
 expect_text out 'the failing launch works'
 expect_blamed 'variable LC_ALL,limit nofile'
-
-narrow() { "$PROGRAM" narrow shell scheduler --sample sample "$@"; }
 
 expect_exit 0 narrow -- sh -c 'touch made && [ "$(stat -c %a made)" = 644 ]'
 expect_blamed umask

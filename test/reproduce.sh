@@ -2,9 +2,9 @@
 set -e
 # The script that a search writes fails as the trials did, and gives away no secret.
 . "$(dirname "$0")/helpers.sh"
-here=$PWD
-mkdir "it's a sample" scripts
-cat > "it's a sample/job" <<'END'
+sample="it's a sample" usual_options='--repeats 2'
+mkdir "$sample" scripts
+cat > "$sample/job" <<'END'
 #!/bin/sh
 [ ! -e ran ] || exit 9
 touch ran
@@ -14,12 +14,11 @@ if [ "$API_TOKEN" = swordfish ] && [ "$(ulimit -n)" = 40 ]; then
   exit 7
 fi
 END
-chmod +x "it's a sample/job"
+chmod +x "$sample/job"
 
 odd="ODD=$(printf 'a\377\n${b} "c'\''`d`')"
 record shell API_TOKEN=[REDACTED] DB=postgres://ann:letmein@db/x PIN=2468 "$odd" "PWD=$here"
 (ulimit -Sn 40; record job API_TOKEN=swordfish PIN=2468 PWD=/)
-narrow() { "$PROGRAM" narrow shell job --sample "it's a sample" --repeats 2 "$@"; }
 
 expect_exit 0 narrow --secret PIN --script scripts/again -- ./job 2468 "$here/seen"
 expect_blamed 'variable API_TOKEN,limit nofile'

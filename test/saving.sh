@@ -2,17 +2,13 @@
 set -e
 # A search that finds the differences leaves a script, or else doesn't start.
 . "$(dirname "$0")/helpers.sh"
-here=$PWD
+usual_options='--scratch scratch --repeats 2' notes=trials
 mkdir sample scratch
 record shell
 record job QUOTA=0 TOKEN=[REDACTED]
 echo 'echo >> "$1"; [ -z "$QUOTA" ] || { echo "no quota" >&2; exit 4; }' > sample/run
-narrow() {
-  "$PROGRAM" narrow "$here/shell" "$here/job" --sample "$here/sample" --scratch "$here/scratch" \
-    --repeats 2 "$@" -- sh run "$here/trials"
-}
 
-expect_refused() {
+expect_refused_at_once() {
   named=$1
   shift
   touch out err
@@ -24,11 +20,14 @@ expect_refused() {
   [ "$(ls -AR)" = "$before" ] || fail "$*: it left something behind: $(ls -AR)"
 }
 
-expect_refused nodir narrow --script nodir/x
+expect_refused_at_once nodir narrow --script nodir/x
 
 # Not even root can write in /proc.
-in_proc() { (cd /proc; narrow); }
-expect_refused reproduce.sh in_proc
+in_proc() (
+  cd /proc
+  "$PROGRAM" narrow "$here/shell" "$here/job" --sample "$here/sample" -- sh run "$here/trials"
+)
+expect_refused_at_once reproduce.sh in_proc
 
 expect_script() {
   expect_exit 4 "$1"
@@ -58,15 +57,11 @@ expect_exit 0 narrow --secret QUOTA --script link
 expect_script ./link
 
 # The same goes for fix.
-fix() {
-  "$PROGRAM" fix shell job --sample sample --repeats 2 "$@" -- sh run "$here/trials"
-}
-
 rm trials
-expect_refused nodir fix --script nodir/x
+expect_refused_at_once nodir fix --script nodir/x
 for file in fix.sh fix.sh.secrets; do
   echo mine > $file
-  expect_refused "isn't a script of this program's" fix
+  expect_refused_at_once "isn't a script of this program's" fix
   rm $file
 done
 

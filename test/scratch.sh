@@ -2,7 +2,7 @@
 set -e
 # The script's copy lies as a trial's does: in the same folder, as deep in it, under the same name.
 . "$(dirname "$0")/helpers.sh"
-here=$(pwd -P)
+usual_options='--repeats 2' notes=place
 mkdir sample elsewhere disk "acme's \$(disk) *" ./-disk
 ln -s disk alias
 record shell CLIENT=acme
@@ -13,7 +13,6 @@ cat > sample/run <<'RUN'
 echo "$(cd ../../.. && pwd -P) $(basename "$(pwd -P)")" > "$1"
 [ -z "$BROKEN" ] || exit 4
 RUN
-narrow() { "$PROGRAM" narrow shell job --sample sample --repeats 2 "$@" -- sh run "$here/place"; }
 
 expect_same_place() {
   expect_exit 0 narrow "$@"

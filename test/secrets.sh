@@ -2,10 +2,10 @@
 set -e
 # A secret is in neither the report nor the script, and the trials and the script still run with it.
 . "$(dirname "$0")/helpers.sh"
+usual_options='--repeats 2'
 mkdir sample
 record shell
 record job QUOTA=0
-narrow() { "$PROGRAM" narrow shell job --sample sample --repeats 2 "$@"; }
 expect_hidden() { for file in out err reproduce.sh; do expect_no_text $file "$1"; done; }
 
 echo '[ -z "$QUOTA" ] || { echo "no quota for ${2##* }" >&2; exit 1; }' > sample/run

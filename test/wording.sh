@@ -4,10 +4,10 @@ set -e
 . "$(dirname "$0")/helpers.sh"
 mkdir sample
 
-# narrow CODE JOB searches with JOB as the command's text, and expects that exit code.
-narrow() {
-  printf '%s\n' "$2" > sample/run
-  expect_exit "$1" "$PROGRAM" narrow shell job --sample sample -- sh run
+# narrow_job CODE JOB searches with JOB as the command's text, and expects that exit code.
+narrow_job() {
+  printf '%s\n' "$2" | command_is
+  expect_exit "$1" narrow
 }
 
 # Checks that the script fails with this error, and that the report in out shows it first.
@@ -20,7 +20,7 @@ expect_error() {
 
 # quota_or_role LINE FIRST SECOND: both variables break the job, which prints LINE with its $error.
 quota_or_role() {
-  narrow 0 "[ -z \"\$ROLE\" ] || error='$3'
+  narrow_job 0 "[ -z \"\$ROLE\" ] || error='$3'
     [ -z \"\$QUOTA\" ] || error='$2'
     [ -z \"\$error\" ] || { echo $1 >&2; exit 1; }"
   expect_blamed 'variable QUOTA'
@@ -30,7 +30,7 @@ quota_or_role() {
 
 # in_turns LINE FIRST SECOND: the failing job prints LINE with each $error in turn.
 in_turns() {
-  narrow 3 "[ -n \"\$QUOTA\" ] || exit 0
+  narrow_job 3 "[ -n \"\$QUOTA\" ] || exit 0
     if rm '$PWD/turn' 2> /dev/null; then error='$2'; else error='$3'; touch '$PWD/turn'; fi
     echo $1 >&2; exit 1"
   expect_text out 'The command is flaky'
@@ -56,14 +56,14 @@ in_turns "$ids"',$error' disk_full denied
 # A locale isn't blamed for its quotation marks, but is if the failure needs it.
 record shell LANG=C.UTF-8 OUT=out
 record job OUT=missing/out
-narrow 0 'mkdir "$OUT"'
+narrow_job 0 'mkdir "$OUT"'
 expect_blamed 'variable OUT'
 expect_error 'mkdir: cannot create directory'
 expect_text err '‘missing/out’: No such file or directory'
 
 record shell LANG=C OUT=out
 record job LANG=C.UTF-8 OUT=missing/out
-narrow 0 '[ "$(locale charmap)" != UTF-8 ] || mkdir "$OUT"'
+narrow_job 0 '[ "$(locale charmap)" != UTF-8 ] || mkdir "$OUT"'
 expect_blamed 'variable LANG,variable OUT'
 expect_error '‘missing/out’'
 
@@ -73,11 +73,11 @@ record job TZ=UTC0
 stamp='stamp() { date -d @1799200000 "$@"; }'
 for stamps in '$(stamp)' \
   '$(stamp -R) / $(stamp "+%b %e %T") / [$(stamp "+%d/%b/%Y:%T %z")] / $(stamp "+%F %T %Z")'; do
-  narrow 0 "$stamp"'; [ -n "$LOGIN" ] || { echo "'"$stamps"': no password" >&2; exit 1; }'
+  narrow_job 0 "$stamp"'; [ -n "$LOGIN" ] || { echo "'"$stamps"': no password" >&2; exit 1; }'
   expect_blamed 'variable LOGIN'
   expect_error 'no password'
 done
 
-narrow 0 "$stamp"'; [ "$(stamp +%d)" = 05 ] || { echo "$(stamp): no batch for today" >&2; exit 1; }'
+narrow_job 0 "$stamp"'; [ "$(stamp +%d)" = 05 ] || { echo "$(stamp): no batch for today" >&2; exit 1; }'
 expect_blamed 'variable TZ'
 expect_error 'Wed Jan  6 01:46:40 UTC 2027: no batch for today'
