@@ -47,6 +47,56 @@ test "diff lists each difference, with secrets hidden" with scenarios {
   })
 }
 
+test "diff lists every kind of setting in order, and hides a named secret in another value"
+    with scenarios {
+  usual = rows.replace("20000", "1024")
+  shell =
+    "PIN=2468\0" + usual.replace(" 64 ", " 1024 ").replace("0027", "0022").replace("1001", "1000")
+  job = "FLAGS=--pin=2468\0"
+    + usual
+      .replace("cpu time              unlimited            unlimited", "cpu time  600  900")
+      .replace("0027", "0077")
+      .replace("1001", "0001")
+
+  expected = """
+    The launches have 7 differences.
+
+      variable FLAGS
+        working:  (unset)
+        failing:  '--pin=<secret>'
+
+      variable PIN
+        working:  '<secret>'
+        failing:  (unset)
+
+      limit cpu (max cpu time)
+        working:  soft unlimited, hard unlimited
+        failing:  soft 600, hard 900
+
+      limit nofile (max open files)
+        working:  soft 1024, hard 1024
+        failing:  soft 64, hard 1024
+
+      umask
+        working:  0022
+        failing:  0077
+
+      signal SIGHUP
+        working:  not ignored
+        failing:  ignored
+
+      signal SIGPIPE
+        working:  ignored
+        failing:  not ignored
+
+    """
+
+  files: [(Str, [u8])] = [("shell", shell), ("job", job)]
+  scenarios.run(main, autostart: false, files: files, () => {
+    expect run_command("diff shell job --secret PIN") == CommandResult { stdout: expected }
+  })
+}
+
 test "a file that's missing or isn't a capture is named" with scenarios {
   with_captures(() => {
     expect run_command("diff shell x")
