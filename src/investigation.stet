@@ -5,10 +5,10 @@ import unix { ProcessControl, Terminal }
 import ./change { Launches }
 import ./evidence { Repeats }
 import ./failure { Run }
+import ./fix_search { FixFinding }
 import ./launch { Launch, Resource, Setting }
+import ./narrow_search { NarrowFinding, Plan }
 import ./quotations { Variable }
-import ./repair { Repair }
-import ./search { Finding, Plan }
 import ./secrets { Secrets }
 import ./trial { Runner }
 import ./workspace { Workspace }
@@ -46,22 +46,22 @@ pub fn Job.plan(self) -> Plan {
   Plan { differences, repeats: @repeats, variables, sought: @sought }
 }
 
-pub fn Job.investigate(self, sample: Path, scratch: Path) -> Finding {
+pub fn Job.find_blame(self, sample: Path, scratch: Path) -> NarrowFinding {
   claim before Runner.new(command, deadline, sought) {
     command == @command and deadline == @deadline and sought == (@sought else "")
   }
 
   claim before Job.run_trial(job, _, _, _, _) { identical(job, self) }
-  claim before search.investigate(plan, _) { identical(plan, @plan()) }
+  claim before narrow_search.find_blame(plan, _) { identical(plan, @plan()) }
   claim if succeeds {
-    last search.investigate returned finding and identical(finding, result)
+    last narrow_search.find_blame returned finding and identical(finding, result)
   }
 
   runner = @prepare(can_hold: true)
   workspace.with_workspace(scratch, sample, folders => {
     folder_text = folders.folder_text()
     var trials = 0
-    search.investigate(@plan(), mixture => {
+    narrow_search.find_blame(@plan(), mixture => {
       // Each time that the search asks, there's one trial of its mixture, and it's given that run.
       claim Job.run_trial.calls.size <= 1
       claim before Job.run_trial(_, tried, _, _, _) { tried == mixture }
@@ -111,21 +111,21 @@ spec fn Job.is_mixed_as(self, under: Launch, mixture: [Setting], folder: [u8]) -
 
 pub fn Job.launches(self) -> Launches { Launches { working: @working, failing: @failing } }
 
-pub fn Job.find_fix(self, secrets: Secrets, sample: Path, scratch: Path) -> Repair {
+pub fn Job.find_fix(self, secrets: Secrets, sample: Path, scratch: Path) -> FixFinding {
   claim before Runner.new(command, deadline, _) { command == @command and deadline == @deadline }
-  claim before repair.search(launches, repeats, _, _) {
+  claim before fix_search.find_fix(launches, repeats, _, _) {
     identical(launches, @launches()) and repeats == @repeats
   }
 
   claim if succeeds {
-    last repair.search returned found and identical(found, result)
+    last fix_search.find_fix returned found and identical(found, result)
   }
 
   runner = @prepare(can_hold: false)
   workspace.with_workspace(scratch, sample, folders => {
     folder_text = folders.folder_text()
     var trials = 0
-    repair.search(@launches(), @repeats, secrets, under => {
+    fix_search.find_fix(@launches(), @repeats, secrets, under => {
       // Each time that the search asks, the command runs once, in a fresh folder, under just that
       // launch, and the search is given that run.
       claim Runner.run.calls.size <= 1

@@ -7,32 +7,32 @@ import system
 import ./capture
 import ./change { Launches }
 import ./evidence { Repeats }
+import ./fix_search { FixFinding }
 import ./investigation { Job }
 import ./launch { Launch, Setting }
-import ./repair { Repair }
+import ./narrow_search { NarrowFinding, Plan }
 import ./report
 import ./script { Reproduction, Script }
-import ./search { Finding, Plan }
 import ./secrets { Secrets }
 import ./summary { Captures }
 import ./wrapper { Wrapper }
 
 // Finds the differences between two launches of a command that make it fail.
 type Command =
-  | diff(working: cli.File, failing: cli.File, Diff)  // list how two captures differ
+  | diff(working: cli.File, failing: cli.File, DiffOptions)  // list how two captures differ
   // find the differences that break a command
-  | narrow(working: cli.File, failing: cli.File, command: Words, Narrow)
+  | narrow(working: cli.File, failing: cli.File, command: Words, NarrowOptions)
   // find the changes that make a command work
   | fix(working: cli.File, failing: cli.File, command: Words, FixOptions)
 
 type Words = List<Text> where it.size > 0
 
-data Diff {
+data DiffOptions {
   secret: List<Text>,              // also hide this variable's value
   secret_text: List<cli.AnyText>,  // also hide this text
 }
 
-data Narrow {
+data NarrowOptions {
   sample: cli.File,                // each trial runs in a fresh copy of this folder
   script: cli.File?,               // write the reproduction here, and not to reproduce.sh
   deadline: Duration = 60s,        // how long one trial may take
@@ -56,11 +56,11 @@ data FixOptions {
 
 Command is cli.Cli
 
-Diff is cli.Cli {
+DiffOptions is cli.Cli {
   secret as "--secret NAME", secret_text as "--secret-text TEXT"
 }
 
-Narrow is cli.Cli {
+NarrowOptions is cli.Cli {
   sample as "--sample FOLDER",
   repeats as "--repeats N",
   sought as "--match TEXT",
@@ -81,13 +81,13 @@ FixOptions is cli.Cli {
 const nothing_to_try = "The launches have no differences to try.\n"
 
 // Exit code 2 is for a wrong command line, or any trouble of this program's own.
-table exit_code(finding: Finding) -> u8 {
+table narrow_exit_code(finding: NarrowFinding) -> u8 {
   :explained(_) => 0
   :working_launch_fails(_) or :failing_launch_works or :sought_text_missing(_) => 1
   :flaky(_, _)  => 3
 }
 
-table repair_exit_code(found: Repair) -> u8 {
+table fix_exit_code(found: FixFinding) -> u8 {
   :fixed(_)    => 0
   :working_launch_fails(_) or :failing_launch_works(_) => 1
   :flaky(_, _) => 3
@@ -135,7 +135,7 @@ fn load_both(
   Captures { working, failing, secrets: Secrets([working, failing], secret_names, command, told) }
 }
 
-fn job_of(both: Captures, command: [Text], options: Narrow) -> Job {
+fn job_of(both: Captures, command: [Text], options: NarrowOptions) -> Job {
   claim if succeeds {
     every setting: Setting {
       failing = if options.hold.has(setting.name()) { both.working } else { both.failing }
@@ -163,7 +163,7 @@ fn job_of(both: Captures, command: [Text], options: Narrow) -> Job {
   }
 }
 
-spec fn reproduces(reproduction: Reproduction, job: Job, finding: Finding) -> Bool {
+spec fn reproduces(reproduction: Reproduction, job: Job, finding: NarrowFinding) -> Bool {
   finding is :explained(found)
     and reproduction.blamed == found.blame.settings
     and reproduction.command == job.command
@@ -177,10 +177,10 @@ spec fn reproduces(reproduction: Reproduction, job: Job, finding: Finding) -> Bo
     }
 }
 
-fn narrow(both: Captures, command: [Text], options: Narrow) -> u8 {
+fn narrow(both: Captures, command: [Text], options: NarrowOptions) -> u8 {
   // There's one search, and the report is of what it found.
-  claim Job.investigate.calls.size <= 1
-  claim before Job.investigate(job, _, _) {
+  claim Job.find_blame.calls.size <= 1
+  claim before Job.find_blame(job, _, _) {
     last job_of(captures, words, chosen) returned made
       and identical(made, job)
       and identical(captures, both)
@@ -189,12 +189,12 @@ fn narrow(both: Captures, command: [Text], options: Narrow) -> u8 {
   }
 
   claim if succeeds {
-    after Job.investigate(_, _, _) returned _ { print_report returned _ }
+    after Job.find_blame(_, _, _) returned _ { print_narrow_report returned _ }
   }
 
-  claim before print_report(captures, plan, finding) {
+  claim before print_narrow_report(captures, plan, finding) {
     identical(captures, both)
-      and any Job.investigate(job, _, _) returned found {
+      and any Job.find_blame(job, _, _) returned found {
         identical(found, finding) and identical(plan, job.plan())
       }
   }
@@ -202,7 +202,7 @@ fn narrow(both: Captures, command: [Text], options: Narrow) -> u8 {
   // The script is of the working launch with just the blamed differences.
   claim before Reproduction.script(reproduction, secrets) {
     identical(secrets, both.secrets)
-      and any Job.investigate(job, _, _) returned finding { reproduces(reproduction, job, finding) }
+      and any Job.find_blame(job, _, _) returned finding { reproduces(reproduction, job, finding) }
   }
 
   claim before save_script(_, written, secrets, _) {
@@ -217,7 +217,7 @@ fn narrow(both: Captures, command: [Text], options: Narrow) -> u8 {
   claim if succeeds { (result == 0) == (save_script returned _) }
 
   // Once the differences are found, nothing that fails keeps it from saving the script.
-  claim after Job.investigate(_, _, _) returned :explained(_) { save_script called }
+  claim after Job.find_blame(_, _, _) returned :explained(_) { save_script called }
 
   job = job_of(both, command, options)
   plan = job.plan()
@@ -232,11 +232,11 @@ fn narrow(both: Captures, command: [Text], options: Narrow) -> u8 {
   scratch: Path = options.scratch?.path() else "/tmp"
   real_sample = io.real_path(options.sample.path())
   real_scratch: Text? = if options.scratch is none { none } else { io.real_path(scratch) }
-  finding = job.investigate(options.sample.path(), scratch)
+  finding = job.find_blame(options.sample.path(), scratch)
 
   // The script is saved even if nobody is left to read the report.
   var print_failure: io.Error? = none
-  print_report(both, plan, finding) catch e { print_failure = e }
+  print_narrow_report(both, plan, finding) catch e { print_failure = e }
   if finding is :explained(found) {
     reproduction = Reproduction {
       under: launch.mix(job.working, job.failing, found.blame.settings),
@@ -253,13 +253,15 @@ fn narrow(both: Captures, command: [Text], options: Narrow) -> u8 {
   }
 
   if print_failure is some(e) { fail e }
-  exit_code(finding)
+  narrow_exit_code(finding)
 }
 
-fn print_report(both: Captures, plan: Plan, finding: Finding) {
-  claim if succeeds { io.printed() == report.finding(both.summary(plan, finding)) }
+fn print_narrow_report(both: Captures, plan: Plan, finding: NarrowFinding) {
+  claim if succeeds {
+    io.printed() == report.finding(both.narrow_summary(plan, finding))
+  }
 
-  io.write_stdout(report.finding(both.summary(plan, finding)))
+  io.write_stdout(report.finding(both.narrow_summary(plan, finding)))
 }
 
 fn fix(both: Captures, command: [Text], options: FixOptions) -> u8 {
@@ -275,10 +277,10 @@ fn fix(both: Captures, command: [Text], options: FixOptions) -> u8 {
   }
 
   claim if succeeds {
-    after Job.find_fix(_, _, _, _) returned _ { print_repair returned _ }
+    after Job.find_fix(_, _, _, _) returned _ { print_fix_report returned _ }
   }
 
-  claim before print_repair(captures, launches, reported) {
+  claim before print_fix_report(captures, launches, reported) {
     identical(captures, both)
       and any Job.find_fix(job, _, _, _) returned found {
         identical(found, reported) and identical(launches, job.launches())
@@ -328,7 +330,7 @@ fn fix(both: Captures, command: [Text], options: FixOptions) -> u8 {
 
   // The script is saved even if nobody is left to read the report.
   var print_failure: io.Error? = none
-  print_repair(both, job.launches(), found) catch e { print_failure = e }
+  print_fix_report(both, job.launches(), found) catch e { print_failure = e }
   if found is :fixed(offered) {
     written = Wrapper { launches: job.launches(), changes: offered.changes }.script(both.secrets)
     advice = "To apply it, start the command through the script"
@@ -336,15 +338,15 @@ fn fix(both: Captures, command: [Text], options: FixOptions) -> u8 {
   }
 
   if print_failure is some(e) { fail e }
-  repair_exit_code(found)
+  fix_exit_code(found)
 }
 
-fn print_repair(both: Captures, launches: Launches, found: Repair) {
+fn print_fix_report(both: Captures, launches: Launches, found: FixFinding) {
   claim if succeeds {
-    io.printed() == report.finding(both.repair_summary(launches, found))
+    io.printed() == report.finding(both.fix_summary(launches, found))
   }
 
-  io.write_stdout(report.finding(both.repair_summary(launches, found)))
+  io.write_stdout(report.finding(both.fix_summary(launches, found)))
 }
 
 type Abandoned {}

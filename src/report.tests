@@ -1,8 +1,8 @@
 import ./change { Launches }
 import ./failure { Run }
+import ./fix_search
 import ./launch { Launch, Limit, Resource, Setting }
-import ./repair
-import ./search { Plan }
+import ./narrow_search { Plan }
 import ./secrets { Secrets }
 import ./summary { Captures }
 
@@ -20,7 +20,7 @@ fn report_on(command: fn([Setting]) -> Run, repeats: Int = 2) -> Text {
 
   plan = Plan { differences: launch.differences(working, failing), repeats }
   both = Captures { working, failing, secrets: Secrets([working, failing], []) }
-  finding(both.summary(plan, search.investigate(plan, command)))
+  finding(both.narrow_summary(plan, narrow_search.find_blame(plan, command)))
 }
 
 test "an explanation shows the failure, and what putting back each difference did" {
@@ -119,7 +119,7 @@ fn report_with(secret: Str, scene: Scene) -> Text {
   sought: Text? = if scene is :text_missing { "no\tspace" } else { none }
   plan = Plan { differences: launch.differences(working, failing), repeats: 2, sought }
   var runs = 0
-  found = search.investigate(plan, mixture => {
+  found = narrow_search.find_blame(plan, mixture => {
     runs += 1
     if mixture.is_empty() and scene is not :working_launch_fails { return works }
     if scene is :flaky_between and mixture == [token, other] and runs % 3 == 0 { return works }
@@ -128,7 +128,9 @@ fn report_with(secret: Str, scene: Scene) -> Text {
   })
 
   finding(
-    Captures { working, failing, secrets: Secrets([working, failing], []) }.summary(plan, found)
+    Captures { working, failing, secrets: Secrets([working, failing], []) }.narrow_summary(
+      plan, found,
+    )
   )
 }
 
@@ -182,7 +184,7 @@ fn fix_report_on(command: fn(Launch) -> Run, failing_hard: u64 = 64) -> Text {
 
   launches = Launches { working, failing }
   both = Captures { working, failing, secrets: Secrets([working, failing], []) }
-  finding(both.repair_summary(launches, repair.search(launches, 2, both.secrets, command)))
+  finding(both.fix_summary(launches, fix_search.find_fix(launches, 2, both.secrets, command)))
 }
 
 test "a fix shows each change, and what the command did without it" {

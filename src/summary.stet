@@ -3,11 +3,11 @@
 import ./change { Change, Launches }
 import ./evidence { Repeats }
 import ./failure { Ending, Outcome, Run }
-import ./fix { Fix }
+import ./fix_evidence { Fix }
+import ./fix_search { FixFinding }
 import ./launch { Launch, Limit, Resource, Setting, Signal, Umask }
 import ./lists
-import ./repair { Repair }
-import ./search { Explanation, Finding, Plan, Result }
+import ./narrow_search { Explanation, NarrowFinding, Plan, Result }
 import ./secrets { Masked, Secrets }
 
 // How much of a run's output is quoted.
@@ -176,7 +176,7 @@ spec fn Difference.is_of(self, setting: Setting, both: Captures) -> Bool {
     and @entries.is_of(setting, both)
 }
 
-pub fn Captures.summary(self, plan: Plan, finding: Finding) -> Summary {
+pub fn Captures.narrow_summary(self, plan: Plan, finding: NarrowFinding) -> Summary {
   claim result.hides(@secrets)
   claim (result is :flaky(_, _)) == (finding is :flaky(_, _))
   claim (result is :explained(_)) == (finding is :explained(_))
@@ -219,7 +219,7 @@ fn Captures.mixture(self, plan: Plan, settings: [Setting]) -> Mixture {
   :between(settings.map(setting => name_of(setting, @secrets)))
 }
 
-pub fn Captures.repair_summary(self, launches: Launches, found: Repair) -> Summary {
+pub fn Captures.fix_summary(self, launches: Launches, found: FixFinding) -> Summary {
   claim result.hides(@secrets)
   claim (result is :flaky(_, _)) == (found is :flaky(_, _))
   claim (result is :fixed(_)) == (found is :fixed(_))

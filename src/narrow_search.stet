@@ -1,8 +1,9 @@
 // Narrows the differences down by running mixtures. It starts no process itself: `run` is given the
 // settings to take from the failing launch, and returns what the command did.
-import ./evidence { Blame, Repeats, Trial }
+import ./evidence { Repeats }
 import ./failure { Matcher, Outcome, Run, Symptom }
 import ./launch { Setting }
+import ./narrow_evidence { Blame, Trial }
 import ./paring
 import ./quotations { Variable }
 
@@ -13,7 +14,7 @@ pub data Plan {
   sought: Text? = none,            // a text that marks the failure
 }
 
-pub type Finding =
+pub type NarrowFinding =
   | explained(Explanation)
   | flaky(mixture: List<Setting>, runs: List<Run>)
   | working_launch_fails(Run)
@@ -83,7 +84,7 @@ spec fn end_alike(attempts: [Attempt]) -> Bool {
   }
 }
 
-pub fn investigate<E>(plan: Plan, run: fn([Setting]) -> Run fails E) -> Finding {
+pub fn find_blame<E>(plan: Plan, run: fn([Setting]) -> Run fails E) -> NarrowFinding {
   claim if succeeds and result is :explained(found) { found.rests_on(plan, attempts_made()) }
   claim if succeeds and result is :explained(_) { end_alike(attempts_made()) }
 
@@ -142,7 +143,7 @@ spec fn Search.continues(self, earlier: Search) -> Bool {
   @attempts == earlier.attempts + attempts_made() and @matcher.reads_as(earlier.matcher)
 }
 
-fn Search.explain<E>(edit self, plan: Plan, run: fn([Setting]) -> Run fails E) -> Finding {
+fn Search.explain<E>(edit self, plan: Plan, run: fn([Setting]) -> Run fails E) -> NarrowFinding {
   proved require any made in @attempts {
     made.mixture == plan.differences and @matcher.sees(made.run, @matcher.original)
   }
@@ -156,15 +157,18 @@ fn Search.explain<E>(edit self, plan: Plan, run: fn([Setting]) -> Run fails E) -
     // Each round only adds to the record of trials.
     invariant @continues(old self)
 
-    suspects = @narrow(suspects, run)
-    put_backs = suspects.map(suspect => evidence.put_back(suspects, suspect))
+    suspects = @pare(suspects, run)
+    put_backs = suspects.map(suspect => narrow_evidence.put_back(suspects, suspect))
     remainder = plan.differences.filter(setting => not suspects.has(setting))
     var checks = [copy suspects] + put_backs
     checks.push_unique(remainder)
     @repeat(checks, plan.repeats, run)
 
     trials = @trials()
-    if evidence.find_flaky(trials) is some(mixture) { return :flaky(mixture, @runs_of(mixture)) }
+    if narrow_evidence.find_flaky(trials) is some(mixture) {
+      return :flaky(mixture, @runs_of(mixture))
+    }
+
     if @matcher.is_blind() { return :flaky(plan.differences, @runs_of(plan.differences)) }
     if @find_unsteady(plan) is some(mixture) { return :flaky(mixture, @runs_of(mixture)) }
 
@@ -229,7 +233,7 @@ fn Search.trials(self) -> List<Trial> {
 }
 
 // Puts back suspects for as long as the failure stays.
-fn Search.narrow<E>(
+fn Search.pare<E>(
   edit self,
   take suspects: List<Setting>,
   run: fn([Setting]) -> Run fails E,

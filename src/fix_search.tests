@@ -19,12 +19,12 @@ fn has_entry(under: Launch, name: Str, entry: Str) -> Bool {
   under.variables.get(name) is some(value) and value.split(':').has(entry)
 }
 
-fn repair_of(working: Launch, failing: Launch, command: fn(Launch) -> Run) -> Repair {
-  search(Launches { working, failing }, 3, Secrets([working, failing], []), command)
+fn finding_for(working: Launch, failing: Launch, command: fn(Launch) -> Run) -> FixFinding {
+  find_fix(Launches { working, failing }, 3, Secrets([working, failing], []), command)
 }
 
 fn changes_for(working: Launch, failing: Launch, is_enough: fn(Launch) -> Bool) -> List<Change> {
-  found = repair_of(working, failing, under => if is_enough(under) { works } else { no_space })
+  found = finding_for(working, failing, under => if is_enough(under) { works } else { no_space })
   :fixed(offered) = found else panic("there's no fix")
   offered.changes
 }
@@ -34,7 +34,7 @@ fn in_front(name: Str, entries: [Text]) -> Change { :in_front(name, Set.of(entri
 test "four causes among eighty, each hiding the next, are found in one search" {
   causes: List<Text> = ["V17", "V3", "V40", "V79"]
   failing = launch_of(List.filled_by(80, at => "V{at}=job").join(" "))
-  found = repair_of(launch_of(""), failing, under => {
+  found = finding_for(launch_of(""), failing, under => {
     cause = causes.first_where(name => under.variables.has(name)) else return works
     Run { ending: :exited(1), errors: cause }
   })
@@ -126,9 +126,9 @@ test "a hard bound is changed only if the soft one isn't enough" {
 }
 
 test "there's nothing to fix if the working launch fails or the failing one works" {
-  expect repair_of(launch_of(""), launch_of("A=1"), _ => no_space)
+  expect finding_for(launch_of(""), launch_of("A=1"), _ => no_space)
     == :working_launch_fails(no_space)
-  expect repair_of(launch_of(""), launch_of("A=1"), _ => works) == :failing_launch_works(3)
+  expect finding_for(launch_of(""), launch_of("A=1"), _ => works) == :failing_launch_works(3)
 }
 
 test "one run that goes the other way is flaky, even if other changes led to its launch" {
@@ -136,7 +136,7 @@ test "one run that goes the other way is flaky, even if other changes led to its
   // from.
   odd = each(0..20)
   var runs = 0
-  found = repair_of(launch_of("PATH=/b:/c"), launch_of(""), under => {
+  found = finding_for(launch_of("PATH=/b:/c"), launch_of(""), under => {
     runs += 1
     has_both = has_entry(under, "PATH", "/b") and has_entry(under, "PATH", "/c")
     if has_both == (runs - 1 == odd) { no_space } else { works }
@@ -147,7 +147,7 @@ test "one run that goes the other way is flaky, even if other changes led to its
 
 test "a command that fails in a new way each time isn't flaky" {
   var runs = 0
-  found = repair_of(launch_of(""), launch_of("A=1"), under => {
+  found = finding_for(launch_of(""), launch_of("A=1"), under => {
     runs += 1
     Run { ending: :exited(if under.variables.has("A") { runs } else { 0 }) }
   })

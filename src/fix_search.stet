@@ -4,7 +4,7 @@ import system
 import ./change { Change, Launches }
 import ./evidence { Repeats }
 import ./failure { Run }
-import ./fix { Attempt, Fix, with_change }
+import ./fix_evidence { Attempt, Fix, with_change }
 import ./launch { Launch }
 import ./lists
 import ./paring
@@ -13,7 +13,7 @@ import ./secrets { Secrets }
 // The kernel's limit on one variable, less room for the name of the launcher's carrier.
 const max_variable_bytes = (128 << 10) - 8
 
-pub type Repair =
+pub type FixFinding =
   | fixed(Fix)
   | flaky(under: Launch, runs: List<Run>)
   | working_launch_fails(Run)
@@ -30,12 +30,12 @@ fn attempt<E>(launches: Launches, changes: [Change], run: fn(Launch) -> Run fail
 // Every run that the function has made so far, in order.
 spec fn attempts_made() -> [Attempt] { attempt.calls.filter_map(call => call.result) }
 
-pub fn search<E>(
+pub fn find_fix<E>(
   launches: Launches,
   repeats: Repeats,
   secrets: Secrets,
   run: fn(Launch) -> Run fails E,
-) -> Repair {
+) -> FixFinding {
   claim before attempt(from, _, _) { identical(from, launches) }
 
   // A fix rests on the runs that were made, with none left out or made up.
@@ -47,25 +47,25 @@ pub fn search<E>(
 
   differences = launch.differences(launches.working, launches.failing)
   everything = differences.map(setting => Change.whole(setting))
-  var trials = Trials { launches }
-  trials.repeat([copy everything], repeats, run)
-  if trials.flakiness() is some(flaky) { return flaky }
-  first = trials.attempts[0].run
+  var search = Search { launches }
+  search.repeat([copy everything], repeats, run)
+  if search.flakiness() is some(flaky) { return flaky }
+  first = search.attempts[0].run
   if not first.worked() { return :working_launch_fails(first) }
 
-  trials.repeat([[]], repeats, run)
-  if trials.flakiness() is some(flaky) { return flaky }
-  if trials.works_with([], run) { return :failing_launch_works(repeats) }
+  search.repeat([[]], repeats, run)
+  if search.flakiness() is some(flaky) { return flaky }
+  if search.works_with([], run) { return :failing_launch_works(repeats) }
 
-  changes = trials.reduce(everything, secrets, run)
-  trials.repeat(checks_of(launches, changes), repeats, run)
-  if trials.flakiness() is some(flaky) { return flaky }
-  :fixed(Fix.of(launches, changes, trials.attempts, repeats) else panic("nothing can be spared"))
+  changes = search.pare(everything, secrets, run)
+  search.repeat(checks_of(launches, changes), repeats, run)
+  if search.flakiness() is some(flaky) { return flaky }
+  :fixed(Fix.of(launches, changes, search.attempts, repeats) else panic("nothing can be spared"))
 }
 
 // The trials that a fix rests on. Leaving out a list's only entry is leaving out its change.
 fn checks_of(launches: Launches, changes: [Change]) -> List<List<Change>> {
-  var checks = [copy changes] + fix.one_short(changes)
+  var checks = [copy changes] + fix_evidence.one_short(changes)
   checks.dedup_by(check => launches.changed(check))
   checks
 }
@@ -88,17 +88,17 @@ fn gentler(launches: Launches, whole: Change, secrets: Secrets) -> Change? {
   in_front
 }
 
-type Trials { launches: Launches, attempts: List<Attempt> = [] }
+type Search { launches: Launches, attempts: List<Attempt> = [] }
 
 // Says whether just the runs that were made have been added.
-spec fn Trials.continues(self, earlier: Trials) -> Bool {
+spec fn Search.continues(self, earlier: Search) -> Bool {
   identical(@launches, earlier.launches)
     and identical(@attempts, earlier.attempts + attempts_made())
 }
 
 // Each step can make another possible, as when keeping the job's own entries makes some other
 // change needless. So they take turns until none finds anything.
-fn Trials.reduce<E>(
+fn Search.pare<E>(
   edit self,
   take changes: List<Change>,
   secrets: Secrets,
@@ -123,7 +123,7 @@ fn Trials.reduce<E>(
   }
 }
 
-fn Trials.needed_changes<E>(
+fn Search.needed_changes<E>(
   edit self,
   changes: [Change],
   run: fn(Launch) -> Run fails E,
@@ -137,7 +137,7 @@ fn Trials.needed_changes<E>(
 }
 
 // Returns the change at `at`, without any entries that it can spare.
-fn Trials.with_needed_entries<E>(
+fn Search.with_needed_entries<E>(
   edit self,
   changes: [Change],
   at: Size,
@@ -155,7 +155,7 @@ fn Trials.with_needed_entries<E>(
 }
 
 // Runs the command only if it hasn't had this launch yet.
-fn Trials.works_with<E>(edit self, changes: [Change], run: fn(Launch) -> Run fails E) -> Bool {
+fn Search.works_with<E>(edit self, changes: [Change], run: fn(Launch) -> Run fails E) -> Bool {
   claim if succeeds { @continues(old self) }
 
   under = @launches.changed(changes)
@@ -165,7 +165,7 @@ fn Trials.works_with<E>(edit self, changes: [Change], run: fn(Launch) -> Run fai
 }
 
 // The checks take turns, so that an outage which begins or ends meanwhile shows up as flakiness.
-fn Trials.repeat<E>(
+fn Search.repeat<E>(
   edit self,
   checks: [List<Change>],
   repeats: Repeats,
@@ -180,7 +180,7 @@ fn Trials.repeat<E>(
   }
 }
 
-fn Trials.flakiness(self) -> Repair? {
-  under = try fix.find_flaky(@attempts)
+fn Search.flakiness(self) -> FixFinding? {
+  under = try fix_evidence.find_flaky(@attempts)
   :flaky(under, @attempts.filter(made => made.under == under).map(made => made.run))
 }

@@ -12,7 +12,7 @@ fn plan_of(size: Size) -> Plan {
   Plan { differences: List.filled_by(size, at => v(at)), repeats: 3 }
 }
 
-fn explanation_of(finding: Finding) -> Explanation {
+fn explanation_of(finding: NarrowFinding) -> Explanation {
   :explained(explanation) = finding else panic("nothing was blamed")
   explanation
 }
@@ -21,7 +21,7 @@ test "two of eighty that only fail together are found in a few dozen trials" {
   first = v(each(0, 17, 39))
   second = v(each(40, 62, 79))
   var trials = 0
-  found = explanation_of(investigate(plan_of(80), mixture => {
+  found = explanation_of(find_blame(plan_of(80), mixture => {
     trials += 1
     if mixture.has(first) and mixture.has(second) { no_space } else { works }
   }))
@@ -34,7 +34,7 @@ test "two of eighty that only fail together are found in a few dozen trials" {
 
 test "a difference that causes another failure isn't blamed" {
   (culprit, decoy) = each((v(1), v(6)), (v(6), v(1)))
-  found = explanation_of(investigate(plan_of(8), mixture => {
+  found = explanation_of(find_blame(plan_of(8), mixture => {
     if mixture.has(culprit) { no_space } else if mixture.has(decoy) { no_memory } else { works }
   }))
 
@@ -44,7 +44,7 @@ test "a difference that causes another failure isn't blamed" {
 
 test "a difference that only adds a warning isn't blamed" {
   culprit = v(each(0..6))
-  found = explanation_of(investigate(plan_of(6), mixture => {
+  found = explanation_of(find_blame(plan_of(6), mixture => {
     warnings = mixture.map(setting => "odd {setting.name()}\n").join("")
     run = if mixture.has(culprit) { no_space } else { works }
     Run { ..run, errors: warnings + run.errors }
@@ -55,7 +55,7 @@ test "a difference that only adds a warning isn't blamed" {
 
 test "a warning that's first seen to be harmless during the checks isn't blamed either" {
   var trials = Map<List<Setting>, Int>()
-  found = explanation_of(investigate(plan_of(2), mixture => {
+  found = explanation_of(find_blame(plan_of(2), mixture => {
     trials.increment(mixture)
     if not mixture.has(v(0)) {
       Run { ..works, errors: if trials[mixture] > 3 { "odd\n" } else { "" } }
@@ -68,7 +68,7 @@ test "a warning that's first seen to be harmless during the checks isn't blamed 
 }
 
 test "a second cause shows in the remainder" {
-  found = explanation_of(investigate(plan_of(8), mixture => {
+  found = explanation_of(find_blame(plan_of(8), mixture => {
     if mixture.has(v(2)) or mixture.has(v(5)) { no_space } else { works }
   }))
 
@@ -76,9 +76,9 @@ test "a second cause shows in the remainder" {
 }
 
 test "launches that don't behave as described are told apart" {
-  expect investigate(plan_of(3), _ => works) is :failing_launch_works
-  expect investigate(plan_of(3), _ => no_space) is :working_launch_fails(_)
-  expect investigate(Plan { ..plan_of(3), sought: "memory" }, mixture => {
+  expect find_blame(plan_of(3), _ => works) is :failing_launch_works
+  expect find_blame(plan_of(3), _ => no_space) is :working_launch_fails(_)
+  expect find_blame(Plan { ..plan_of(3), sought: "memory" }, mixture => {
     if mixture.is_empty() { works } else { no_space }
   }) is :sought_text_missing(_)
 }
@@ -86,7 +86,7 @@ test "launches that don't behave as described are told apart" {
 test "a command that's flaky under either launch, or only under a mixture, is reported as flaky" {
   unsteady: List<Setting> = each([], [v(0), v(1), v(2)], [v(0), v(2)], [v(2)])
   var turns = each(0, 1)
-  finding = investigate(plan_of(3), mixture => {
+  finding = find_blame(plan_of(3), mixture => {
     if mixture == unsteady {
       turns += 1
       if turns % 2 == 0 { return no_memory }
@@ -101,7 +101,7 @@ test "a command that's flaky under either launch, or only under a mixture, is re
 test "an outage that begins during the search isn't blamed on a difference" {
   begins = each(1..14)
   var trials = 0
-  finding = investigate(plan_of(8), mixture => {
+  finding = find_blame(plan_of(8), mixture => {
     trials += 1
     if trials > begins or mixture.has(v(5)) { no_space } else { works }
   })
@@ -123,7 +123,7 @@ fn look_up(command: [Outcome; 32], mixture: [Setting]) -> Outcome {
 }
 
 test "whatever a steady command does, each blamed difference is needed" (command: [Outcome; 32]) {
-  found = explanation_of(investigate(plan_of(5), mixture => match look_up(command, mixture) {
+  found = explanation_of(find_blame(plan_of(5), mixture => match look_up(command, mixture) {
     :works => works
     :same_failure => no_space
     :other_failure => no_memory
@@ -139,7 +139,7 @@ test "whatever a steady command does, each blamed difference is needed" (command
 
 // Searches a command that V0 breaks. V1 makes its message `failing` in place of `working`.
 fn blamed_given(working: Str, failing: Str, variables: [Variable] = []) -> List<Setting> {
-  found = explanation_of(investigate(Plan { ..plan_of(2), variables }, mixture => {
+  found = explanation_of(find_blame(Plan { ..plan_of(2), variables }, mixture => {
     errors = if mixture.has(v(1)) { failing } else { working }
     if mixture.has(v(0)) { Run { ending: :exited(1), errors } } else { works }
   }))
@@ -264,7 +264,7 @@ test "any other word or number beside a stamp counts" {
 // Once the two launches have been repeated, any run may do something other than the usual.
 test "the evidence has every run that was made, and no other" (upsets: List<Outcome?>) {
   var made = List<Trial>()
-  finding = investigate(plan_of(4), mixture => {
+  finding = find_blame(plan_of(4), mixture => {
     steady: Outcome = if mixture.has(v(1)) and mixture.has(v(3)) { :same_failure } else { :works }
     outcome = if made.size >= 6 and upsets.get(made.size - 6) is some(some(upset)) {
       upset
@@ -287,7 +287,7 @@ test "the evidence has every run that was made, and no other" (upsets: List<Outc
 
 test "two errors that take turns on standard output are flaky" {
   var turns = 0
-  finding = investigate(plan_of(1), mixture => {
+  finding = find_blame(plan_of(1), mixture => {
     if mixture.is_empty() { return works }
     turns += 1
     output = if turns % 2 == 0 { "FAILED disk\n" } else { "FAILED login\n" }
@@ -299,7 +299,7 @@ test "two errors that take turns on standard output are flaky" {
 
 test "a failure isn't known by a warning that turns out to be harmless" {
   var turns = 0
-  finding = investigate(plan_of(3), mixture => {
+  finding = find_blame(plan_of(3), mixture => {
     turns += 1
     errors = if mixture.has(v(2)) { "odd locale\n" } else { "" }
     why = if mixture.has(v(0)) { "disk" } else if mixture.has(v(1)) { "login" } else { "" }
@@ -316,7 +316,7 @@ test "repeats are flaky just if their errors differ, on either stream" (
   has_footer: Bool,
 ) {
   var turns = 0
-  finding = investigate(plan_of(1), mixture => {
+  finding = find_blame(plan_of(1), mixture => {
     if mixture.is_empty() { return works }
     turns += 1
     line = "[{turns}] {if is_full[turns % 3] { "no space" } else { "no login" }}\n"
@@ -349,7 +349,7 @@ test "another failure is flaky just if its runs end differently or name differen
   odd_turn = sim.one_of([1, 2, 3])
   var turns = 0
   plan = Plan { ..plan_of(3), sought: if has_match { "no space" } else { none } }
-  finding = investigate(plan, mixture => {
+  finding = find_blame(plan, mixture => {
     if mixture != unsteady {
       return if mixture.has(v(0)) and mixture.has(v(1)) { no_space } else { works }
     }
@@ -370,9 +370,9 @@ test "another failure is flaky just if its runs end differently or name differen
 }
 
 // Searches a command that V0 and V1 break, which does `alone(turn)` with just V0.
-fn finding_given(chatter: Bool, alone: fn(Int) -> Run) -> Finding {
+fn finding_given(chatter: Bool, alone: fn(Int) -> Run) -> NarrowFinding {
   var turns = 0, runs = 0
-  investigate(plan_of(2), mixture => {
+  find_blame(plan_of(2), mixture => {
     runs += 1
     output = if chatter { "{"z".repeat(runs)}\n" } else { "" }
     if mixture.is_empty() { return Run { ..works, output, errors: "tried 2 times\n" } }

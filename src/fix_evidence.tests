@@ -1,3 +1,5 @@
+import ./evidence { Repeats }
+
 fn launch_of(path: Str, umask: launch.Umask) -> Launch {
   Launch { variables: Map.of_pairs<Text, Text>([("PATH", path)]), umask }
 }
