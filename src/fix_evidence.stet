@@ -1,75 +1,73 @@
 // The trials that it takes to offer a fix. The search only proposes changes, and nothing can be
 // offered without a Fix from here.
 import ./change { Change, Launches }
-import ./evidence { Repeats }
+import ./evidence { Repeats, Trial }
 import ./failure { Run }
 import ./launch { Launch }
 
-// One run of the command. It's known by its launch, since different changes can lead to one launch.
-pub data Attempt { under: Launch, run: Run }
+// A trial is known by its launch, since different changes can lead to one launch.
+pub type LaunchTrial = Trial<Launch>
 
 pub type Fix {
   pub readonly launches: Launches,
   pub readonly changes: List<Change>,
-  pub readonly attempts: List<Attempt>,
+  pub readonly trials: List<LaunchTrial>,
   pub readonly repeats: Repeats,
 }
   // With exactly these changes, the failing launch worked again and again.
-  claim successes(@attempts, @launches.changed(@changes)) >= @repeats
+  claim successes(@trials, @launches.changed(@changes)) >= @repeats
   // With any one change or added entry left out, it failed just as often.
-  claim every rest in one_short(@changes) {
-    failures(@attempts, @launches.changed(rest)) >= @repeats
-  }
+  claim every rest in one_short(@changes) { failures(@trials, @launches.changed(rest)) >= @repeats }
   // No trial says otherwise.
-  claim are_steady(@attempts)
+  claim are_steady(@trials)
 
-spec fn successes(attempts: [Attempt], under: Launch) -> Int {
-  attempts.count(made => made.under == under and made.run.ending == :exited(0))
+spec fn successes(trials: [LaunchTrial], under: Launch) -> Int {
+  trials.count(trial => trial.under == under and trial.run.ending == :exited(0))
 }
 
-spec fn failures(attempts: [Attempt], under: Launch) -> Int {
-  attempts.count(made => made.under == under and made.run.ending != :exited(0))
+spec fn failures(trials: [LaunchTrial], under: Launch) -> Int {
+  trials.count(trial => trial.under == under and trial.run.ending != :exited(0))
 }
 
-spec fn are_steady(attempts: [Attempt]) -> Bool {
-  every a in attempts {
-    every b in attempts {
+spec fn are_steady(trials: [LaunchTrial]) -> Bool {
+  every a in trials {
+    every b in trials {
       if a.under == b.under and a.run.ending == :exited(0) { b.run.ending == :exited(0) }
     }
   }
 }
 
-// Returns none unless the attempts show that the changes work, and have nothing to spare.
+// Returns none unless the trials show that the changes work, and have nothing to spare.
 pub fn Fix.of(
   launches: Launches,
   changes: [Change],
-  attempts: [Attempt],
+  trials: [LaunchTrial],
   repeats: Repeats,
 ) -> Fix? {
   claim if result is some(fix) {
     identical(fix.launches, launches)
       and identical(fix.changes, changes)
-      and identical(fix.attempts, attempts)
+      and identical(fix.trials, trials)
       and fix.repeats == repeats
   }
 
-  if find_flaky(attempts) is not none { return none }
+  if find_flaky(trials) is not none { return none }
   fixed = launches.changed(changes)
-  if attempts.count(made => made.under == fixed and made.run.worked()) < repeats { return none }
+  if trials.count(trial => trial.under == fixed and trial.run.worked()) < repeats { return none }
   for rest in one_short(changes) {
     under = launches.changed(rest)
-    if attempts.count(made => made.under == under and not made.run.worked()) < repeats {
+    if trials.count(trial => trial.under == under and not trial.run.worked()) < repeats {
       return none
     }
   }
 
-  Fix { launches, changes, attempts, repeats }
+  Fix { launches, changes, trials, repeats }
 }
 
 // The first run that had the fix but for one whole change.
 pub fn Fix.run_without(self, at: Size) -> Run {
   under = @launches.changed(without(@changes, at))
-  (@attempts.first_where(made => made.under == under) else panic("a fix has such runs")).run
+  (@trials.first_where(trial => trial.under == under) else panic("a fix has such runs")).run
 }
 
 // Returns each way to leave out one change, or one added entry.
@@ -109,11 +107,11 @@ pub fn with_change(changes: [Change], at: Size, take change: Change) -> List<Cha
 }
 
 // Returns a launch under which the command has both worked and failed.
-pub fn find_flaky(attempts: [Attempt]) -> Launch? {
-  claim (result is none) == are_steady(attempts)
+pub fn find_flaky(trials: [LaunchTrial]) -> Launch? {
+  claim (result is none) == are_steady(trials)
 
-  for a in attempts {
-    if a.run.worked() and attempts.any(b => not b.run.worked() and a.under == b.under) {
+  for a in trials {
+    if a.run.worked() and trials.any(b => not b.run.worked() and a.under == b.under) {
       return a.under
     }
   }

@@ -4,21 +4,21 @@ fn launch_of(path: Str, umask: launch.Umask) -> Launch {
   Launch { variables: Map.of_pairs<Text, Text>([("PATH", path)]), umask }
 }
 
-fn full_evidence() -> List<Attempt> {
-  round: List<Attempt> = [
-    Attempt { under: launch_of("/a:/b:/job", 0o022), run: Run { ending: :exited(0) } },
-    Attempt { under: launch_of("/a:/b:/job", 0o077), run: Run { ending: :exited(1) } },
-    Attempt { under: launch_of("/a:/job", 0o022), run: Run { ending: :killed(11) } },
-    Attempt { under: launch_of("/b:/job", 0o022), run: Run { ending: :timed_out } },
-    Attempt { under: launch_of("/job", 0o022), run: Run { ending: :exited(127) } },
+fn full_evidence() -> List<LaunchTrial> {
+  round: List<LaunchTrial> = [
+    Trial { under: launch_of("/a:/b:/job", 0o022), run: Run { ending: :exited(0) } },
+    Trial { under: launch_of("/a:/b:/job", 0o077), run: Run { ending: :exited(1) } },
+    Trial { under: launch_of("/a:/job", 0o022), run: Run { ending: :killed(11) } },
+    Trial { under: launch_of("/b:/job", 0o022), run: Run { ending: :timed_out } },
+    Trial { under: launch_of("/job", 0o022), run: Run { ending: :exited(127) } },
   ]
 
   round + round
 }
 
-fn fix_from(attempts: [Attempt], repeats: Repeats = 2) -> Fix? {
+fn fix_from(trials: [LaunchTrial], repeats: Repeats = 2) -> Fix? {
   both = Launches { working: launch_of("/a:/b:/c", 0o022), failing: launch_of("/job", 0o077) }
-  Fix.of(both, [:in_front("PATH", Set.of<Text>(["/a", "/b"])), :whole(:umask)], attempts, repeats)
+  Fix.of(both, [:in_front("PATH", Set.of<Text>(["/a", "/b"])), :whole(:umask)], trials, repeats)
 }
 
 test "changes are a fix once each change and entry has been left out often enough" {
@@ -27,16 +27,16 @@ test "changes are a fix once each change and entry has been left out often enoug
 }
 
 test "no trial can be spared" {
-  var attempts = full_evidence()
-  attempts.remove(each(0..10))
-  expect fix_from(attempts) is none
+  var trials = full_evidence()
+  trials.remove(each(0..10))
+  expect fix_from(trials) is none
 }
 
 test "it's no fix if the command works with a change or an entry left out" {
-  var attempts = full_evidence()
+  var trials = full_evidence()
   spare = each(1..5)
-  for at in [spare, spare + 5] { attempts[at].run.ending = :exited(0) }
-  expect find_flaky(attempts) is none and fix_from(attempts) is none
+  for at in [spare, spare + 5] { trials[at].run.ending = :exited(0) }
+  expect find_flaky(trials) is none and fix_from(trials) is none
 }
 
 test "a launch that both worked and failed is flaky" {
@@ -47,7 +47,7 @@ test "a launch that both worked and failed is flaky" {
 }
 
 test "failures aren't compared, and the first one stands for a change" {
-  other = Attempt { under: launch_of("/job", 0o022), run: Run { ending: :exited(9) } }
+  other = Trial { under: launch_of("/job", 0o022), run: Run { ending: :exited(9) } }
   fix = fix_from(full_evidence() + [other]) else panic("it isn't flaky")
   expect fix.run_without(0).ending == :exited(127) and fix.run_without(1).ending == :exited(1)
 }

@@ -2,9 +2,9 @@
 // given a launch, and returns what the command did.
 import system
 import ./change { Change, Launches }
-import ./evidence { Repeats }
+import ./evidence { Repeats, Trial }
 import ./failure { Run }
-import ./fix_evidence { Attempt, Fix, with_change }
+import ./fix_evidence { Fix, LaunchTrial, with_change }
 import ./launch { Launch }
 import ./lists
 import ./paring
@@ -20,15 +20,19 @@ pub type FixFinding =
   | failing_launch_works(Repeats)
 
 // The claims here only see the runs that go through this.
-fn attempt<E>(launches: Launches, changes: [Change], run: fn(Launch) -> Run fails E) -> Attempt {
+fn run_trial<E>(
+  launches: Launches,
+  changes: [Change],
+  run: fn(Launch) -> Run fails E,
+) -> LaunchTrial {
   claim if succeeds { launches.is_changed_as(result.under, changes) }
 
   under = launches.changed(changes)
-  Attempt { run: run(under), under }
+  Trial { run: run(under), under }
 }
 
 // Every run that the function has made so far, in order.
-spec fn attempts_made() -> [Attempt] { attempt.calls.filter_map(call => call.result) }
+spec fn trials_made() -> [LaunchTrial] { run_trial.calls.filter_map(call => call.result) }
 
 pub fn find_fix<E>(
   launches: Launches,
@@ -36,13 +40,13 @@ pub fn find_fix<E>(
   secrets: Secrets,
   run: fn(Launch) -> Run fails E,
 ) -> FixFinding {
-  claim before attempt(from, _, _) { identical(from, launches) }
+  claim before run_trial(from, _, _) { identical(from, launches) }
 
   // A fix rests on the runs that were made, with none left out or made up.
   claim if succeeds and result is :fixed(found) {
     identical(found.launches, launches)
       and found.repeats == repeats
-      and identical(found.attempts, attempts_made())
+      and identical(found.trials, trials_made())
   }
 
   differences = launch.differences(launches.working, launches.failing)
@@ -50,7 +54,7 @@ pub fn find_fix<E>(
   var search = Search { launches }
   search.repeat([copy everything], repeats, run)
   if search.flakiness() is some(flaky) { return flaky }
-  first = search.attempts[0].run
+  first = search.trials[0].run
   if not first.worked() { return :working_launch_fails(first) }
 
   search.repeat([[]], repeats, run)
@@ -60,7 +64,7 @@ pub fn find_fix<E>(
   changes = search.pare(everything, secrets, run)
   search.repeat(checks_of(launches, changes), repeats, run)
   if search.flakiness() is some(flaky) { return flaky }
-  :fixed(Fix.of(launches, changes, search.attempts, repeats) else panic("nothing can be spared"))
+  :fixed(Fix.of(launches, changes, search.trials, repeats) else panic("nothing can be spared"))
 }
 
 // The trials that a fix rests on. Leaving out a list's only entry is leaving out its change.
@@ -88,12 +92,11 @@ fn gentler(launches: Launches, whole: Change, secrets: Secrets) -> Change? {
   in_front
 }
 
-type Search { launches: Launches, attempts: List<Attempt> = [] }
+type Search { launches: Launches, trials: List<LaunchTrial> = [] }
 
 // Says whether just the runs that were made have been added.
 spec fn Search.continues(self, earlier: Search) -> Bool {
-  identical(@launches, earlier.launches)
-    and identical(@attempts, earlier.attempts + attempts_made())
+  identical(@launches, earlier.launches) and identical(@trials, earlier.trials + trials_made())
 }
 
 // Each step can make another possible, as when keeping the job's own entries makes some other
@@ -159,9 +162,9 @@ fn Search.works_with<E>(edit self, changes: [Change], run: fn(Launch) -> Run fai
   claim if succeeds { @continues(old self) }
 
   under = @launches.changed(changes)
-  if @attempts.first_where(made => made.under == under) is some(made) { return made.run.worked() }
-  @attempts.push(attempt(@launches, changes, run))
-  @attempts[@attempts.size - 1].run.worked()
+  if @trials.first_where(trial => trial.under == under) is some(trial) { return trial.run.worked() }
+  @trials.push(run_trial(@launches, changes, run))
+  @trials[@trials.size - 1].run.worked()
 }
 
 // The checks take turns, so that an outage which begins or ends meanwhile shows up as flakiness.
@@ -176,11 +179,11 @@ fn Search.repeat<E>(
   for _ in 0..repeats {
     invariant @continues(old self)
 
-    for changes in checks { @attempts.push(attempt(@launches, changes, run)) }
+    for changes in checks { @trials.push(run_trial(@launches, changes, run)) }
   }
 }
 
 fn Search.flakiness(self) -> FixFinding? {
-  under = try fix_evidence.find_flaky(@attempts)
-  :flaky(under, @attempts.filter(made => made.under == under).map(made => made.run))
+  under = try fix_evidence.find_flaky(@trials)
+  :flaky(under, @trials.filter(trial => trial.under == under).map(trial => trial.run))
 }

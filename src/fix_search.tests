@@ -42,7 +42,7 @@ test "four causes among eighty, each hiding the next, are found in one search" {
   :fixed(offered) = found else panic("there's no fix")
   expect offered.changes == causes.map(name => Change.whole(:variable(name)))
   expect List.filled_by(4, at => offered.run_without(at).errors) == causes
-  expect offered.attempts.size <= 80
+  expect offered.trials.size <= 80
 }
 
 test "a list gets just the entries that it needs" {

@@ -1,11 +1,11 @@
 const lang = Setting.variable("LANG")
 const nofile = Setting.limit(:nofile)
 
-fn full_evidence() -> List<Trial> {
-  round: List<Trial> = [
-    Trial { mixture: [lang, nofile], outcome: :same_failure },
-    Trial { mixture: [lang], outcome: :works },
-    Trial { mixture: [nofile], outcome: :other_failure },
+fn full_evidence() -> List<Judgment> {
+  round: List<Judgment> = [
+    Judgment { mixture: [lang, nofile], outcome: :same_failure },
+    Judgment { mixture: [lang], outcome: :works },
+    Judgment { mixture: [nofile], outcome: :other_failure },
   ]
 
   round + round
@@ -17,22 +17,26 @@ test "suspects are blamed once each has been put back often enough" {
 }
 
 test "no trial can be spared" {
-  var trials = full_evidence()
-  trials.remove(each(0..6))
-  expect Blame.of([lang, nofile], trials, 2) is none
+  var judgments = full_evidence()
+  judgments.remove(each(0..6))
+  expect Blame.of([lang, nofile], judgments, 2) is none
 }
 
 test "a suspect that it fails without isn't blamed" {
-  trials = full_evidence().map(trial => {
-    if trial.mixture == [lang] { Trial { ..trial, outcome: :same_failure } } else { trial }
+  judgments = full_evidence().map(judgment => {
+    if judgment.mixture == [lang] {
+      Judgment { ..judgment, outcome: :same_failure }
+    } else {
+      judgment
+    }
   })
 
-  expect Blame.of([lang, nofile], trials, 2) is none
+  expect Blame.of([lang, nofile], judgments, 2) is none
 }
 
 test "one run that disagrees makes it flaky" {
-  trials =
-    full_evidence() + [Trial { mixture: [lang], outcome: each(:same_failure, :other_failure) }]
-  expect find_flaky(trials) == [lang]
-  expect Blame.of([lang, nofile], trials, 2) is none
+  judgments =
+    full_evidence() + [Judgment { mixture: [lang], outcome: each(:same_failure, :other_failure) }]
+  expect find_flaky(judgments) == [lang]
+  expect Blame.of([lang, nofile], judgments, 2) is none
 }

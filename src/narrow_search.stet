@@ -1,9 +1,9 @@
 // Narrows the differences down by running mixtures. It starts no process itself: `run` is given the
 // settings to take from the failing launch, and returns what the command did.
-import ./evidence { Repeats }
+import ./evidence { Repeats, Trial }
 import ./failure { Matcher, Outcome, Run, Symptom }
 import ./launch { Setting }
-import ./narrow_evidence { Blame, Trial }
+import ./narrow_evidence { Blame, Judgment }
 import ./paring
 import ./quotations { Variable }
 
@@ -31,70 +31,75 @@ pub data Explanation {
 
 pub data Result { outcome: Outcome, run: Run, telling_lines: List<Text> }
 
-// One run of the command.
-pub data Attempt { mixture: List<Setting>, run: Run }
+// A trial is known by the differences that it took from the failing launch.
+type MixtureTrial = Trial<List<Setting>>
 
 // The claims here only see the runs that go through this.
-fn attempt<E>(mixture: [Setting], run: fn([Setting]) -> Run fails E) -> Attempt {
-  claim if succeeds { result.mixture == mixture }
+fn run_trial<E>(mixture: [Setting], run: fn([Setting]) -> Run fails E) -> MixtureTrial {
+  claim if succeeds { result.under == mixture }
 
-  Attempt { mixture, run: run(mixture) }
+  Trial { under: mixture, run: run(mixture) }
 }
 
 // Every run that the function has made so far, in order.
-spec fn attempts_made() -> [Attempt] { attempt.calls.filter_map(call => call.result) }
+spec fn trials_made() -> [MixtureTrial] { run_trial.calls.filter_map(call => call.result) }
 
 // Says whether an explanation tells of exactly these runs, with none left out or made up.
-spec fn Explanation.rests_on(self, plan: Plan, attempts: [Attempt]) -> Bool {
+spec fn Explanation.rests_on(self, plan: Plan, trials: [MixtureTrial]) -> Bool {
   blamed = @blame.settings
   @blame.repeats == plan.repeats
     and (every setting in blamed { plan.differences.has(setting) })
-    and @blame.trials.size == attempts.size
-    and (every at, made in attempts {
-      @blame.trials[at].mixture == made.mixture
-        and @matcher.judges(made.run, @blame.trials[at].outcome)
+    and @blame.judgments.size == trials.size
+    and (every at, trial in trials {
+      @blame.judgments[at].mixture == trial.under
+        and @matcher.judges(trial.run, @blame.judgments[at].outcome)
     })
     and (every line in @matcher.harmless {
-      any made in attempts { @matcher.is_cleared_by(line, made.run) }
+      any trial in trials { @matcher.is_cleared_by(line, trial.run) }
     })
-    and (any made in attempts {
-      made.mixture == plan.differences and @matcher.sees(made.run, @matcher.original)
+    and (any trial in trials {
+      trial.under == plan.differences and @matcher.sees(trial.run, @matcher.original)
     })
-    and @original.tells_of(plan.differences, @matcher, attempts)
+    and @original.tells_of(plan.differences, @matcher, trials)
     and @remainder.tells_of(
       plan.differences.filter(setting => not blamed.has(setting)),
       @matcher,
-      attempts,
+      trials,
     )
     and @put_back.size == blamed.size
     and every at, setting in blamed {
-      @put_back[at].tells_of(blamed.filter(other => other != setting), @matcher, attempts)
+      @put_back[at].tells_of(blamed.filter(other => other != setting), @matcher, trials)
     }
 }
 
-spec fn Result.tells_of(self, mixture: [Setting], matcher: Matcher, attempts: [Attempt]) -> Bool {
+spec fn Result.tells_of(
+  self,
+  mixture: [Setting],
+  matcher: Matcher,
+  trials: [MixtureTrial],
+) -> Bool {
   matcher.judges(@run, @outcome)
-    and any made in attempts { made.mixture == mixture and made.run == @run }
+    and any trial in trials { trial.under == mixture and trial.run == @run }
 }
 
 // Says whether the same settings always gave the same exit code, signal or hang.
-spec fn end_alike(attempts: [Attempt]) -> Bool {
-  every a in attempts {
-    every b in attempts { a.mixture != b.mixture or a.run.ending == b.run.ending }
+spec fn end_alike(trials: [MixtureTrial]) -> Bool {
+  every a in trials {
+    every b in trials { a.under != b.under or a.run.ending == b.run.ending }
   }
 }
 
 pub fn find_blame<E>(plan: Plan, run: fn([Setting]) -> Run fails E) -> NarrowFinding {
-  claim if succeeds and result is :explained(found) { found.rests_on(plan, attempts_made()) }
-  claim if succeeds and result is :explained(_) { end_alike(attempts_made()) }
+  claim if succeeds and result is :explained(found) { found.rests_on(plan, trials_made()) }
+  claim if succeeds and result is :explained(_) { end_alike(trials_made()) }
 
-  first = attempt_repeatedly([], plan.repeats, run)
-  working = first.map(made => made.run)
+  first = run_trials([], plan.repeats, run)
+  working = first.map(trial => trial.run)
   if not working.any(each => each.worked()) { return :working_launch_fails(working[0]) }
   if not working.all(each => each.worked()) { return :flaky([], working) }
 
-  second = attempt_repeatedly(plan.differences, plan.repeats, run)
-  failing = second.map(made => made.run)
+  second = run_trials(plan.differences, plan.repeats, run)
+  failing = second.map(trial => trial.run)
   if failing.all(each => each.worked()) { return :failing_launch_works }
   matcher = Matcher.for_runs(working, failing, plan.variables, plan.sought)
     else return :flaky(plan.differences, failing)
@@ -103,54 +108,54 @@ pub fn find_blame<E>(plan: Plan, run: fn([Setting]) -> Run fails E) -> NarrowFin
     return :sought_text_missing(failing[0])
   }
 
-  attempts = first + second
-  prove attempts == attempts_made()
-  symptoms = attempts.map(made => matcher.symptom(made.run))
-  var search = Search { matcher, attempts, symptoms }
+  trials = first + second
+  prove trials == trials_made()
+  symptoms = trials.map(trial => matcher.symptom(trial.run))
+  var search = Search { matcher, trials, symptoms }
   search.explain(plan, run)
 }
 
-fn attempt_repeatedly<E>(
+fn run_trials<E>(
   mixture: [Setting],
   repeats: Repeats,
   run: fn([Setting]) -> Run fails E,
-) -> List<Attempt> {
-  claim if succeeds { result == attempts_made() and result.size == repeats }
+) -> List<MixtureTrial> {
+  claim if succeeds { result == trials_made() and result.size == repeats }
   claim if succeeds {
-    every made in result { made.mixture == mixture }
+    every trial in result { trial.under == mixture }
   }
 
-  var attempts = List<Attempt>()
+  var trials = List<MixtureTrial>()
   for done in 0..repeats {
-    invariant attempts == attempts_made() and attempts.size == done
+    invariant trials == trials_made() and trials.size == done
 
-    attempts.push(attempt(mixture, run))
+    trials.push(run_trial(mixture, run))
   }
 
-  attempts
+  trials
 }
 
 // Outcomes aren't kept, since what the matcher learns later can turn another failure into the same.
-type Search { matcher: Matcher, attempts: List<Attempt>, symptoms: List<Symptom> }
-  claim @symptoms.size == @attempts.size
-    and every at, made in @attempts { @matcher.sees(made.run, @symptoms[at]) }
+type Search { matcher: Matcher, trials: List<MixtureTrial>, symptoms: List<Symptom> }
+  claim @symptoms.size == @trials.size
+    and every at, trial in @trials { @matcher.sees(trial.run, @symptoms[at]) }
   claim every line in @matcher.harmless {
-    any made in @attempts { @matcher.is_cleared_by(line, made.run) }
+    any trial in @trials { @matcher.is_cleared_by(line, trial.run) }
   }
 
 // Says whether the search has only added the runs that were made, and what they showed harmless.
 spec fn Search.continues(self, earlier: Search) -> Bool {
-  @attempts == earlier.attempts + attempts_made() and @matcher.reads_as(earlier.matcher)
+  @trials == earlier.trials + trials_made() and @matcher.reads_as(earlier.matcher)
 }
 
 fn Search.explain<E>(edit self, plan: Plan, run: fn([Setting]) -> Run fails E) -> NarrowFinding {
-  proved require any made in @attempts {
-    made.mixture == plan.differences and @matcher.sees(made.run, @matcher.original)
+  proved require any trial in @trials {
+    trial.under == plan.differences and @matcher.sees(trial.run, @matcher.original)
   }
 
   claim if succeeds { @continues(old self) }
-  claim if succeeds and result is :explained(found) { found.rests_on(plan, @attempts) }
-  claim if succeeds and result is :explained(_) { end_alike(@attempts) }
+  claim if succeeds and result is :explained(found) { found.rests_on(plan, @trials) }
+  claim if succeeds and result is :explained(_) { end_alike(@trials) }
 
   var suspects = copy plan.differences
   loop {
@@ -164,8 +169,8 @@ fn Search.explain<E>(edit self, plan: Plan, run: fn([Setting]) -> Run fails E) -
     checks.push_unique(remainder)
     @repeat(checks, plan.repeats, run)
 
-    trials = @trials()
-    if narrow_evidence.find_flaky(trials) is some(mixture) {
+    judgments = @judgments()
+    if narrow_evidence.find_flaky(judgments) is some(mixture) {
       return :flaky(mixture, @runs_of(mixture))
     }
 
@@ -174,7 +179,7 @@ fn Search.explain<E>(edit self, plan: Plan, run: fn([Setting]) -> Run fails E) -
 
     // This only fails if the checks have just shown a line to be harmless, and so a suspect to be
     // spare. The next round drops that suspect, so the loop ends.
-    blame = Blame.of(suspects, trials, plan.repeats) else continue
+    blame = Blame.of(suspects, judgments, plan.repeats) else continue
     return :explained(Explanation {
       blame,
       matcher: @matcher,
@@ -197,23 +202,21 @@ fn Search.repeat<E>(
   for _ in 0..repeats {
     invariant @continues(old self)
 
-    for mixture in mixtures { @note(attempt(mixture, run)) }
+    for mixture in mixtures { @note(run_trial(mixture, run)) }
   }
 }
 
 // Returns a mixture that has failed in two ways. If neither was the original's, its outcomes are
 // all the same.
 fn Search.find_unsteady(self, plan: Plan) -> List<Setting>? {
-  claim if result is none { end_alike(@attempts) }
+  claim if result is none { end_alike(@trials) }
 
-  for a in @attempts {
-    if @attempts.any(b => a.run.ending != b.run.ending and a.mixture == b.mixture) {
-      return a.mixture
-    }
+  for a in @trials {
+    if @trials.any(b => a.run.ending != b.run.ending and a.under == b.under) { return a.under }
   }
 
-  worked = @attempts.filter(made => made.run.worked()).map(made => made.run)
-  for mixture in Set.of(@attempts.map(made => made.mixture)) {
+  worked = @trials.filter(trial => trial.run.worked()).map(trial => trial.run)
+  for mixture in Set.of(@trials.map(trial => trial.under)) {
     if @matcher.outcome(@symptoms[@first_of(mixture)]) is not :other_failure { continue }
     runs = @runs_of(mixture)
     if runs.size > 1 and not @matcher.finds_alike(runs, worked, plan.variables) { return mixture }
@@ -222,13 +225,13 @@ fn Search.find_unsteady(self, plan: Plan) -> List<Setting>? {
   none
 }
 
-fn Search.trials(self) -> List<Trial> {
-  claim result.size == @attempts.size and every at, made in @attempts {
-    result[at].mixture == made.mixture and @matcher.judges(made.run, result[at].outcome)
+fn Search.judgments(self) -> List<Judgment> {
+  claim result.size == @trials.size and every at, trial in @trials {
+    result[at].mixture == trial.under and @matcher.judges(trial.run, result[at].outcome)
   }
 
-  List.filled_by(@attempts.size, at => {
-    Trial { mixture: @attempts[at].mixture, outcome: @matcher.outcome(@symptoms[at]) }
+  List.filled_by(@trials.size, at => {
+    Judgment { mixture: @trials[at].under, outcome: @matcher.outcome(@symptoms[at]) }
   })
 }
 
@@ -252,32 +255,32 @@ fn Search.pare<E>(
 fn Search.reproduces<E>(edit self, mixture: [Setting], run: fn([Setting]) -> Run fails E) -> Bool {
   claim if succeeds { @continues(old self) }
 
-  if not @attempts.any(made => made.mixture == mixture) { @note(attempt(mixture, run)) }
+  if not @trials.any(trial => trial.under == mixture) { @note(run_trial(mixture, run)) }
   @matcher.outcome(@symptoms[@first_of(mixture)]) is :same_failure
 }
 
-fn Search.note(edit self, take made: Attempt) {
-  claim @attempts == old @attempts + [old made] and @matcher.reads_as(old @matcher)
+fn Search.note(edit self, take trial: MixtureTrial) {
+  claim @trials == old @trials + [old trial] and @matcher.reads_as(old @matcher)
 
-  symptom = @matcher.symptom(made.run)
+  symptom = @matcher.symptom(trial.run)
   @matcher.learn_from(symptom)
-  @attempts.push(made)
+  @trials.push(trial)
   @symptoms.push(symptom)
 }
 
 fn Search.runs_of(self, mixture: [Setting]) -> List<Run> {
-  @attempts.filter(made => made.mixture == mixture).map(made => made.run)
+  @trials.filter(trial => trial.under == mixture).map(trial => trial.run)
 }
 
 fn Search.first_of(self, mixture: [Setting]) -> Size {
-  @attempts.find_where(made => made.mixture == mixture) else panic("the mixture has been run")
+  @trials.find_where(trial => trial.under == mixture) else panic("the mixture has been run")
 }
 
 fn Search.result(self, mixture: [Setting]) -> Result {
-  claim result.tells_of(mixture, @matcher, @attempts)
+  claim result.tells_of(mixture, @matcher, @trials)
 
   at = @first_of(mixture)
-  run = @attempts[at].run
+  run = @trials[at].run
   Result {
     outcome: @matcher.outcome(@symptoms[at]),
     run,

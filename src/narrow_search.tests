@@ -263,7 +263,7 @@ test "any other word or number beside a stamp counts" {
 
 // Once the two launches have been repeated, any run may do something other than the usual.
 test "the evidence has every run that was made, and no other" (upsets: List<Outcome?>) {
-  var made = List<Trial>()
+  var made = List<Judgment>()
   finding = find_blame(plan_of(4), mixture => {
     steady: Outcome = if mixture.has(v(1)) and mixture.has(v(3)) { :same_failure } else { :works }
     outcome = if made.size >= 6 and upsets.get(made.size - 6) is some(some(upset)) {
@@ -272,7 +272,7 @@ test "the evidence has every run that was made, and no other" (upsets: List<Outc
       steady
     }
 
-    made.push(Trial { mixture, outcome })
+    made.push(Judgment { mixture, outcome })
     match outcome {
       :works => works
       :same_failure => no_space
@@ -282,7 +282,7 @@ test "the evidence has every run that was made, and no other" (upsets: List<Outc
 
   is_flaky = made.any(a => made.any(b => a.mixture == b.mixture and a.outcome != b.outcome))
   expect (finding is :flaky(_, _)) == is_flaky
-  if not is_flaky { expect explanation_of(finding).blame.trials == made }
+  if not is_flaky { expect explanation_of(finding).blame.judgments == made }
 }
 
 test "two errors that take turns on standard output are flaky" {
