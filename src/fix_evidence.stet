@@ -1,6 +1,6 @@
 // The trials that it takes to offer a fix. The search only proposes changes, and nothing can be
 // offered without a Fix from here.
-import ./change { Change, Launches }
+import ./launches as change { Change, Launches }
 import ./evidence { Repeats, Trial }
 import ./failure { Run }
 import ./launch { Launch }

@@ -1,7 +1,7 @@
 // Searches for changes that make the failing launch work. It starts no process itself: `run` is
 // given a launch, and returns what the command did.
 import system
-import ./change { Change, Launches }
+import ./launches as change { Change, Launches }
 import ./evidence { Repeats, Trial }
 import ./failure { Run }
 import ./fix_evidence { Fix, LaunchTrial, with_change }
@@ -49,8 +49,7 @@ pub fn find_fix<E>(
       and identical(found.trials, trials_made())
   }
 
-  differences = launch.differences(launches.working, launches.failing)
-  everything = differences.map(setting => Change.whole(setting))
+  everything = launches.differences().map(setting => Change.whole(setting))
   var search = Search { launches }
   search.repeat([copy everything], repeats, run)
   if search.flakiness() is some(flaky) { return flaky }

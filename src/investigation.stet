@@ -2,7 +2,7 @@
 import error
 import io
 import unix { ProcessControl, Terminal }
-import ./change { Launches }
+import ./launches as change { Launches }
 import ./evidence { Repeats }
 import ./failure { Run }
 import ./fix_search { FixFinding }
@@ -14,8 +14,7 @@ import ./trial { Runner }
 import ./workspace { Workspace }
 
 pub data Job {
-  working: Launch,
-  failing: Launch,
+  launches: Launches,  // as they're tried
   command: List<Text>,
   deadline: Duration,
   repeats: Repeats,
@@ -24,22 +23,22 @@ pub data Job {
 
 pub fn Job.plan(self) -> Plan {
   claim every setting: Setting {
-    result.differences.has(setting) == not @working.agrees_with(@failing, setting)
+    result.differences.has(setting) == not @launches.working.agrees_with(@launches.failing, setting)
   }
 
   claim result.repeats == @repeats and result.sought == @sought
   claim every variable in result.variables {
     result.differences.has(:variable(variable.name))
-      and variable.working == (@working.variables.get(variable.name) else "")
-      and variable.failing == (@failing.variables.get(variable.name) else "")
+      and variable.working == (@launches.working.variables.get(variable.name) else "")
+      and variable.failing == (@launches.failing.variables.get(variable.name) else "")
   }
 
-  differences = launch.differences(@working, @failing)
+  differences = @launches.differences()
   var variables = List<Variable>()
   for setting in differences {
     :variable(name) = setting else continue
-    working = @working.variables.get(name) else ""
-    failing = @failing.variables.get(name) else ""
+    working = @launches.working.variables.get(name) else ""
+    failing = @launches.failing.variables.get(name) else ""
     variables.push(Variable { name, working, failing })
   }
 
@@ -95,12 +94,12 @@ fn Job.run_trial(
 fn Job.mixed(self, mixture: [Setting], folder: Str) -> Launch {
   claim @is_mixed_as(result, mixture, folder)
 
-  launch.mix(@working, @failing, mixture).in_folder(folder)
+  @launches.mixed(mixture).in_folder(folder)
 }
 
 spec fn Job.is_mixed_as(self, under: Launch, mixture: [Setting], folder: [u8]) -> Bool {
   every setting: Setting {
-    from = if mixture.has(setting) { @failing } else { @working }
+    from = if mixture.has(setting) { @launches.failing } else { @launches.working }
     if setting == :variable("PWD") and from.variables.has("PWD") {
       under.variables.get("PWD") is some(value) and value == folder
     } else {
@@ -109,12 +108,10 @@ spec fn Job.is_mixed_as(self, under: Launch, mixture: [Setting], folder: [u8]) -
   }
 }
 
-pub fn Job.launches(self) -> Launches { Launches { working: @working, failing: @failing } }
-
 pub fn Job.find_fix(self, secrets: Secrets, sample: Path, scratch: Path) -> FixFinding {
   claim before Runner.new(command, deadline, _) { command == @command and deadline == @deadline }
   claim before fix_search.find_fix(launches, repeats, _, _) {
-    identical(launches, @launches()) and repeats == @repeats
+    identical(launches, @launches) and repeats == @repeats
   }
 
   claim if succeeds {
@@ -125,7 +122,7 @@ pub fn Job.find_fix(self, secrets: Secrets, sample: Path, scratch: Path) -> FixF
   workspace.with_workspace(scratch, sample, folders => {
     folder_text = folders.folder_text()
     var trials = 0
-    fix_search.find_fix(@launches(), @repeats, secrets, under => {
+    fix_search.find_fix(@launches, @repeats, secrets, under => {
       // Each time that the search asks, the command runs once, in a fresh folder, under just that
       // launch, and the search is given that run.
       claim Runner.run.calls.size <= 1
@@ -134,7 +131,7 @@ pub fn Job.find_fix(self, secrets: Secrets, sample: Path, scratch: Path) -> FixF
       claim if succeeds { last Runner.run returned run and run == result }
 
       trials += 1
-      show_progress(trials, launch.differences(under, @failing).size)
+      show_progress(trials, launch.differences(under, @launches.failing).size)
       folders.refresh()
       runner.run(under.in_folder(folder_text), folders.folder())
     })
@@ -151,11 +148,11 @@ fn Job.prepare(self, can_hold: Bool) -> Runner {
 
 // Making do with this session's lower bound would let that bound into the trials.
 fn Job.check_limits(self, can_hold: Bool) {
-  if trial.unreachable_limits(@working).first() is some(resource) {
+  if trial.unreachable_limits(@launches.working).first() is some(resource) {
     fail error.other(out_of_reach("working", resource))
   }
 
-  if trial.unreachable_limits(@failing).first() is some(resource) {
+  if trial.unreachable_limits(@launches.failing).first() is some(resource) {
     var message = out_of_reach("failing", resource)
     if can_hold { message.add(", or leave it out with --hold {resource.name}") }
     fail error.other(message)
@@ -166,30 +163,6 @@ fn out_of_reach(which: Str, resource: Resource) -> LogLine {
   var message: LogLine = "the {which} launch's hard {resource.name} limit is above this session's"
   message.add(". Run this where that launch was captured")
   message
-}
-
-// Returns the failing launch, with the differences that have these names put back.
-pub fn hold(working: Launch, failing: Launch, names: [Text]) -> Launch {
-  claim succeeds == every name in names {
-    any setting: Setting {
-      setting.name() == name and not working.agrees_with(failing, setting)
-    }
-  }
-
-  claim if succeeds {
-    every setting: Setting {
-      result.agrees_with(if names.has(setting.name()) { working } else { failing }, setting)
-    }
-  }
-
-  differences = launch.differences(working, failing)
-  for name in names {
-    if not differences.any(setting => setting.name() == name) {
-      fail error.other("--hold: the launches have no difference named {name}")
-    }
-  }
-
-  launch.mix(failing, working, differences.filter(setting => names.has(setting.name())))
 }
 
 fn show_progress(trial_number: Int, differences: Size) {

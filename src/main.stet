@@ -5,7 +5,7 @@ import io
 import sockets { Signals }
 import system
 import ./capture
-import ./change { Launches }
+import ./launches as change { Launches }
 import ./evidence { Repeats }
 import ./fix_search { FixFinding }
 import ./investigation { Job }
@@ -13,7 +13,7 @@ import ./launch { Launch, Setting }
 import ./narrow_search { NarrowFinding, Plan }
 import ./report
 import ./script { Reproduction, Script }
-import ./secrets { Secrets }
+import ./secrets { Secrets, min_search_bytes }
 import ./summary { Captures }
 import ./wrapper { Wrapper }
 
@@ -99,8 +99,8 @@ fn load(file: Path) -> Launch {
 }
 
 spec fn knows_secrets(both: Captures, named: [Text], texts: [cli.AnyText]) -> Bool {
-  both.secrets.knows_all(both.working, named)
-    and both.secrets.knows_all(both.failing, named)
+  both.secrets.knows_all(both.launches.working, named)
+    and both.secrets.knows_all(both.launches.failing, named)
     and every secret in texts { both.secrets.looks_for(secret.text()) }
 }
 
@@ -120,7 +120,7 @@ fn load_both(
   }
 
   told = secret_texts.map(secret => secret.text())
-  if told.any(text => text.trim().size < secrets.min_search_bytes) {
+  if told.any(text => text.trim().size < min_search_bytes) {
     fail error.other("--secret-text needs four bytes or more, once it's trimmed")
   }
 
@@ -132,16 +132,18 @@ fn load_both(
     }
   }
 
-  Captures { working, failing, secrets: Secrets([working, failing], secret_names, command, told) }
+  secrets = Secrets([working, failing], secret_names, command, told)
+  Captures { launches: Launches { working, failing }, secrets }
 }
 
 fn job_of(both: Captures, command: [Text], options: NarrowOptions) -> Job {
   claim if succeeds {
+    captured = both.launches
     every setting: Setting {
-      failing = if options.hold.has(setting.name()) { both.working } else { both.failing }
+      failing = if options.hold.has(setting.name()) { captured.working } else { captured.failing }
       setting == :variable("PWD")
-        or (result.working.agrees_with(both.working, setting)
-          and result.failing.agrees_with(failing, setting))
+        or (result.launches.working.agrees_with(captured.working, setting)
+          and result.launches.failing.agrees_with(failing, setting))
     }
   }
 
@@ -153,9 +155,7 @@ fn job_of(both: Captures, command: [Text], options: NarrowOptions) -> Job {
   }
 
   Job {
-    // Every trial has the same folder, so which one a capture was made in is no difference.
-    working: both.working.in_folder("."),
-    failing: investigation.hold(both.working, both.failing, options.hold).in_folder("."),
+    launches: both.launches.holding(options.hold).as_tried(),
     command,
     deadline: options.deadline,
     repeats: options.repeats,
@@ -171,7 +171,7 @@ spec fn reproduces(reproduction: Reproduction, job: Job, finding: NarrowFinding)
     and reproduction.ending == found.original.run.ending
     and every setting: Setting {
       reproduction.under.agrees_with(
-        if reproduction.blamed.has(setting) { job.failing } else { job.working },
+        if reproduction.blamed.has(setting) { job.launches.failing } else { job.launches.working },
         setting,
       )
     }
@@ -239,7 +239,7 @@ fn narrow(both: Captures, command: [Text], options: NarrowOptions) -> u8 {
   print_narrow_report(both, plan, finding) catch e { print_failure = e }
   if finding is :explained(found) {
     reproduction = Reproduction {
-      under: launch.mix(job.working, job.failing, found.blame.settings),
+      under: job.launches.mixed(found.blame.settings),
       blamed: found.blame.settings,
       command,
       sample: real_sample,
@@ -268,8 +268,7 @@ fn fix(both: Captures, command: [Text], options: FixOptions) -> u8 {
   // There's one search, of the two captures, and the report is of what it found.
   claim Job.find_fix.calls.size <= 1
   claim before Job.find_fix(job, secrets, _, _) {
-    identical(job.working, both.working.in_folder("."))
-      and identical(job.failing, both.failing.in_folder("."))
+    identical(job.launches, both.launches.as_tried())
       and job.command == command
       and job.deadline == options.deadline
       and job.repeats == options.repeats
@@ -280,18 +279,16 @@ fn fix(both: Captures, command: [Text], options: FixOptions) -> u8 {
     after Job.find_fix(_, _, _, _) returned _ { print_fix_report returned _ }
   }
 
-  claim before print_fix_report(captures, launches, reported) {
+  claim before print_fix_report(captures, reported) {
     identical(captures, both)
-      and any Job.find_fix(job, _, _, _) returned found {
-        identical(found, reported) and identical(launches, job.launches())
-      }
+      and any Job.find_fix(_, _, _, _) returned found { identical(found, reported) }
   }
 
   // The script is of just the changes that were found.
   claim before Wrapper.script(wrapper, secrets) {
     identical(secrets, both.secrets)
       and any Job.find_fix(job, _, _, _) returned :fixed(offered) {
-        identical(wrapper.launches, job.launches()) and identical(wrapper.changes, offered.changes)
+        identical(wrapper.launches, job.launches) and identical(wrapper.changes, offered.changes)
       }
   }
 
@@ -310,15 +307,14 @@ fn fix(both: Captures, command: [Text], options: FixOptions) -> u8 {
   claim after Job.find_fix(_, _, _, _) returned :fixed(_) { save_script called }
 
   job = Job {
-    working: both.working.in_folder("."),
-    failing: both.failing.in_folder("."),
+    launches: both.launches.as_tried(),
     command,
     deadline: options.deadline,
     repeats: options.repeats,
     sought: none,
   }
 
-  if job.working == job.failing {
+  if job.launches.working == job.launches.failing {
     io.write_stdout(nothing_to_try)
     return 1
   }
@@ -330,9 +326,9 @@ fn fix(both: Captures, command: [Text], options: FixOptions) -> u8 {
 
   // The script is saved even if nobody is left to read the report.
   var print_failure: io.Error? = none
-  print_fix_report(both, job.launches(), found) catch e { print_failure = e }
+  print_fix_report(both, found) catch e { print_failure = e }
   if found is :fixed(offered) {
-    written = Wrapper { launches: job.launches(), changes: offered.changes }.script(both.secrets)
+    written = Wrapper { launches: job.launches, changes: offered.changes }.script(both.secrets)
     advice = "To apply it, start the command through the script"
     save_script(script_file, written, both.secrets, advice)
   }
@@ -341,12 +337,10 @@ fn fix(both: Captures, command: [Text], options: FixOptions) -> u8 {
   fix_exit_code(found)
 }
 
-fn print_fix_report(both: Captures, launches: Launches, found: FixFinding) {
-  claim if succeeds {
-    io.printed() == report.finding(both.fix_summary(launches, found))
-  }
+fn print_fix_report(both: Captures, found: FixFinding) {
+  claim if succeeds { io.printed() == report.finding(both.fix_summary(found)) }
 
-  io.write_stdout(report.finding(both.fix_summary(launches, found)))
+  io.write_stdout(report.finding(both.fix_summary(found)))
 }
 
 type Abandoned {}
@@ -412,7 +406,7 @@ fn run(command: Command) -> u8 {
   match command {
     :diff(working, failing, options) => {
       both = load_both(working.path(), failing.path(), options.secret, options.secret_text)
-      settings = launch.differences(both.working, both.failing)
+      settings = both.launches.differences()
       io.write_stdout(report.differences(settings.map(setting => both.difference(setting))))
       0
     }

@@ -1,4 +1,4 @@
-import ./change { Launches }
+import ./launches as change { Launches }
 import ./failure { Run }
 import ./fix_search
 import ./launch { Launch, Limit, Resource, Setting }
@@ -8,6 +8,10 @@ import ./summary { Captures }
 
 const token = Setting.variable("TOKEN")
 const works = Run { ending: :exited(0) }
+
+fn captures_of(working: Launch, failing: Launch) -> Captures {
+  Captures { launches: Launches { working, failing }, secrets: Secrets([working, failing], []) }
+}
 
 // Reports on a command, given what it does under each mixture of three differences.
 fn report_on(command: fn([Setting]) -> Run, repeats: Int = 2) -> Text {
@@ -19,7 +23,7 @@ fn report_on(command: fn([Setting]) -> Run, repeats: Int = 2) -> Text {
   }
 
   plan = Plan { differences: launch.differences(working, failing), repeats }
-  both = Captures { working, failing, secrets: Secrets([working, failing], []) }
+  both = captures_of(working, failing)
   finding(both.narrow_summary(plan, narrow_search.find_blame(plan, command)))
 }
 
@@ -127,11 +131,7 @@ fn report_with(secret: Str, scene: Scene) -> Text {
     Run { ending: :exited(code), output: "{secret}\n", errors: "no {secret},\t({secret})\n" }
   })
 
-  finding(
-    Captures { working, failing, secrets: Secrets([working, failing], []) }.narrow_summary(
-      plan, found,
-    )
-  )
+  finding(captures_of(working, failing).narrow_summary(plan, found))
 }
 
 type Tail = Text where not it.has_controls() and it == it.trim()
@@ -182,9 +182,8 @@ fn fix_report_on(command: fn(Launch) -> Run, failing_hard: u64 = 64) -> Text {
   working.limits[Int(Resource.nofile)] = Limit { soft: 256, hard: 1024 }
   failing.limits[Int(Resource.nofile)] = Limit { soft: 32, hard: failing_hard }
 
-  launches = Launches { working, failing }
-  both = Captures { working, failing, secrets: Secrets([working, failing], []) }
-  finding(both.fix_summary(launches, fix_search.find_fix(launches, 2, both.secrets, command)))
+  both = captures_of(working, failing)
+  finding(both.fix_summary(fix_search.find_fix(both.launches, 2, both.secrets, command)))
 }
 
 test "a fix shows each change, and what the command did without it" {

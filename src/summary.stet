@@ -1,6 +1,6 @@
 // Picks out what the report tells. Every text here is Masked, and the report is worded from nothing
 // else, so it has no way to reach a value, a name or a line of output as it really was.
-import ./change { Change, Launches }
+import ./launches as change { Change, Launches }
 import ./evidence { Repeats }
 import ./failure { Ending, Outcome, Run }
 import ./fix_evidence { Fix }
@@ -13,7 +13,8 @@ import ./secrets { Masked, Secrets }
 // How much of a run's output is quoted.
 const quoted_lines = 6
 
-pub data Captures { working: Launch, failing: Launch, secrets: Secrets }
+// The launches as they were captured, and the secrets that mustn't be shown.
+pub data Captures { launches: Launches, secrets: Secrets }
 
 // A setting, as it may be shown.
 pub type Name = variable(Masked) | limit(Resource) | umask | signal(Signal)
@@ -158,8 +159,8 @@ spec fn Entries.is_of(self, setting: Setting, both: Captures) -> Bool {
   if setting is :variable(name)
       and name.ends_with("PATH")
       and not both.secrets.names.has(name)
-      and both.working.variables.get(name) is some(working)
-      and both.failing.variables.get(name) is some(failing)
+      and both.launches.working.variables.get(name) is some(working)
+      and both.launches.failing.variables.get(name) is some(failing)
       and working != ""
       and failing != "" {
     shows_only_in(@lacks, working, failing, both.secrets)
@@ -171,8 +172,8 @@ spec fn Entries.is_of(self, setting: Setting, both: Captures) -> Bool {
 
 spec fn Difference.is_of(self, setting: Setting, both: Captures) -> Bool {
   @name.is_of(setting)
-    and @working.is_of(setting, both.working, both.secrets)
-    and @failing.is_of(setting, both.failing, both.secrets)
+    and @working.is_of(setting, both.launches.working, both.secrets)
+    and @failing.is_of(setting, both.launches.failing, both.secrets)
     and @entries.is_of(setting, both)
 }
 
@@ -219,7 +220,7 @@ fn Captures.mixture(self, plan: Plan, settings: [Setting]) -> Mixture {
   :between(settings.map(setting => name_of(setting, @secrets)))
 }
 
-pub fn Captures.fix_summary(self, launches: Launches, found: FixFinding) -> Summary {
+pub fn Captures.fix_summary(self, found: FixFinding) -> Summary {
   claim result.hides(@secrets)
   claim (result is :flaky(_, _)) == (found is :flaky(_, _))
   claim (result is :fixed(_)) == (found is :fixed(_))
@@ -230,21 +231,23 @@ pub fn Captures.fix_summary(self, launches: Launches, found: FixFinding) -> Summ
       and every at, remedy in offer.remedies { remedy.name.is_of(offered.changes[at].setting()) }
   }
 
+  // The search's launches differ from the captured ones in PWD, whose values are shown as captured.
+  tried = @launches.as_tried()
   match found {
     :fixed(offered) => :fixed(Offer {
-      differences: launch.differences(launches.working, launches.failing).size,
+      differences: tried.differences().size,
       repeats: offered.repeats,
       remedies: List.filled_by(offered.changes.size, at => {
-        @remedy(launches, offered.changes[at], offered.run_without(at))
+        @remedy(tried, offered.changes[at], offered.run_without(at))
       }),
     })
-    :flaky(under, runs) => :flaky(@mixture_of(launches, under), @quote_flaky(runs))
+    :flaky(under, runs) => :flaky(@changed_launch(tried, under), @quote_flaky(runs))
     :working_launch_fails(run) => :working_launch_fails(@quote_run(run))
     :failing_launch_works(repeats) => :failing_launch_works(repeats)
   }
 }
 
-fn Captures.remedy(self, launches: Launches, needed: Change, without: Run) -> Remedy {
+fn Captures.remedy(self, tried: Launches, needed: Change, without: Run) -> Remedy {
   claim result.hides(@secrets) and result.name.is_of(needed.setting())
 
   difference = @difference(needed.setting())
@@ -253,18 +256,18 @@ fn Captures.remedy(self, launches: Launches, needed: Change, without: Run) -> Re
     failing: difference.failing,
     needs: match needed {
       :whole(_) => difference.working
-      :in_front(name, chosen) => :text(@secrets.mask_variable(name, launches.front(name, chosen)))
-      :soft_bound(resource) => :limit(launches.changed([copy needed]).limit(resource))
+      :in_front(name, chosen) => :text(@secrets.mask_variable(name, tried.front(name, chosen)))
+      :soft_bound(resource) => :limit(tried.changed([copy needed]).limit(resource))
     },
     is_in_front: needed is :in_front(_, _),
     without: @quote_run(without),
   }
 }
 
-fn Captures.mixture_of(self, launches: Launches, under: Launch) -> Mixture {
-  if under == launches.working { return :working }
-  if under == launches.failing { return :failing }
-  :changed(launch.differences(under, launches.failing).map(setting => name_of(setting, @secrets)))
+fn Captures.changed_launch(self, tried: Launches, under: Launch) -> Mixture {
+  if under == tried.working { return :working }
+  if under == tried.failing { return :failing }
+  :changed(launch.differences(under, tried.failing).map(setting => name_of(setting, @secrets)))
 }
 
 fn Captures.verdict(self, result: Result) -> Verdict {
@@ -299,8 +302,8 @@ pub fn Captures.difference(self, setting: Setting) -> Difference {
 
   Difference {
     name: name_of(setting, @secrets),
-    working: @value(@working, setting),
-    failing: @value(@failing, setting),
+    working: @value(@launches.working, setting),
+    failing: @value(@launches.failing, setting),
     entries: if setting is :variable(name) { @entries(name) } else { Entries {} },
   }
 }
@@ -310,8 +313,8 @@ fn Captures.entries(self, name: Text) -> Entries {
 
   // Even the number of lines would tell something of a value that's hidden altogether.
   if not lists.is_list(name) or @secrets.names.has(name) { return Entries {} }
-  working = @working.variables.get(name) else return Entries {}
-  failing = @failing.variables.get(name) else return Entries {}
+  working = @launches.working.variables.get(name) else return Entries {}
+  failing = @launches.failing.variables.get(name) else return Entries {}
   if working.is_empty() or failing.is_empty() { return Entries {} }
 
   found = lists.compare(lists.entries(working), lists.entries(failing))

@@ -1,7 +1,7 @@
 // Writes the shell script that applies a fix. It changes the launch that it's started in, and then
 // becomes the command. Any word that holds a secret goes in a second file, which the script reads.
 import shlex
-import ./change { Change, Launches }
+import ./launches as change { Change, Launches }
 import ./launch { Launch, Resource, Signal, Umask, bound_text }
 import ./launcher
 import ./script { Script, is_safe_copy, unless_secret }

@@ -1,7 +1,52 @@
-// The changes that a fix may make to the failing launch. A change only says what to take from the
-// working launch, so it has no way to bring in a value of its own.
+// The working and the failing launch, and what trials make of them: narrow's mixtures of the two,
+// and fix's changes to the failing one.
+import error
 import ./launch { Launch, Limit, Resource, Setting }
 
+pub data Launches { working: Launch, failing: Launch }
+
+pub fn Launches.differences(self) -> List<Setting> { launch.differences(@working, @failing) }
+
+// The launches as a search takes them, with the same PWD in both. Every trial has the same folder,
+// so which one a capture was made in is no difference.
+pub fn Launches.as_tried(take self) -> Launches {
+  Launches { working: (take @working).in_folder("."), failing: (take @failing).in_folder(".") }
+}
+
+// Returns the launches without the differences that have these names, which the failing one then
+// has as the working one does.
+pub fn Launches.holding(self, names: [Text]) -> Launches {
+  claim succeeds == every name in names {
+    any setting: Setting {
+      setting.name() == name and not @working.agrees_with(@failing, setting)
+    }
+  }
+
+  claim if succeeds {
+    identical(result.working, @working) and every setting: Setting {
+      from = if names.has(setting.name()) { @working } else { @failing }
+      result.failing.agrees_with(from, setting)
+    }
+  }
+
+  differences = @differences()
+  for name in names {
+    if not differences.any(setting => setting.name() == name) {
+      fail error.other("--hold: the launches have no difference named {name}")
+    }
+  }
+
+  held = differences.filter(setting => names.has(setting.name()))
+  Launches { working: @working, failing: launch.mix(@failing, @working, held) }
+}
+
+// The working launch, with `mixture` taken from the failing one.
+pub fn Launches.mixed(self, mixture: [Setting]) -> Launch {
+  launch.mix(@working, @failing, mixture)
+}
+
+// What a fix may do to the failing launch. A change only says what to take from the working launch,
+// so it has no way to bring in a value of its own.
 pub type Change =
   | whole(Setting)
   | in_front(name: Text, chosen: Set<Text>)  // some entries of a list
@@ -14,8 +59,6 @@ pub fn Change.setting(self) -> Setting {
     :soft_bound(resource) => :limit(resource)
   }
 }
-
-pub data Launches { working: Launch, failing: Launch }
 
 // The entries of a list's working value, in order, without empty or repeated ones.
 pub fn Launches.entries(self, name: Str) -> List<Text> {

@@ -1,3 +1,5 @@
+import ./helpers { launch_of }
+
 fn with_path(value: Text?) -> Launch {
   Launch { variables: Map.of_pairs([("PATH", value else return Launch {})]) }
 }
@@ -39,4 +41,20 @@ test "a soft bound is capped at the failing hard bound, which stays" {
 test "changing every difference whole gives the working launch" (both: Launches) {
   all = launch.differences(both.working, both.failing).map(setting => Change.whole(setting))
   expect both.changed(all) == both.working and both.changed([]) == both.failing
+}
+
+test "holding a difference of any kind takes just that one out of the search" {
+  both = Launches {
+    working: launch_of([("LANG", "C"), ("TERM", "xterm"), ("PWD", "/home/ann")]),
+    failing: Launch {
+      ..launch_of([("LANG", "tr_TR"), ("PWD", "/")]),
+      umask: 0o077,
+      ignored: Set.of([13]),
+    },
+  }
+
+  all: List<Text> = ["LANG", "PWD", "TERM", "umask", "SIGPIPE"]
+  name = each(all)
+  left = both.holding([copy name]).differences()
+  expect left.map(setting => setting.name()) == all.filter(other => other != name)
 }
