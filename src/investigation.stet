@@ -19,6 +19,8 @@ pub data Job {
   deadline: Duration,
   repeats: Repeats,
   sought: Text?,
+  sample: Path,
+  scratch: Path?,  // if the user chose where the copies are made
 }
 
 pub fn Job.plan(self) -> Plan {
@@ -45,105 +47,80 @@ pub fn Job.plan(self) -> Plan {
   Plan { differences, repeats: @repeats, variables, sought: @sought }
 }
 
-pub fn Job.find_blame(self, sample: Path, scratch: Path) -> NarrowFinding {
-  claim before Runner.new(command, deadline, sought) {
-    command == @command and deadline == @deadline and sought == (@sought else "")
-  }
-
-  claim before Job.run_trial(job, _, _, _, _) { identical(job, self) }
+pub fn Job.find_blame(self) -> NarrowFinding {
+  claim before Job.with_bench(job, _, _) { identical(job, self) }
   claim before narrow_search.find_blame(plan, _) { identical(plan, @plan()) }
   claim if succeeds {
     last narrow_search.find_blame returned finding and identical(finding, result)
   }
 
-  runner = @prepare(can_hold: true)
-  workspace.with_workspace(scratch, sample, folders => {
-    folder_text = folders.folder_text()
-    var trials = 0
+  @with_bench(can_hold: true, (edit bench) => {
     narrow_search.find_blame(@plan(), mixture => {
       // Each time that the search asks, there's one trial of its mixture, and it's given that run.
-      claim Job.run_trial.calls.size <= 1
-      claim before Job.run_trial(_, tried, _, _, _) { tried == mixture }
-      claim if succeeds { last Job.run_trial returned run and run == result }
+      claim Runner.run.calls.size <= 1
+      claim before Bench.run(_, under, _) { @launches.is_mixed_as(under, mixture) }
+      claim if succeeds { last Bench.run returned run and run == result }
 
-      trials += 1
-      show_progress(trials, mixture.size)
-      @run_trial(mixture, runner, folders, folder_text)
+      bench.run(@launches.mixed(mixture), mixture.size)
     })
   })
 }
 
-fn Job.run_trial(
-  self,
-  mixture: [Setting],
-  runner: Runner,
-  folders: Workspace,
-  folder_text: Str,
-) -> Run {
-  // The command runs once, in a fresh folder, under just this mixture, and that run is returned.
-  claim Runner.run.calls.size <= 1
-  claim if succeeds { last Runner.run returned run and run == result }
-  claim before Runner.run(_, _, _) { Workspace.refresh returned _ }
-  claim before Runner.run(_, under, _) { @is_mixed_as(under, mixture, folder_text) }
-
-  folders.refresh()
-  runner.run(@mixed(mixture, folder_text), folders.folder())
-}
-
-// The working launch, with `mixture` taken from the failing one and PWD at `folder`.
-fn Job.mixed(self, mixture: [Setting], folder: Str) -> Launch {
-  claim @is_mixed_as(result, mixture, folder)
-
-  @launches.mixed(mixture).in_folder(folder)
-}
-
-spec fn Job.is_mixed_as(self, under: Launch, mixture: [Setting], folder: [u8]) -> Bool {
-  every setting: Setting {
-    from = if mixture.has(setting) { @launches.failing } else { @launches.working }
-    if setting == :variable("PWD") and from.variables.has("PWD") {
-      under.variables.get("PWD") is some(value) and value == folder
-    } else {
-      under.agrees_with(from, setting)
-    }
-  }
-}
-
-pub fn Job.find_fix(self, secrets: Secrets, sample: Path, scratch: Path) -> FixFinding {
-  claim before Runner.new(command, deadline, _) { command == @command and deadline == @deadline }
+pub fn Job.find_fix(self, secrets: Secrets) -> FixFinding {
+  claim before Job.with_bench(job, _, _) { identical(job, self) }
   claim before fix_search.find_fix(launches, repeats, _, _) {
     identical(launches, @launches) and repeats == @repeats
   }
 
   claim if succeeds {
-    last fix_search.find_fix returned found and identical(found, result)
+    last fix_search.find_fix returned finding and identical(finding, result)
   }
 
-  runner = @prepare(can_hold: false)
-  workspace.with_workspace(scratch, sample, folders => {
-    folder_text = folders.folder_text()
-    var trials = 0
-    fix_search.find_fix(@launches, @repeats, secrets, under => {
-      // Each time that the search asks, the command runs once, in a fresh folder, under just that
-      // launch, and the search is given that run.
+  @with_bench(can_hold: false, (edit bench) => {
+    fix_search.find_fix(@launches, @repeats, secrets, asked => {
+      // Each time that the search asks, there's one trial of its launch, and it's given that run.
       claim Runner.run.calls.size <= 1
-      claim before Runner.run(_, _, _) { Workspace.refresh returned _ }
-      claim before Runner.run(_, given, _) { identical(given, under.in_folder(folder_text)) }
-      claim if succeeds { last Runner.run returned run and run == result }
+      claim before Bench.run(_, under, _) { identical(under, asked) }
+      claim if succeeds { last Bench.run returned run and run == result }
 
-      trials += 1
-      show_progress(trials, launch.differences(under, @launches.failing).size)
-      folders.refresh()
-      runner.run(under.in_folder(folder_text), folders.folder())
+      bench.run(asked, launch.differences(asked, @launches.failing).size)
     })
   })
 }
 
-fn Job.prepare(self, can_hold: Bool) -> Runner {
+// Where the trials of one search are run.
+type Bench { runner: Runner, folders: Workspace, folder_text: Text, trials: Int = 0 }
+
+// `can_hold` says whether the user could leave a limit out with --hold.
+fn Job.with_bench<T: Owned, E>(self, can_hold: Bool, search: fn(edit Bench) -> T fails E) -> T {
+  claim before Runner.new(command, deadline, sought) {
+    command == @command and deadline == @deadline and sought == (@sought else "")
+  }
+
   @check_limits(can_hold)
 
   // The user's own umask could otherwise lock this program out of its folders.
   _ = ProcessControl.umask(0o077)
-  Runner(@command, @deadline, @sought else "")
+  runner = Runner(@command, @deadline, @sought else "")
+  workspace.with_workspace(@scratch else "/tmp", @sample, folders => {
+    var bench = Bench { runner, folders, folder_text: folders.folder_text() }
+    search(edit bench)
+  })
+}
+
+// `differences` is how many the trial has taken from the other launch, for the line of progress.
+fn Bench.run(edit self, take under: Launch, differences: Size) -> Run {
+  // The command runs once, in a fresh folder, under just this launch, and that run is returned.
+  claim Runner.run.calls.size <= 1
+  claim before Runner.run(_, _, _) { Workspace.refresh returned _ }
+  claim before Runner.run(_, given, _) { identical(given, (old under).in_folder(old @folder_text)) }
+
+  claim if succeeds { last Runner.run returned run and run == result }
+
+  @trials += 1
+  show_progress(@trials, differences)
+  @folders.refresh()
+  @runner.run(under.in_folder(@folder_text), @folders.folder())
 }
 
 // Making do with this session's lower bound would let that bound into the trials.

@@ -40,8 +40,16 @@ pub fn Launches.holding(self, names: [Text]) -> Launches {
   Launches { working: @working, failing: launch.mix(@failing, @working, held) }
 }
 
-// The working launch, with `mixture` taken from the failing one.
+// Says whether `under` is the working launch, with just `mixture` taken from the failing one.
+pub spec fn Launches.is_mixed_as(self, under: Launch, mixture: [Setting]) -> Bool {
+  every setting: Setting {
+    under.agrees_with(if mixture.has(setting) { @failing } else { @working }, setting)
+  }
+}
+
 pub fn Launches.mixed(self, mixture: [Setting]) -> Launch {
+  claim @is_mixed_as(result, mixture)
+
   launch.mix(@working, @failing, mixture)
 }
 

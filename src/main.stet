@@ -160,6 +160,8 @@ fn job_of(both: Captures, command: [Text], options: NarrowOptions) -> Job {
     deadline: options.deadline,
     repeats: options.repeats,
     sought: options.sought,
+    sample: options.sample.path(),
+    scratch: options.scratch?.path(),
   }
 }
 
@@ -169,18 +171,13 @@ spec fn reproduces(reproduction: Reproduction, job: Job, finding: NarrowFinding)
     and reproduction.command == job.command
     and reproduction.deadline == job.deadline
     and reproduction.ending == found.original.run.ending
-    and every setting: Setting {
-      reproduction.under.agrees_with(
-        if reproduction.blamed.has(setting) { job.launches.failing } else { job.launches.working },
-        setting,
-      )
-    }
+    and job.launches.is_mixed_as(reproduction.under, reproduction.blamed)
 }
 
 fn narrow(both: Captures, command: [Text], options: NarrowOptions) -> u8 {
   // There's one search, and the report is of what it found.
   claim Job.find_blame.calls.size <= 1
-  claim before Job.find_blame(job, _, _) {
+  claim before Job.find_blame(job) {
     last job_of(captures, words, chosen) returned made
       and identical(made, job)
       and identical(captures, both)
@@ -189,12 +186,12 @@ fn narrow(both: Captures, command: [Text], options: NarrowOptions) -> u8 {
   }
 
   claim if succeeds {
-    after Job.find_blame(_, _, _) returned _ { print_narrow_report returned _ }
+    after Job.find_blame(_) returned _ { print_narrow_report returned _ }
   }
 
   claim before print_narrow_report(captures, plan, finding) {
     identical(captures, both)
-      and any Job.find_blame(job, _, _) returned found {
+      and any Job.find_blame(job) returned found {
         identical(found, finding) and identical(plan, job.plan())
       }
   }
@@ -202,7 +199,7 @@ fn narrow(both: Captures, command: [Text], options: NarrowOptions) -> u8 {
   // The script is of the working launch with just the blamed differences.
   claim before Reproduction.script(reproduction, secrets) {
     identical(secrets, both.secrets)
-      and any Job.find_blame(job, _, _) returned finding { reproduces(reproduction, job, finding) }
+      and any Job.find_blame(job) returned finding { reproduces(reproduction, job, finding) }
   }
 
   claim before save_script(_, written, secrets, _) {
@@ -217,7 +214,7 @@ fn narrow(both: Captures, command: [Text], options: NarrowOptions) -> u8 {
   claim if succeeds { (result == 0) == (save_script returned _) }
 
   // Once the differences are found, nothing that fails keeps it from saving the script.
-  claim after Job.find_blame(_, _, _) returned :explained(_) { save_script called }
+  claim after Job.find_blame(_) returned :explained(_) { save_script called }
 
   job = job_of(both, command, options)
   plan = job.plan()
@@ -229,10 +226,9 @@ fn narrow(both: Captures, command: [Text], options: NarrowOptions) -> u8 {
   script_file: Path = options.script?.path() else "reproduce.sh"
   check_script_file(script_file)
   check_script_file(secrets_file(script_file))
-  scratch: Path = options.scratch?.path() else "/tmp"
-  real_sample = io.real_path(options.sample.path())
-  real_scratch: Text? = if options.scratch is none { none } else { io.real_path(scratch) }
-  finding = job.find_blame(options.sample.path(), scratch)
+  real_sample = io.real_path(job.sample)
+  real_scratch: Text? = job.scratch.map(folder => io.real_path(folder))
+  finding = job.find_blame()
 
   // The script is saved even if nobody is left to read the report.
   var print_failure: io.Error? = none
@@ -267,7 +263,7 @@ fn print_narrow_report(both: Captures, plan: Plan, finding: NarrowFinding) {
 fn fix(both: Captures, command: [Text], options: FixOptions) -> u8 {
   // There's one search, of the two captures, and the report is of what it found.
   claim Job.find_fix.calls.size <= 1
-  claim before Job.find_fix(job, secrets, _, _) {
+  claim before Job.find_fix(job, secrets) {
     identical(job.launches, both.launches.as_tried())
       and job.command == command
       and job.deadline == options.deadline
@@ -276,18 +272,18 @@ fn fix(both: Captures, command: [Text], options: FixOptions) -> u8 {
   }
 
   claim if succeeds {
-    after Job.find_fix(_, _, _, _) returned _ { print_fix_report returned _ }
+    after Job.find_fix(_, _) returned _ { print_fix_report returned _ }
   }
 
   claim before print_fix_report(captures, reported) {
     identical(captures, both)
-      and any Job.find_fix(_, _, _, _) returned found { identical(found, reported) }
+      and any Job.find_fix(_, _) returned found { identical(found, reported) }
   }
 
   // The script is of just the changes that were found.
   claim before Wrapper.script(wrapper, secrets) {
     identical(secrets, both.secrets)
-      and any Job.find_fix(job, _, _, _) returned :fixed(offered) {
+      and any Job.find_fix(job, _) returned :fixed(offered) {
         identical(wrapper.launches, job.launches) and identical(wrapper.changes, offered.changes)
       }
   }
@@ -304,7 +300,7 @@ fn fix(both: Captures, command: [Text], options: FixOptions) -> u8 {
   claim if succeeds { (result == 0) == (save_script returned _) }
 
   // Once a fix is found, nothing that fails keeps it from saving the script.
-  claim after Job.find_fix(_, _, _, _) returned :fixed(_) { save_script called }
+  claim after Job.find_fix(_, _) returned :fixed(_) { save_script called }
 
   job = Job {
     launches: both.launches.as_tried(),
@@ -312,6 +308,8 @@ fn fix(both: Captures, command: [Text], options: FixOptions) -> u8 {
     deadline: options.deadline,
     repeats: options.repeats,
     sought: none,
+    sample: options.sample.path(),
+    scratch: options.scratch?.path(),
   }
 
   if job.launches.working == job.launches.failing {
@@ -322,7 +320,7 @@ fn fix(both: Captures, command: [Text], options: FixOptions) -> u8 {
   script_file: Path = options.script?.path() else "fix.sh"
   check_script_file(script_file)
   check_script_file(secrets_file(script_file))
-  found = job.find_fix(both.secrets, options.sample.path(), options.scratch?.path() else "/tmp")
+  found = job.find_fix(both.secrets)
 
   // The script is saved even if nobody is left to read the report.
   var print_failure: io.Error? = none
