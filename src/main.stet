@@ -1,20 +1,18 @@
 import cli
 import error
-import file_details
 import io
 import sockets { Signals }
-import system
 import ./capture
 import ./launches as change { Launches }
 import ./evidence { Repeats }
-import ./fix_search { FixFinding }
 import ./investigation { Job }
 import ./launch { Launch, Setting }
-import ./narrow_search { NarrowFinding, Plan }
+import ./narrow_search { NarrowFinding }
 import ./report
+import ./saving { save_script }
 import ./script { Reproduction, Script }
 import ./secrets { Secrets, min_search_bytes }
-import ./summary { Captures }
+import ./summary { Captures, Summary }
 import ./wrapper { Wrapper }
 
 // Finds the differences between two launches of a command that make it fail.
@@ -78,19 +76,11 @@ FixOptions is cli.Cli {
   scratch as "--scratch FOLDER"
 }
 
-const nothing_to_try = "The launches have no differences to try.\n"
-
 // Exit code 2 is for a wrong command line, or any trouble of this program's own.
-table narrow_exit_code(finding: NarrowFinding) -> u8 {
-  :explained(_) => 0
-  :working_launch_fails(_) or :failing_launch_works or :sought_text_missing(_) => 1
-  :flaky(_, _)  => 3
-}
-
-table fix_exit_code(found: FixFinding) -> u8 {
-  :fixed(_)    => 0
-  :working_launch_fails(_) or :failing_launch_works(_) => 1
-  :flaky(_, _) => 3
+table exit_code(summary: Summary) -> u8 {
+  :explained(_) or :fixed(_) => 0
+  :working_launch_fails(_) or :failing_launch_works(_) or :sought_text_missing(_) => 1
+  :flaky(_, _)               => 3
 }
 
 fn load(file: Path) -> Launch {
@@ -136,7 +126,7 @@ fn load_both(
   Captures { launches: Launches { working, failing }, secrets }
 }
 
-fn job_of(both: Captures, command: [Text], options: NarrowOptions) -> Job {
+fn narrow_job(both: Captures, command: [Text], options: NarrowOptions) -> Job {
   claim if succeeds {
     captured = both.launches
     every setting: Setting {
@@ -178,7 +168,7 @@ fn narrow(both: Captures, command: [Text], options: NarrowOptions) -> u8 {
   // There's one search, and the report is of what it found.
   claim Job.find_blame.calls.size <= 1
   claim before Job.find_blame(job) {
-    last job_of(captures, words, chosen) returned made
+    last narrow_job(captures, words, chosen) returned made
       and identical(made, job)
       and identical(captures, both)
       and words == command
@@ -186,11 +176,13 @@ fn narrow(both: Captures, command: [Text], options: NarrowOptions) -> u8 {
   }
 
   claim if succeeds {
-    after Job.find_blame(_) returned _ { print_narrow_report returned _ }
+    after Job.find_blame(_) returned _ { print_report returned _ }
   }
 
-  claim before print_narrow_report(captures, plan, finding) {
-    identical(captures, both)
+  claim before print_report(summary) {
+    last Captures.narrow_summary(captures, plan, finding) returned made
+      and identical(made, summary)
+      and identical(captures, both)
       and any Job.find_blame(job) returned found {
         identical(found, finding) and identical(plan, job.plan())
       }
@@ -202,62 +194,42 @@ fn narrow(both: Captures, command: [Text], options: NarrowOptions) -> u8 {
       and any Job.find_blame(job) returned finding { reproduces(reproduction, job, finding) }
   }
 
-  claim before save_script(_, written, secrets, _) {
-    identical(secrets, both.secrets) and last Reproduction.script returned made and made == written
+  claim before save_script(file, written, secrets) {
+    saving.was_checked(file)
+      and identical(secrets, both.secrets)
+      and last Reproduction.script returned made
+      and made == written
   }
-
-  // Each file that's replaced or removed was first found to be this program's, or missing.
-  claim before save_script(file, _, _, _) {
-    check_script_file(file) returned _ and check_script_file(secrets_file(file)) returned _
-  }
-
-  claim if succeeds { (result == 0) == (save_script returned _) }
 
   // Once the differences are found, nothing that fails keeps it from saving the script.
   claim after Job.find_blame(_) returned :explained(_) { save_script called }
+  claim if succeeds { (result == 0) == (save_script returned _) }
 
-  job = job_of(both, command, options)
+  job = narrow_job(both, command, options)
   plan = job.plan()
-  if plan.differences.is_empty() {
-    io.write_stdout(nothing_to_try)
-    return 1
-  }
-
+  if plan.differences.is_empty() { return report_nothing_to_try() }
   script_file: Path = options.script?.path() else "reproduce.sh"
-  check_script_file(script_file)
-  check_script_file(secrets_file(script_file))
-  real_sample = io.real_path(job.sample)
-  real_scratch: Text? = job.scratch.map(folder => io.real_path(folder))
-  finding = job.find_blame()
+  saving.check_place(script_file)
 
-  // The script is saved even if nobody is left to read the report.
-  var print_failure: io.Error? = none
-  print_narrow_report(both, plan, finding) catch e { print_failure = e }
+  // These are looked up now, since a folder may be moved during the search.
+  sample = io.real_path(job.sample)
+  scratch = job.scratch.map(folder => io.real_path(folder))
+
+  finding = job.find_blame()
+  var written: Script? = none
   if finding is :explained(found) {
-    reproduction = Reproduction {
+    written = Reproduction {
       under: job.launches.mixed(found.blame.settings),
       blamed: found.blame.settings,
       command,
-      sample: real_sample,
-      scratch: real_scratch,
+      sample,
+      scratch,
       ending: found.original.run.ending,
       deadline: options.deadline,
-    }
-
-    advice = "To reproduce it, run the script"
-    save_script(script_file, reproduction.script(both.secrets), both.secrets, advice)
+    }.script(both.secrets)
   }
 
-  if print_failure is some(e) { fail e }
-  narrow_exit_code(finding)
-}
-
-fn print_narrow_report(both: Captures, plan: Plan, finding: NarrowFinding) {
-  claim if succeeds {
-    io.printed() == report.finding(both.narrow_summary(plan, finding))
-  }
-
-  io.write_stdout(report.finding(both.narrow_summary(plan, finding)))
+  conclude(both.narrow_summary(plan, finding), written, script_file, both.secrets)
 }
 
 fn fix(both: Captures, command: [Text], options: FixOptions) -> u8 {
@@ -272,12 +244,14 @@ fn fix(both: Captures, command: [Text], options: FixOptions) -> u8 {
   }
 
   claim if succeeds {
-    after Job.find_fix(_, _) returned _ { print_fix_report returned _ }
+    after Job.find_fix(_, _) returned _ { print_report returned _ }
   }
 
-  claim before print_fix_report(captures, reported) {
-    identical(captures, both)
-      and any Job.find_fix(_, _) returned found { identical(found, reported) }
+  claim before print_report(summary) {
+    last Captures.fix_summary(captures, finding) returned made
+      and identical(made, summary)
+      and identical(captures, both)
+      and any Job.find_fix(_, _) returned found { identical(found, finding) }
   }
 
   // The script is of just the changes that were found.
@@ -288,19 +262,16 @@ fn fix(both: Captures, command: [Text], options: FixOptions) -> u8 {
       }
   }
 
-  claim before save_script(_, written, secrets, _) {
-    identical(secrets, both.secrets) and last Wrapper.script returned made and made == written
+  claim before save_script(file, written, secrets) {
+    saving.was_checked(file)
+      and identical(secrets, both.secrets)
+      and last Wrapper.script returned made
+      and made == written
   }
-
-  // Each file that's replaced or removed was first found to be this program's, or missing.
-  claim before save_script(file, _, _, _) {
-    check_script_file(file) returned _ and check_script_file(secrets_file(file)) returned _
-  }
-
-  claim if succeeds { (result == 0) == (save_script returned _) }
 
   // Once a fix is found, nothing that fails keeps it from saving the script.
   claim after Job.find_fix(_, _) returned :fixed(_) { save_script called }
+  claim if succeeds { (result == 0) == (save_script returned _) }
 
   job = Job {
     launches: both.launches.as_tried(),
@@ -312,83 +283,39 @@ fn fix(both: Captures, command: [Text], options: FixOptions) -> u8 {
     scratch: options.scratch?.path(),
   }
 
-  if job.launches.working == job.launches.failing {
-    io.write_stdout(nothing_to_try)
-    return 1
+  if job.launches.working == job.launches.failing { return report_nothing_to_try() }
+  script_file: Path = options.script?.path() else "fix.sh"
+  saving.check_place(script_file)
+
+  finding = job.find_fix(both.secrets)
+  var written: Script? = none
+  if finding is :fixed(offered) {
+    written = Wrapper { launches: job.launches, changes: offered.changes }.script(both.secrets)
   }
 
-  script_file: Path = options.script?.path() else "fix.sh"
-  check_script_file(script_file)
-  check_script_file(secrets_file(script_file))
-  found = job.find_fix(both.secrets)
+  conclude(both.fix_summary(finding), written, script_file, both.secrets)
+}
 
+fn report_nothing_to_try() -> u8 {
+  io.write_stdout("The launches have no differences to try.\n")
+  1
+}
+
+// Ends either search: prints its report, saves its script if it has one, and returns the exit code.
+fn conclude(summary: Summary, written: Script?, script_file: Path, secrets: Secrets) -> u8 {
   // The script is saved even if nobody is left to read the report.
   var print_failure: io.Error? = none
-  print_fix_report(both, found) catch e { print_failure = e }
-  if found is :fixed(offered) {
-    written = Wrapper { launches: job.launches, changes: offered.changes }.script(both.secrets)
-    advice = "To apply it, start the command through the script"
-    save_script(script_file, written, both.secrets, advice)
-  }
-
+  print_report(summary) catch e { print_failure = e }
+  if written is some(script) { save_script(script_file, script, secrets) }
   if print_failure is some(e) { fail e }
-  fix_exit_code(found)
+  exit_code(summary)
 }
 
-fn print_fix_report(both: Captures, found: FixFinding) {
-  claim if succeeds { io.printed() == report.finding(both.fix_summary(found)) }
+fn print_report(summary: Summary) {
+  claim if succeeds { io.printed() == report.finding(summary) }
 
-  io.write_stdout(report.finding(both.fix_summary(found)))
+  io.write_stdout(report.finding(summary))
 }
-
-type Abandoned {}
-
-// This comes before the search, which may be long.
-fn check_script_file(file: Path) {
-  may_replace = script.is_own(io.read(file)) catch io.Error { reason: :missing, .. } { true }
-  if not may_replace {
-    fail error.other("{file} isn't a script of this program's, so name another with --script")
-  }
-
-  // An update that's abandoned changes nothing, but it can't begin unless a save could.
-  io.update_private(file, _ => fail Abandoned {}) catch Abandoned(_) {}
-}
-
-// `advice` is printed in front of the script's name.
-fn save_script(file: Path, written: Script, secrets: Secrets, advice: Str) {
-  // The secret values go only in the second file.
-  claim never uses files except [io.save_private, io.remove, make_executable]
-  claim before io.save_private(path, contents) {
-    (path == file and contents == system.raw_name_bytes(written.text))
-      or (path == secrets_file(file) and contents == system.raw_name_bytes(written.secrets))
-  }
-
-  claim before io.remove(path, _) { path == secrets_file(file) }
-  claim before io.write_stdout(_) { io.save_private(file) returned _ }
-
-  if written.secrets.is_empty() {
-    io.remove(secrets_file(file))
-  } else {
-    io.save_private(secrets_file(file), system.raw_name_bytes(written.secrets))
-  }
-
-  io.save_private(file, system.raw_name_bytes(written.text))
-  make_executable(file)
-  shown = secrets.mask("{file.display()}").text()
-  io.write_stdout("\n{advice} {shown}\n")
-  if not written.secrets.is_empty() {
-    io.write_stdout("It reads secret values from {shown}.secrets, so keep that private.\n")
-  }
-}
-
-// This follows a link, as a save does and chmod doesn't.
-fn make_executable(file: Path) {
-  claim never uses files except [io.open_to_write, file_details.set_metadata]
-
-  file_details.set_metadata(io.open_to_write(file, create: false), mode: 0o700)
-}
-
-fn secrets_file(script_file: Path) -> Path { "{script_file}.secrets" }
 
 // Lets a signal stop the trial that's running and remove the copies, before it ends the program.
 fn interruptibly<E>(work: fn() -> u8 fails E) -> u8 {

@@ -37,8 +37,11 @@ pub data Reproduction {
   deadline: Duration,
 }
 
-// `secrets` is empty if the script needs none.
-pub data Script { text: Text, secrets: Text }
+pub data Script {
+  text: Text,
+  secrets: Text,  // the second file, which is empty if the script needs none
+  advice: Text,   // what the user is told to do, up to the script's name
+}
 
 // All that a script is written from. Each text that holds a secret has been left out.
 data Outline {
@@ -59,7 +62,11 @@ pub fn Reproduction.script(self, secrets: Secrets) -> Script {
   claim result.text == @outline(secrets).text()
 
   outline = @outline(secrets)
-  Script { text: outline.text(), secrets: @left_out_of(outline) }
+  Script {
+    text: outline.text(),
+    secrets: @left_out_of(outline),
+    advice: "To reproduce it, run the script",
+  }
 }
 
 pub spec fn is_safe_copy(shown: Text?, word: Text, secrets: Secrets) -> Bool {

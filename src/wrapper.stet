@@ -24,7 +24,8 @@ pub fn Wrapper.script(self, secrets: Secrets) -> Script {
   claim result.text == text_of(@steps(secrets))
 
   steps = @steps(secrets)
-  Script { text: text_of(steps), secrets: @left_out_of(steps) }
+  advice = "To apply it, start the command through the script"
+  Script { text: text_of(steps), secrets: @left_out_of(steps), advice }
 }
 
 // Says whether this step makes `change` and no other, and shows no secret.
