@@ -1,6 +1,6 @@
 // Decides whether a run failed the way the original did.
-import ./quotations { Variable }
-import ./wording { Wording }
+import ./quotations { DifferingVariable }
+import ./reduction { Reducer }
 
 pub type Ending = exited(Int) | killed(Int) | timed_out
 
@@ -54,7 +54,7 @@ pub type Focus = all_output | errors | text(Text)
 
 pub type Matcher {
   pub readonly focus: Focus,
-  pub readonly wording: Wording,
+  pub readonly reducer: Reducer,
   pub readonly original: Symptom,
   pub readonly harmless: Set<Text>,
 }
@@ -62,24 +62,24 @@ pub type Matcher {
 // Says whether two matchers differ in nothing but their harmless lines.
 pub spec fn Matcher.reads_as(self, other: Matcher) -> Bool {
   @focus == other.focus
-    and identical(@wording, other.wording)
+    and identical(@reducer, other.reducer)
     and identical(@original, other.original)
 }
 
 // Says whether `seen` is the part of `run` that's compared.
 pub spec fn Matcher.sees(self, run: Run, seen: Symptom) -> Bool {
-  @focus.symptom(@wording, run) returns _ and identical(@focus.symptom(@wording, run), seen)
+  @focus.symptom(@reducer, run) returns _ and identical(@focus.symptom(@reducer, run), seen)
 }
 
 pub spec fn Matcher.judges(self, run: Run, verdict: Outcome) -> Bool {
-  @focus.symptom(@wording, run) returns _ and verdict == @outcome(@focus.symptom(@wording, run))
+  @focus.symptom(@reducer, run) returns _ and verdict == @outcome(@focus.symptom(@reducer, run))
 }
 
 // Says whether `run` is what it takes to make a line harmless.
 pub spec fn Matcher.is_cleared_by(self, line: Text, run: Run) -> Bool {
   run.ending == :exited(0)
-    and @focus.symptom(@wording, run) returns _
-    and @focus.symptom(@wording, run).lines.has(line)
+    and @focus.symptom(@reducer, run) returns _
+    and @focus.symptom(@reducer, run).lines.has(line)
 }
 
 // Returns the strictest matcher under which the repeats of the failing launch are all one failure,
@@ -88,7 +88,7 @@ pub spec fn Matcher.is_cleared_by(self, line: Text, run: Run) -> Bool {
 pub fn Matcher.for_runs(
   working: [Run],
   failing: [Run],
-  variables: [Variable],
+  variables: [DifferingVariable],
   sought: Text?,
   may_be_blind: Bool = false,
 ) -> Matcher? {
@@ -112,9 +112,9 @@ pub fn Matcher.for_runs(
   choices: List<Focus> = if sought is some(text) { [:text(text)] } else { [:all_output, :errors] }
   for focus in choices {
     texts = failing.map(run => focus.text_of(run))
-    repeats = Wording(variables, texts, working.map(run => focus.text_of(run)))
-    original = focus.symptom(repeats, failing[0])
-    var matcher = Matcher { focus, wording: repeats, original, harmless: Set() }
+    reducer = Reducer(variables, texts, working.map(run => focus.text_of(run)))
+    original = focus.symptom(reducer, failing[0])
+    var matcher = Matcher { focus, reducer, original, harmless: Set() }
     for run in working { matcher.learn_from(matcher.symptom(run)) }
 
     if matcher.is_blind() and not may_be_blind { continue }
@@ -129,7 +129,12 @@ pub fn Matcher.for_runs(
 
 // Says whether the repeats of some other failure name the same errors. They're compared as the
 // failing launch's were, so it's they that show what varies. `worked` are the runs that worked.
-pub fn Matcher.finds_alike(self, runs: [Run], worked: [Run], variables: [Variable]) -> Bool {
+pub fn Matcher.finds_alike(
+  self,
+  runs: [Run],
+  worked: [Run],
+  variables: [DifferingVariable],
+) -> Bool {
   require not runs.is_empty()
 
   if @focus is :text(_) { return true }
@@ -150,36 +155,36 @@ fn Focus.text_of(self, run: Run) -> Text {
   if self is :errors { run.errors } else { run.both_streams() }
 }
 
-fn Focus.symptom(self, repeats: Wording, run: Run) -> Symptom {
+fn Focus.symptom(self, reducer: Reducer, run: Run) -> Symptom {
   claim result.ending == run.ending
 
   // Every line of standard error counts, and of standard output too unless it's left out.
   claim every line: Text {
     result.lines.has(line) == match self {
-      :all_output => line != "" and repeats.lines(run.both_streams()).has(line)
-      :errors => line != "" and repeats.lines(run.errors).has(line)
+      :all_output => line != "" and reducer.reduce(run.both_streams()).has(line)
+      :errors => line != "" and reducer.reduce(run.errors).has(line)
       :text(sought) => line == sought and run.both_streams().contains(sought)
     }
   }
 
   claim every line: Text {
-    result.earlier.has(line) == (self is not :text(_) and repeats.lines(run.earlier).has(line))
+    result.earlier.has(line) == (self is not :text(_) and reducer.reduce(run.earlier).has(line))
   }
 
   text = @text_of(run)
   lines: List<Text> = match self {
     :text(sought) => if text.contains(sought) { [sought] } else { [] }
-    :all_output | :errors => repeats.lines(text).filter(line => not line.is_empty())
+    :all_output | :errors => reducer.reduce(text).filter(line => not line.is_empty())
   }
 
-  earlier: List<Text> = if self is :text(_) { [] } else { repeats.lines(run.earlier) }
+  earlier: List<Text> = if self is :text(_) { [] } else { reducer.reduce(run.earlier) }
   Symptom { ending: run.ending, lines: Set.of(lines), earlier: Set.of(earlier) }
 }
 
 pub fn Matcher.symptom(self, run: Run) -> Symptom {
   claim @sees(run, result)
 
-  @focus.symptom(@wording, run)
+  @focus.symptom(@reducer, run)
 }
 
 pub fn Matcher.outcome(self, seen: Symptom) -> Outcome { outcome(seen, @original, @harmless) }
@@ -205,10 +210,10 @@ pub fn Matcher.telling_lines(self, run: Run) -> List<Text> {
     return text.lines().filter(line => line.contains(sought)).map(line => "{line}")
   }
 
-  general = @wording.lines(text)
+  reduced = @reducer.reduce(text)
   var telling = List<Text>()
   for at, line in text.lines() {
-    if not general[at].is_empty() and not @harmless.has(general[at]) { telling.push(line) }
+    if not reduced[at].is_empty() and not @harmless.has(reduced[at]) { telling.push(line) }
   }
 
   telling

@@ -255,7 +255,7 @@ test "whatever values turn up in changing IDs, the error decides, and a quoted v
   noises = List.filled_by(12, _ => kind.drawn(edit rng))
 
   // One value turns up in a repeat, and one in a later run.
-  var variables: List<Variable> = [Variable { name: "OWNER", working, failing }]
+  var variables: List<DifferingVariable> = [DifferingVariable { name: "OWNER", working, failing }]
   for (name, noise) in [("A", noises[rng.below(5)]), ("B", noises[5 + rng.below(7)])] {
     value = part_of(edit rng, noise)
 
@@ -264,9 +264,9 @@ test "whatever values turn up in changing IDs, the error decides, and a quoted v
     if is_steady or "{layout} {error} {other} 4711 4712".contains(value) { continue }
     variables.push(
       if rng.below(2) == 0 {
-        Variable { name, working: value }
+        DifferingVariable { name, working: value }
       } else {
-        Variable { name, failing: value }
+        DifferingVariable { name, failing: value }
       }
     )
   }
@@ -295,7 +295,7 @@ test "a value may be quoted in one place, and turn up by chance in another" {
 
   first = each(116, 120)
   repeats = List.filled_by(3, at => logged(layout.replace("VALUE", failing), "{first + at}", ""))
-  variables = [Variable { name: "COLUMNS", working, failing }]
+  variables = [DifferingVariable { name: "COLUMNS", working, failing }]
   matcher = Matcher.for_runs([], repeats, variables, none) else panic("it was called flaky")
   for value in [working, failing] {
     for noise in ["119", "120", "500"] {
@@ -308,9 +308,9 @@ test "a long line may have many values, some steady and some by chance" {
   line = "ann: " + "step 120 loss 0.NOISE, ".repeat(9)
   repeats = ["119", "120", "121"].map(noise => logged(line, noise, ""))
   variables = [
-    Variable { name: "COLUMNS", working: "120" },
-    Variable { name: "HISTSIZE", working: "500" },
-    Variable { name: "USER", working: "batch", failing: "ann" },
+    DifferingVariable { name: "COLUMNS", working: "120" },
+    DifferingVariable { name: "HISTSIZE", working: "500" },
+    DifferingVariable { name: "USER", working: "batch", failing: "ann" },
   ]
 
   matcher = Matcher.for_runs([], repeats, variables, none) else panic("it was called flaky")
@@ -319,7 +319,7 @@ test "a long line may have many values, some steady and some by chance" {
 
 test "a changing name may begin with a quoted value" {
   repeats = ["QbZr", "xKfW", "pLmN"].map(name => failed("/tmp/batch{name}: full"))
-  variables = [Variable { name: "USER", working: "ann", failing: "batch" }]
+  variables = [DifferingVariable { name: "USER", working: "ann", failing: "batch" }]
   matcher = Matcher.for_runs([], repeats, variables, none) else panic("it was called flaky")
   expect matcher.judge(failed("/tmp/{each("ann", "batch")}{each("wXyZ", "annQ")}: full"))
     == :same_failure

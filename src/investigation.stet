@@ -8,7 +8,7 @@ import ./failure { Run }
 import ./fix_search { FixFinding }
 import ./launch { Launch, Resource, Setting }
 import ./narrow_search { NarrowFinding, Plan }
-import ./quotations { Variable }
+import ./quotations { DifferingVariable }
 import ./secrets { Secrets }
 import ./trial { Runner }
 import ./workspace { Workspace }
@@ -36,12 +36,12 @@ pub fn Job.plan(self) -> Plan {
   }
 
   differences = @launches.differences()
-  var variables = List<Variable>()
+  var variables = List<DifferingVariable>()
   for setting in differences {
     :variable(name) = setting else continue
     working = @launches.working.variables.get(name) else ""
     failing = @launches.failing.variables.get(name) else ""
-    variables.push(Variable { name, working, failing })
+    variables.push(DifferingVariable { name, working, failing })
   }
 
   Plan { differences, repeats: @repeats, variables, sought: @sought }

@@ -7,38 +7,38 @@ import ./launch { Launch, Resource, Signal }
 pub const prlimit = "/usr/bin/prlimit"
 pub const env = "/usr/bin/env"
 
-pub data Variable { name: Text, value: Text }
+pub data Carrier { name: Text, value: Text }
 
 // What to start prlimit with.
-pub data Invocation { arguments: List<Text>, variables: List<Variable> }
+pub data Invocation { arguments: List<Text>, carriers: List<Carrier> }
 
 // Any user can read a process's arguments, so the launch's variables aren't among them. Each
 // travels as the value of a carrier variable, which env's -S unpacks. That also keeps LD_PRELOAD
 // and the like from acting on prlimit and env themselves.
 pub fn invocation(under: Launch, command: [Text]) -> Invocation {
   // There's one carrier for each variable, and no other. Each has a name of its own.
-  claim result.variables.size == under.variables.size
+  claim result.carriers.size == under.variables.size
   claim every name, value in under.variables {
-    any carrier in result.variables { carrier.value == "{name}={value}" }
+    any carrier in result.carriers { carrier.value == "{name}={value}" }
   }
 
-  claim every carrier in result.variables {
+  claim every carrier in result.carriers {
     any name, value in under.variables { carrier.value == "{name}={value}" }
   }
 
-  claim every at, carrier in result.variables { carrier.name == "v{at}" }
+  claim every at, carrier in result.carriers { carrier.name == "v{at}" }
 
   // env unpacks every carrier, and then comes the command.
   claim result.arguments
     == limit_options(under)
       + ["--", env]
       + reset_options(under)
-      + ["-S", "--" + result.variables.flat_map(carrier => " $\{{carrier.name}}".bytes)]
+      + ["-S", "--" + result.carriers.flat_map(carrier => " $\{{carrier.name}}".bytes)]
       + operands(command)
 
-  var carriers = List<Variable>(), unpacked = "--"
+  var carriers = List<Carrier>(), unpacked = "--"
   for at, name in under.names() {
-    carriers.push(Variable { name: "v{at}", value: "{name}={under.variables[name]}" })
+    carriers.push(Carrier { name: "v{at}", value: "{name}={under.variables[name]}" })
     unpacked.add(" $\{v{at}}")
   }
 
@@ -47,7 +47,7 @@ pub fn invocation(under: Launch, command: [Text]) -> Invocation {
   arguments += reset_options(under)
   arguments += ["-S", unpacked]
   arguments += operands(command)
-  Invocation { arguments, variables: carriers }
+  Invocation { arguments, carriers }
 }
 
 // How prlimit reads a bound.

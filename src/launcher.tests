@@ -12,8 +12,8 @@ test "all sixteen limits and every signal are set, and no value is among the arg
   expect started.arguments[7] == "--nofile=64:4096"
   expect started.arguments[16..].join("|")
     == `--|/usr/bin/env|--ignore-environment|--default-signal|--ignore-signal=1,13|-S|-- ${v0} ${v1}|make|-j|2`
-  expect started.variables
-    == [Variable { name: "v0", value: "A B=" }, Variable { name: "v1", value: "TOKEN=hunter22" }]
+  expect started.carriers
+    == [Carrier { name: "v0", value: "A B=" }, Carrier { name: "v1", value: "TOKEN=hunter22" }]
 }
 
 test "a program whose name looks like a variable is still run" {
@@ -56,7 +56,7 @@ fn carry_out(started: Invocation, take session: Launch) -> (Launch, List<Text>) 
     at += 1
   }
 
-  carriers = Map.of(started.variables, carrier => ("$\{{carrier.name}}", copy carrier.value))
+  carriers = Map.of(started.carriers, carrier => ("$\{{carrier.name}}", copy carrier.value))
   unpacked = words[at + 1].words().list()
   expect unpacked[0] == "--"
   var rest = unpacked[1..].map(word => copy carriers[word]) + words[at + 2..]

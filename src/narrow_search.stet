@@ -5,13 +5,13 @@ import ./failure { Matcher, Outcome, Run, Symptom }
 import ./launch { Setting }
 import ./narrow_evidence { Blame, Judgment }
 import ./paring
-import ./quotations { Variable }
+import ./quotations { DifferingVariable }
 
 pub data Plan {
   differences: List<Setting>,
   repeats: Repeats,
-  variables: List<Variable> = [],  // the variables that differ
-  sought: Text? = none,            // a text that marks the failure
+  variables: List<DifferingVariable> = [],  // the variables that differ
+  sought: Text? = none,                     // a text that marks the failure
 }
 
 pub type NarrowFinding =

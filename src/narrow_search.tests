@@ -138,7 +138,7 @@ test "whatever a steady command does, each blamed difference is needed" (command
 }
 
 // Searches a command that V0 breaks. V1 makes its message `failing` in place of `working`.
-fn blamed_given(working: Str, failing: Str, variables: [Variable] = []) -> List<Setting> {
+fn blamed_given(working: Str, failing: Str, variables: [DifferingVariable] = []) -> List<Setting> {
   found = explanation_of(find_blame(Plan { ..plan_of(2), variables }, mixture => {
     errors = if mixture.has(v(1)) { failing } else { working }
     if mixture.has(v(0)) { Run { ending: :exited(1), errors } } else { works }
@@ -171,7 +171,8 @@ test "a difference that only changes quotation marks is never blamed" (
   quoted = value.map(token => token_text(token, true)).join("")
   working = tokens.map(token => token_text(token, is_curly)).join("") + quoted
   failing = tokens.map(token => token_text(token, not is_curly)).join("") + quoted
-  expect blamed_given(working, failing, [Variable { name: "V0", failing: quoted }]) == [v(0)]
+  expect blamed_given(working, failing, [DifferingVariable { name: "V0", failing: quoted }])
+    == [v(0)]
 }
 
 test "single and double quotation marks still differ" {
@@ -235,7 +236,7 @@ test "a difference that only changes a stamp is never blamed" (seconds: Seconds)
   layout = sim.one_of(["STAMP: no password", "[STAMP] no password", `{"at":"STAMP"}`, "EIO STAMP"])
   moment = sim.one_of([seconds, new_year])
   (here, there) = (sim.one_of(zones), sim.one_of(zones))
-  variables = [Variable { name: "V1", working: here.name, failing: there.name }]
+  variables = [DifferingVariable { name: "V1", working: here.name, failing: there.name }]
   for form in stamp_forms {
     working = layout.replace("STAMP", stamp(form, moment, here))
     failing = layout.replace("STAMP", stamp(form, moment, there))

@@ -13,7 +13,7 @@ const number_bytes = ascii_set("0123456789abcdefABCDEFx.")
 
 // A variable that differs between the launches. Where it's unset its value is empty, which is how a
 // message would quote it.
-pub data Variable { name: Text, working: Text = "", failing: Text = "" }
+pub data DifferingVariable { name: Text, working: Text = "", failing: Text = "" }
 
 pub type Quotation { pub readonly value: Text, stand_in: Text }
 
@@ -24,7 +24,7 @@ pub data Place { start: Size, end: Size, quotation: Quotation }
 pub type Line { pub readonly text: Text, pub readonly places: List<Place> }
   claim are_in(@places, @text)
 
-spec fn Quotation.is_from(self, variables: [Variable]) -> Bool {
+spec fn Quotation.is_from(self, variables: [DifferingVariable]) -> Bool {
   any variable in variables {
     is_plain_form(variable.working, @value)
       or is_plain_form(variable.failing, @value)
@@ -34,7 +34,7 @@ spec fn Quotation.is_from(self, variables: [Variable]) -> Bool {
 
 // A message that merely quotes a variable has to read alike under both of its values, or that
 // variable would be blamed. So the values give way to its name, or to nothing if one is empty.
-pub fn quotations_of(variables: [Variable], repeats: [Text]) -> List<Quotation> {
+pub fn quotations_of(variables: [DifferingVariable], repeats: [Text]) -> List<Quotation> {
   claim every quotation in result { quotation.value.size >= 3 and quotation.is_from(variables) }
 
   var quotations = List<Quotation>()

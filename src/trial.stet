@@ -66,8 +66,8 @@ pub fn Runner.run(self, under: Launch, folder: Path) -> Run {
     invocation = launcher.invocation(under, @command)
     identical(command, exec.any_program(launcher.prlimit, invocation.arguments))
       and options.settings == [exec.unset("*"), exec.unset("PATH")]
-      and options.env.size == invocation.variables.size
-      and every at, carrier in invocation.variables {
+      and options.env.size == invocation.carriers.size
+      and every at, carrier in invocation.carriers {
         options.env[at].name == carrier.name and options.env[at].value == carrier.value
       }
   }
@@ -121,7 +121,7 @@ fn Runner.start(self, under: Launch, folder: Path) -> exec.StartResult {
     // This is a new session, so the user's terminal is out of reach. It dies with this program.
     group: :tree_until_exit,
     settings: [exec.unset("*"), exec.unset("PATH")],
-    env: invocation.variables.map(each => {
+    env: invocation.carriers.map(each => {
       exec.Variable { name: system.any_setting(each.name), value: each.value }
     }),
   }

@@ -1,40 +1,44 @@
 // Reduces lines of output to what they say, so that two runs of one failure compare equal though
 // their times, process IDs and temporary names differ. It leaves out as little as it can, since
 // "error 13" isn't "error 24".
-import ./quotations { Line, Quotation, Variable, lines_of, quotations_of }
+import ./quotations { Line, Quotation, DifferingVariable, lines_of, quotations_of }
 import ./times { marks_times, without_bare_times }
 import ./variation { Variation }
 
 // Each doubt about a line's values doubles the readings that are tried.
 const max_doubts = 5
 
-pub type Wording {
+pub type Reducer {
   quotations: List<Quotation>,  // longest value first
-  failing: Repeats,
-  working: Repeats,
+  failing: Variations,
+  working: Variations,
   printed: Set<Text>,  // the lines of both launches' repeats, reduced
 }
 
 // What varies among the runs of one launch, with the values that they quote and without.
-type Repeats { as_printed: Variation, unquoted: Variation }
+type Variations { as_printed: Variation, unquoted: Variation }
 
 // `repeats` is the output of runs of the failing launch, so whatever differs among them is chance.
 // `working` is the same for the working launch, and is used for lines that only it prints.
-pub fn Wording.new(variables: [Variable], repeats: [Text], working: [Text] = []) -> Wording {
+pub fn Reducer.new(
+  variables: [DifferingVariable],
+  repeats: [Text],
+  working: [Text] = [],
+) -> Reducer {
   quotations = quotations_of(variables, repeats)
-  in_failing = Repeats(repeats.map(text => lines_of(text, quotations)))
-  in_working = Repeats(working.map(text => lines_of(text, quotations)))
+  in_failing = Variations(repeats.map(text => lines_of(text, quotations)))
+  in_working = Variations(working.map(text => lines_of(text, quotations)))
   steady = in_failing.unquoted.steady_lines.union(in_working.unquoted.steady_lines)
   printed = Set.of(steady.map(line => without_bare_times(line)))
-  Wording { quotations, failing: in_failing, working: in_working, printed }
+  Reducer { quotations, failing: in_failing, working: in_working, printed }
 }
 
 // Under one launch, a quoted value is the same every time. So one that's in a piece which varies is
 // there by chance, unless every repeat has it in that piece of that line, as in job4711_$RANDOM.
-fn Repeats.new(runs: [List<Line>]) -> Repeats {
+fn Variations.new(runs: [List<Line>]) -> Variations {
   as_printed = Variation(runs.map(lines => Set.of(lines.map(line => line.text))))
   if runs.all(lines => lines.all(line => line.places.is_empty())) {
-    return Repeats { unquoted: as_printed, as_printed }
+    return Variations { unquoted: as_printed, as_printed }
   }
 
   aligned = runs.map(lines => by_spot(lines, as_printed))
@@ -45,7 +49,7 @@ fn Repeats.new(runs: [List<Line>]) -> Repeats {
     })))
   })))
 
-  Repeats { as_printed, unquoted: Variation(readings) }
+  Variations { as_printed, unquoted: Variation(readings) }
 }
 
 // A line is known in another repeat by its steady part, and by how many like it came before.
@@ -85,7 +89,7 @@ fn overlaps_in(line: Line, as_printed: Variation) -> Map<Size, Overlap> {
   overlaps
 }
 
-spec fn Wording.marks_only_chance(self, line: Text, kept: Text) -> Bool {
+spec fn Reducer.marks_only_chance(self, line: Text, kept: Text) -> Bool {
   any steady: Text {
     marks_times(steady, kept)
       and (steady == line
@@ -95,14 +99,14 @@ spec fn Wording.marks_only_chance(self, line: Text, kept: Text) -> Bool {
 }
 
 // Says whether `kept` is all of `line`, but for values, times and what varies.
-spec fn Wording.reduces(self, line: Line, kept: Text) -> Bool {
+spec fn Reducer.reduces(self, line: Line, kept: Text) -> Bool {
   any reading: Text {
     line.may_read_as(reading) and @marks_only_chance(reading, kept)
   }
 }
 
 // Returns one line for each of the lines of `text`.
-pub fn Wording.lines(self, text: Str) -> List<Text> {
+pub fn Reducer.reduce(self, text: Str) -> List<Text> {
   claim result.size == text.lines().size and every at, printed in text.lines() {
     any line: Line {
       line.is_from(printed, @quotations) and @reduces(line, result[at])
@@ -132,7 +136,7 @@ pub fn Wording.lines(self, text: Str) -> List<Text> {
 }
 
 // Each guess has the places that may be chance. It's right if it gives a line of the repeats.
-fn Wording.known_reading(self, line: Line, guesses: [Set<Size>]) -> Text? {
+fn Reducer.known_reading(self, line: Line, guesses: [Set<Size>]) -> Text? {
   claim if result is some(kept) { @reduces(line, kept) }
 
   for by_chance in guesses {
@@ -160,7 +164,7 @@ fn subsets_of_places(line: Line) -> List<Set<Size>> {
   sets
 }
 
-fn Wording.without_chance(self, line: Str) -> Text {
+fn Reducer.without_chance(self, line: Str) -> Text {
   claim @marks_only_chance(line, result)
 
   steady = @failing.unquoted.steady_part(line) else @working.unquoted.steady_part(line) else line
