@@ -1,6 +1,6 @@
 // Picks out the pieces of a line that could change by chance: numbers, IDs and temporary names. If
 // anything else changes, the command has said something else.
-import ./stretches { Stretch, fit, leave_out, mark, replaced }
+import ./stretches { Stretch, fit, leave_out, mark, with_marks }
 import ./times { name_symbols }
 
 // A line and its pieces. Its shape has a mark for each of them.
@@ -9,7 +9,7 @@ pub type Split {
   pub readonly pieces: List<Stretch>,
   pub readonly shape: Text,
 }
-  claim fit(@pieces, @line.size) and @shape == replaced(@line, @pieces, "#")
+  claim fit(@pieces, @line.size) and @shape == with_marks(@line, @pieces)
 
 // A random name may be all letters, or have a dash in it, so it can't be told by its look. It's
 // known by its slot: the last label before it, how many spaces and such come between, the byte just
@@ -327,7 +327,7 @@ pub fn Split.piece(self, at: Size) -> Text { @line[@pieces[at].start..@pieces[at
 // Says whether `kept` is all of the line, but for marks in place of pieces at these positions.
 pub spec fn Split.marks_only(self, positions: Set<Size>, kept: [u8]) -> Bool {
   any marked: List<Stretch> {
-    fit(marked, @line.size) and kept == replaced(@line, marked, "#") and every piece in marked {
+    fit(marked, @line.size) and kept == with_marks(@line, marked) and every piece in marked {
       any at in positions { @pieces.get(at) == piece }
     }
   }

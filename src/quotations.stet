@@ -1,5 +1,6 @@
 // Finds the values of variables in a command's lines. Whether one is quoted there, or only turned
 // up by chance, is for the caller to say.
+import ./stretches { Stretch, fit, leave_out, replaced }
 import ./times { marks_times, without_times }
 
 // A shorter value, such as C or 1, would be found all over the output.
@@ -16,9 +17,10 @@ const number_bytes = ascii_set("0123456789abcdefABCDEFx.")
 pub data DifferingVariable { name: Text, working: Text = "", failing: Text = "" }
 
 pub type Quotation { pub readonly value: Text, stand_in: Text }
+  claim @value.size >= min_value_bytes
 
 // Where a line has a value.
-pub data Place { start: Size, end: Size, quotation: Quotation }
+pub data Place { stretch: Stretch, quotation: Quotation }
 
 // A line in its plain form, and the values in it.
 pub type Line { pub readonly text: Text, pub readonly places: List<Place> }
@@ -45,21 +47,24 @@ pub fn quotations_of(variables: [DifferingVariable], repeats: [Text]) -> List<Qu
     vanishes = variable.failing.is_empty()
       or (variable.working.is_empty() and repeats.any(text => text.contains(variable.failing)))
     stand_in = if vanishes { "" } else { "${variable.name.words().list().join("_")}" }
-    quotations.push(Quotation { value: plain(variable.working), stand_in })
-    quotations.push(Quotation { value: plain(variable.failing), stand_in })
+    add_unless_short(edit quotations, variable.working, stand_in)
+    add_unless_short(edit quotations, variable.failing, stand_in)
 
     // The path of a temporary file quotes TMPDIR, or has /tmp in its place.
     if variable.name == "TMPDIR" {
       for value in [variable.working, variable.failing] {
         folder = if value.is_empty() { "/tmp" } else { value.trim_suffix("/") }
-        quotations.push(Quotation { value: plain("{folder}/"), stand_in: "$TMPDIR/" })
+        add_unless_short(edit quotations, "{folder}/", "$TMPDIR/")
       }
     }
   }
 
-  quotations
-    .filter(quotation => quotation.value.size >= min_value_bytes)
-    .sorted_by(quotation => (-quotation.value.size, quotation.stand_in.is_empty()))
+  quotations.sorted_by(quotation => (-quotation.value.size, quotation.stand_in.is_empty()))
+}
+
+fn add_unless_short(edit quotations: List<Quotation>, quoted: Str, stand_in: Str) {
+  value = plain(quoted)
+  if value.size >= min_value_bytes { quotations.push(Quotation { value, stand_in }) }
 }
 
 // Says whether `kept` is all of `line` but its times, with straight quotes and single spaces.
@@ -77,12 +82,10 @@ fn plain(line: Str) -> Text {
 
 // Says whether the places are in order, and each has its value.
 spec fn are_in(places: [Place], text: [u8]) -> Bool {
-  (every place in places {
-    place.start <= place.end <= text.size and text[place.start..place.end] == place.quotation.value
-  })
-    and every later in 0..places.size {
-      every at in 0..later { places[at].end <= places[later].start }
-    }
+  fit(places.map(place => place.stretch), text.size) and every place in places {
+    appears_at(text, place.quotation.value, place.stretch.start)
+      and place.stretch.end == place.stretch.start + place.quotation.value.size
+  }
 }
 
 pub spec fn Line.is_from(self, printed: [u8], quotations: [Quotation]) -> Bool {
@@ -156,11 +159,14 @@ fn places_in(line: Str, quotations: [Quotation]) -> List<Place> {
 
   var places = List<Place>(), start = 0
   while places.size < found.size {
-    invariant every place in places { place.end <= start and quotations.has(place.quotation) }
+    invariant every place in places {
+      place.stretch.end <= start and quotations.has(place.quotation)
+    }
 
     if found.get(start) is some(quotation) {
-      places.push(Place { start, end: start + quotation.value.size, quotation })
-      start += quotation.value.size
+      end = start + quotation.value.size
+      places.push(Place { stretch: Stretch { start, end }, quotation })
+      start = end
     } else {
       start += 1
     }
@@ -185,20 +191,19 @@ fn is_inside_id(before: [u8], value: [u8], after: [u8]) -> Bool {
     and around.any(byte => byte.is_letter())
 }
 
-spec fn with_stand_ins(text: [u8], places: [Place]) -> [u8] {
-  require are_in(places, text)
-
-  last = places.last() else return text
-  earlier = places[..places.size - 1]
-  with_stand_ins(text[..last.start], earlier) + last.quotation.stand_in + text[last.end..]
-}
-
 // Says whether `kept` is all of the line, but for stand-ins in some of its places.
 pub spec fn Line.may_read_as(self, kept: [u8]) -> Bool {
   any quoted: List<Place> {
     are_in(quoted, @text)
       and (every place in quoted { @places.has(place) })
-      and kept == with_stand_ins(@text, quoted).word_list().join(" ")
+      and kept
+        == replaced(
+          @text,
+          quoted.map(place => place.stretch),
+          quoted.map(place => place.quotation.stand_in),
+        )
+          .word_list()
+          .join(" ")
   }
 }
 
@@ -214,27 +219,7 @@ pub fn Line.reading(self, by_chance: Set<Size> = Set()) -> Text {
     if not by_chance.has(at) { quoted.push(place) }
   }
 
-  unquoted(@text, quoted).words().list().join(" ")
-}
-
-fn unquoted(text: Str, places: [Place]) -> Text {
-  proved require are_in(places, text)
-  claim result == with_stand_ins(text, places)
-
-  var kept = "", from = 0
-  for at, place in places {
-    // All that's before `from` has been dealt with.
-    invariant from == if at == 0 { 0 } else { places[at - 1].end }
-
-    // Wherever the next place starts, copying up to there gives the right answer so far.
-    invariant every end in from..=text.size {
-      kept + text.bytes[from..end] == with_stand_ins(text.bytes[..end], places[..at])
-    }
-
-    kept.add(text[from..place.start])
-    kept.add(place.quotation.stand_in)
-    from = place.end
-  }
-
-  kept + text[from..]
+  stretches = quoted.map(place => place.stretch)
+  stand_ins = quoted.map(place => place.quotation.stand_in)
+  leave_out(@text, stretches, stand_ins).words().list().join(" ")
 }

@@ -78,8 +78,8 @@ fn overlaps_in(line: Line, as_printed: Variation) -> Map<Size, Overlap> {
   varying = as_printed.varying_in(line.text)
   var counts = Map<(Text, Size), Int>()
   for at, place in line.places {
-    piece = varying.partition_point(each => each.end <= place.start)
-    if piece < varying.size and varying[piece].start < place.end {
+    piece = varying.partition_point(each => each.end <= place.stretch.start)
+    if piece < varying.size and varying[piece].start < place.stretch.end {
       value = place.quotation.value
       overlaps[at] = Overlap { value, piece, earlier: counts.get((value, piece)) else 0 }
       counts.increment((value, piece))

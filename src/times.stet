@@ -1,5 +1,5 @@
 // Finds the times in a line of output, down to the byte, so that what stands next to one is kept.
-import ./stretches { Stretch, fit, leave_out, replaced }
+import ./stretches { Stretch, fit, leave_out, with_marks }
 
 // In a form, 9 is any digit, what's in [] is optional, and after_field says what % and a letter
 // stand for. The first form that fits is taken.
@@ -66,7 +66,7 @@ const closers = ascii_set(" .,:;)]}\"'|")
 pub spec fn marks_times(line: [u8], kept: [u8]) -> Bool {
   any times: List<Stretch> {
     fit(times, line.size)
-      and kept == replaced(line, times, "#")
+      and kept == with_marks(line, times)
       and every time in times { time.has_digit(line) }
   }
 }
