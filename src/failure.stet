@@ -82,32 +82,42 @@ pub spec fn Matcher.is_cleared_by(self, line: Text, run: Run) -> Bool {
     and @focus.symptom(@reducer, run).lines.has(line)
 }
 
-// Returns the strictest matcher under which the repeats of the failing launch are all one failure,
-// or none if there's no such matcher. `sought` is a text that the user knows the failure by.
-// `may_be_blind` allows one that leaves out standard output though nothing else tells the failure.
+// Says whether this takes the repeats of the failing launch for one failure, and has learned of no
+// harmless line but from `working`.
+spec fn Matcher.is_for(self, working: [Run], failing: [Run], sought: Text?) -> Bool {
+  failing.first() is some(first)
+    and @sees(first, @original)
+    and (every run in failing { @judges(run, :same_failure) })
+    and (every line in @harmless {
+      any run in working { @is_cleared_by(line, run) }
+    })
+    and if sought is some(text) { @focus == :text(text) } else { @focus is not :text(_) }
+}
+
+// Returns the matcher that knows the failure of the failing launch's repeats, or none if they're
+// not one failure or have nothing to be known by. `sought` is a text that the user knows it by.
 pub fn Matcher.for_runs(
   working: [Run],
   failing: [Run],
   variables: [DifferingVariable],
   sought: Text?,
-  may_be_blind: Bool = false,
 ) -> Matcher? {
   require not failing.is_empty()
+  claim if result is some(matcher) { matcher.is_for(working, failing, sought) }
 
-  claim if result is some(matcher) {
-    matcher.sees(failing[0], matcher.original)
-      and every run in failing { matcher.judges(run, :same_failure) }
-  }
+  matcher = try strictest_matcher(working, failing, variables, sought)
+  if matcher.is_blind() { none } else { matcher }
+}
 
-  claim if result is some(matcher) {
-    every line in matcher.harmless {
-      any run in working { matcher.is_cleared_by(line, run) }
-    }
-  }
-
-  claim if result is some(matcher) {
-    if sought is some(text) { matcher.focus == :text(text) } else { matcher.focus is not :text(_) }
-  }
+// Returns the strictest matcher under which the runs of `failing` are all one failure, if any is.
+fn strictest_matcher(
+  working: [Run],
+  failing: [Run],
+  variables: [DifferingVariable],
+  sought: Text?,
+) -> Matcher? {
+  require not failing.is_empty()
+  claim if result is some(matcher) { matcher.is_for(working, failing, sought) }
 
   choices: List<Focus> = if sought is some(text) { [:text(text)] } else { [:all_output, :errors] }
   for focus in choices {
@@ -117,11 +127,10 @@ pub fn Matcher.for_runs(
     var matcher = Matcher { focus, reducer, original, harmless: Set() }
     for run in working { matcher.learn_from(matcher.symptom(run)) }
 
-    if matcher.is_blind() and not may_be_blind { continue }
     if failing.all(run => matcher.judge(run) is :same_failure) { return matcher }
 
     // Output that comes up again isn't chatter to leave out, but one of several failures.
-    if matcher.sees_two_alike(failing) { return none }
+    if focus is :all_output and matcher.sees_two_alike(failing) { return none }
   }
 
   none
@@ -140,8 +149,11 @@ pub fn Matcher.finds_alike(
   if @focus is :text(_) { return true }
 
   // Most are alike even with their harmless lines, which take long to find.
-  if Matcher.for_runs([], runs, variables, none)?.focus == :all_output { return true }
-  Matcher.for_runs(worked, runs, variables, none, may_be_blind: @focus is :errors) is not none
+  if strictest_matcher([], runs, variables, none)?.focus == :all_output { return true }
+  theirs = strictest_matcher(worked, runs, variables, none) else return false
+
+  // If this search leaves out standard output anyway, they needn't say anything else.
+  @focus is :errors or not theirs.is_blind()
 }
 
 // A command that says nothing telling on standard error can't be known by it.

@@ -106,6 +106,10 @@ spec fn Reducer.reduces(self, line: Line, kept: Text) -> Bool {
 }
 
 // Returns one line for each of the lines of `text`.
+//
+// A variable's value in a line may be quoted, or may be a changing number or name that came upon it
+// by chance. The rule is that it's quoted, unless that gives a line which the repeats didn't print
+// or this run already has, and taking it for chance gives one that they did print.
 pub fn Reducer.reduce(self, text: Str) -> List<Text> {
   claim result.size == text.lines().size and every at, printed in text.lines() {
     any line: Line {
@@ -115,31 +119,48 @@ pub fn Reducer.reduce(self, text: Str) -> List<Text> {
 
   lines = lines_of(text, @quotations)
   var reduced = lines.map(line => @without_chance(line.reading()))
-  var settled = Set.of<Text>([""])
+  duplicates = duplicates_among(lines, reduced)
   for at, line in lines {
-    if line.places.is_empty() { settled.add(reduced[at]) }
-  }
-
-  for at, line in lines {
-    if line.places.is_empty() { continue }
-
-    // A 500 that changes can pass for a quoted one, or for a blank line. But the run then has that
-    // line twice.
-    is_known = @printed.has(reduced[at])
-    if is_known and settled.add(reduced[at]) { continue }
-    var guesses: List<Set<Size>> = [Set.of(overlaps_in(line, @failing.as_printed).keys())]
-    if not is_known { guesses += subsets_of_places(line) }
-    if @known_reading(line, guesses) is some(other) { reduced[at] = other }
+    is_new = not line.places.is_empty() and not @printed.has(reduced[at])
+    if not is_new and not duplicates.has(at) { continue }
+    if @printed_reading(line, @ways_to_read(line, is_new)) is some(other) { reduced[at] = other }
   }
 
   reduced
 }
 
-// Each guess has the places that may be chance. It's right if it gives a line of the repeats.
-fn Reducer.known_reading(self, line: Line, guesses: [Set<Size>]) -> Text? {
+// Which of a line's places are taken for chance, by their positions.
+type ByChance = Set<Size>
+
+// The likeliest to be chance are the values in pieces that vary. A new line may quote another value
+// than the repeats did, and so have none of their shapes. Then any of its places may be chance.
+fn Reducer.ways_to_read(self, line: Line, is_new: Bool) -> List<ByChance> {
+  var ways: List<ByChance> = [Set.of(overlaps_in(line, @failing.as_printed).keys())]
+  if is_new { ways += subsets_of_places(line) }
+  ways
+}
+
+// Returns the positions of the lines with values that are reduced to nothing, or to the same as a
+// line with no values or an earlier one. That's how a 500 that changes shows, if it has passed for
+// a quoted one.
+fn duplicates_among(lines: [Line], reduced: [Text]) -> Set<Size> {
+  var seen = Set.of<Text>([""]), duplicates = Set<Size>()
+  for at, line in lines {
+    if line.places.is_empty() { seen.add(reduced[at]) }
+  }
+
+  for at, line in lines {
+    if not line.places.is_empty() and not seen.add(reduced[at]) { duplicates.add(at) }
+  }
+
+  duplicates
+}
+
+// Reads the line in each of these ways, until it's one that the repeats printed.
+fn Reducer.printed_reading(self, line: Line, ways: [ByChance]) -> Text? {
   claim if result is some(kept) { @reduces(line, kept) }
 
-  for by_chance in guesses {
+  for by_chance in ways {
     if by_chance.is_empty() { continue }
     reduced = @without_chance(line.reading(by_chance))
     if @printed.has(reduced) { return reduced }
@@ -148,9 +169,8 @@ fn Reducer.known_reading(self, line: Line, guesses: [Set<Size>]) -> Text? {
   none
 }
 
-// A line that quotes another value than the repeats did has none of their shapes, so any of its
-// places may be chance. If there are too many, those of one value go together, the shortest first.
-fn subsets_of_places(line: Line) -> List<Set<Size>> {
+// If there are too many places, those of one value go together, the shortest first.
+fn subsets_of_places(line: Line) -> List<ByChance> {
   positions: List<Size> = List.filled_by(line.places.size, at => at)
   var doubts = positions.map(at => Set.of([at]))
   if doubts.size > max_doubts {
@@ -159,7 +179,7 @@ fn subsets_of_places(line: Line) -> List<Set<Size>> {
       by_value.entry_list().sorted_by(entry => entry.key.size).map(entry => Set.of(entry.value))
   }
 
-  var sets: List<Set<Size>> = [Set()]
+  var sets: List<ByChance> = [Set()]
   for doubt in doubts.first_items(max_doubts) { sets += sets.map(set => set.union(doubt)) }
   sets
 }
