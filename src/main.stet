@@ -10,10 +10,11 @@ import ./launch { Launch, Setting }
 import ./narrow_search { NarrowFinding }
 import ./report
 import ./saving { save_script }
-import ./script { Reproduction, Script }
+import ./narrow_script { Reproduction }
+import ./script { Script }
 import ./secrets { Secrets, min_search_bytes }
 import ./summary { Captures, Summary }
-import ./wrapper { Wrapper }
+import ./fix_script { Wrapper }
 
 // Finds the differences between two launches of a command that make it fail.
 type Command =

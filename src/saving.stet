@@ -3,7 +3,9 @@ import error
 import file_details
 import io
 import system
-import ./script { Script }
+import ./fix_script
+import ./narrow_script
+import ./script { Holder, Script }
 import ./secrets { Secrets }
 
 // Says whether each file that a save would replace or remove was found to be this program's, or
@@ -20,10 +22,17 @@ pub fn check_place(file: Path) {
   check_script_file(secrets_file(file))
 }
 
+// Says whether this program wrote a file, as a script or as a script's secrets.
+pub fn is_own(contents: [u8]) -> Bool {
+  contents.starts_with(narrow_script.header)
+    or contents.starts_with(fix_script.header)
+    or Holder.all.any(holder => contents.starts_with(holder.line_start()))
+}
+
 type Abandoned {}
 
 fn check_script_file(file: Path) {
-  may_replace = script.is_own(io.read(file)) catch io.Error { reason: :missing, .. } { true }
+  may_replace = is_own(io.read(file)) catch io.Error { reason: :missing, .. } { true }
   if not may_replace {
     fail error.other("{file} isn't a script of this program's, so name another with --script")
   }

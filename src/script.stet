@@ -1,41 +1,10 @@
-// Writes the shell script that reproduces a failure. It can be passed around, since any word that
+// What narrow's script and fix's have in common. Either can be passed around, since any word that
 // holds a secret goes in a second file, which the script reads.
 import shlex
-import ./failure { Ending }
-import ./launch { Launch, Setting }
-import ./launcher
-import ./report
 import ./secrets { Secrets }
-import ./summary { Name }
 
-// Every script begins with one of these, which tells it from a file that mustn't be replaced.
-const header = "#!/bin/bash\n# Written by why-it-fails.\n"
-
-// With -p, bash takes no options, functions or file to run from the job's variables.
-pub const wrapper_header = "#!/bin/bash -p\n# Written by why-it-fails.\n"
-
-// Says whether this program wrote a file, as a script or as a script's secrets.
-pub fn is_own(contents: [u8]) -> Bool {
-  starts: List<Text> = [
-    header,
-    wrapper_header,
-    "secret_sample=",
-    "secret_scratch=",
-    "export secret_variable_",
-    "secret_word_",
-  ]
-  starts.any(start => contents.starts_with(start))
-}
-
-pub data Reproduction {
-  under: Launch,
-  blamed: List<Setting>,
-  command: List<Text>,
-  sample: Text,           // an absolute path
-  scratch: Text? = none,  // the same, if the user chose where the copies are made
-  ending: Ending,
-  deadline: Duration,
-}
+// The second line of every script, which tells it from a file that mustn't be replaced.
+pub const signature = "# Written by why-it-fails.\n"
 
 pub data Script {
   text: Text,
@@ -43,243 +12,59 @@ pub data Script {
   advice: Text,   // what the user is told to do, up to the script's name
 }
 
-// All that a script is written from. Each text that holds a secret has been left out.
-data Outline {
-  without_variables: Launch,
-  assignments: List<Assignment>,  // one for each variable, by name
-  blamed: List<Name>,
-  command: List<Text?>,
-  sample: Text?,
-  scratch: Scratch,
-  ending: Ending,
-  deadline: Duration,
+// A text that a script needs. If it holds a secret, it may only go in the second file.
+pub data Word { text: Text, is_secret: Bool }
+
+pub fn Word.new(text: Str, secrets: Secrets) -> Word {
+  claim result.text == text and is_safe_copy(result.shown(), text, secrets)
+
+  Word { text, is_secret: not secrets.mask(text).is_whole() }
 }
 
-type Assignment = plain(Text) | hidden | folder
-type Scratch = tmp | plain(Text) | hidden
+// NAME=VALUE, which is secret if the variable is, or if any part of it would be hidden.
+pub fn assignment(name: Str, value: Str, secrets: Secrets) -> Word {
+  claim is_safe_assignment(result.shown(), name, value, secrets)
 
-pub fn Reproduction.script(self, secrets: Secrets) -> Script {
-  claim result.text == @outline(secrets).text()
-
-  outline = @outline(secrets)
-  Script {
-    text: outline.text(),
-    secrets: @left_out_of(outline),
-    advice: "To reproduce it, run the script",
-  }
+  text = "{name}={value}"
+  if not secrets.mask_variable(name, value).is_whole() { return Word { text, is_secret: true } }
+  Word(text, secrets)
 }
 
-pub spec fn is_safe_copy(shown: Text?, word: Text, secrets: Secrets) -> Bool {
+// What the script itself may have of it.
+pub fn Word.shown(self) -> Text? {
+  if @is_secret { none } else { @text }
+}
+
+pub spec fn is_safe_copy(shown: Text?, word: [u8], secrets: Secrets) -> Bool {
   if shown is some(text) { text == word and secrets.is_clear(text) }
 }
 
-spec fn Assignment.is_safe_copy(self, name: Text, value: Text, secrets: Secrets) -> Bool {
-  match self {
-    :plain(text) => {
-      text == name + "=" + value
-        and secrets.is_clear(text)
-        and (value == "" or not secrets.names.has(name))
-    }
-    :hidden => true
-    :folder => name == "PWD"
-  }
+pub spec fn is_safe_assignment(shown: Text?, name: Text, value: Text, secrets: Secrets) -> Bool {
+  is_safe_copy(shown, name + "=" + value, secrets)
+    and (shown is none or value == "" or not secrets.names.has(name))
 }
 
-spec fn Scratch.is_safe_copy(self, chosen: Text?, secrets: Secrets) -> Bool {
-  match self {
-    :tmp => chosen is none
-    :plain(path) => chosen == path and secrets.is_clear(path)
-    :hidden => chosen is not none
-  }
+// The kinds of shell variable that the second file keeps secrets in.
+pub table Holder | is_numbered: Bool | is_exported: Bool {
+  sample         | false             | false
+  scratch        | false             | false
+  variable       | true              | true
+  word           | true              | false
 }
 
-fn Reproduction.outline(self, secrets: Secrets) -> Outline {
-  // It has the launch's settings and no others, and the blamed differences and no others.
-  claim result.without_variables.variables.is_empty()
-  claim every setting: Setting {
-    setting is :variable(_) or result.without_variables.agrees_with(@under, setting)
-  }
+// What the names of all of this kind begin with.
+pub fn Holder.prefix(self) -> Text { "secret_{@name}{if @is_numbered { "_" } else { "" }}" }
 
-  claim result.assignments.size == @under.variables.size and every at, name in @under.names() {
-    result.assignments[at].is_safe_copy(name, @under.variables[name], secrets)
-  }
-
-  claim result.blamed.size == @blamed.size
-    and every at, name in result.blamed { name.is_of(@blamed[at]) and name.hides(secrets) }
-
-  claim result.command.size == launcher.operands(@command).size
-    and every at, word in launcher.operands(@command) {
-      is_safe_copy(result.command[at], word, secrets)
-    }
-
-  claim is_safe_copy(result.sample, @sample, secrets)
-  claim result.scratch.is_safe_copy(@scratch, secrets)
-  claim result.ending == @ending and result.deadline == @deadline
-
-  Outline {
-    without_variables: Launch { ..@under, variables: Map() },
-    assignments: @under.names().map(name => assignment(name, @under.variables[name], secrets)),
-    blamed: @blamed.map(setting => summary.name_of(setting, secrets)),
-    command: launcher.operands(@command).map(word => unless_secret(word, secrets)),
-    sample: unless_secret(@sample, secrets),
-    scratch: scratch_of(@scratch, secrets),
-    ending: @ending,
-    deadline: @deadline,
-  }
+pub fn Holder.shell_name(self, number: Size = 0) -> Text {
+  if @is_numbered { "{@prefix()}{number}" } else { @prefix() }
 }
 
-fn assignment(name: Str, value: Str, secrets: Secrets) -> Assignment {
-  if name == "PWD" { return :folder }
-  if not secrets.mask_variable(name, value).is_whole() { return :hidden }
-  :plain(unless_secret("{name}={value}", secrets) else return :hidden)
+// A line of the second file.
+pub fn Holder.line(self, secret: Str, number: Size = 0) -> Text {
+  "{@line_start()}{if @is_numbered { "{number}=" } else { "" }}{shlex.quote(secret)}\n"
 }
 
-fn scratch_of(chosen: Text?, secrets: Secrets) -> Scratch {
-  path = chosen else return :tmp
-  :plain(unless_secret(path, secrets) else return :hidden)
-}
-
-pub fn unless_secret(word: Str, secrets: Secrets) -> Text? {
-  if secrets.mask(word).is_whole() { word } else { none }
-}
-
-// Returns the contents of the second file, which puts what was left out in shell variables.
-fn Reproduction.left_out_of(self, outline: Outline) -> Text {
-  var text = ""
-  if outline.sample is none { text.add("secret_sample={shlex.quote(@sample)}\n") }
-  if outline.scratch is :hidden and @scratch is some(path) {
-    text.add("secret_scratch={shlex.quote(path)}\n")
-  }
-
-  for at, name in @under.names() {
-    if outline.assignments[at] is :hidden {
-      text.add("export secret_variable_{at}={shlex.quote("{name}={@under.variables[name]}")}\n")
-    }
-  }
-
-  for at, word in launcher.operands(@command) {
-    if outline.command[at] is none { text.add("secret_word_{at}={shlex.quote(word)}\n") }
-  }
-
-  text
-}
-
-fn Outline.text(self) -> Text {
-  has_secrets =
-    @sample is none or @scratch is :hidden or @assignments.has(:hidden) or @command.has(none)
-  load_secrets = """
-    case $0 in /*) . "$0.secrets" ;; *) . "./$0.secrets" ;; esac
-
-    """
-
-  (sample, sample_name) = if @sample is some(path) {
-    (shlex.quote(path), shlex.quote(path.cut_last('/').1 else path))
-  } else {
-    ("$secret_sample", `${secret_sample##*/}`)
-  }
-
-  start = @start_lines().join(" \\\n    ")
-  """
-    {header}#
-    # Runs the command as the working launch would, apart from these, which are the failing one's:
-    {@blamed.map(name => "#   {report.title(name)}").join("\n")}
-    # Expect: {report.ending_text(@ending)}
-    #
-    # It runs in a copy of the sample folder. To use another folder, pass it as the argument.
-    set -eu
-    PATH=/usr/bin:/bin
-    {if has_secrets { load_secrets } else { "" }}sample={sample}
-    sample=$\{1:-$sample}
-
-    umask 0077
-    {@scratch.choice()}
-    scratch=$(mktemp -d "$place/why-it-fails.XXXXXX")
-    leader=
-    clean_up() \{
-      [ -z "$leader" ] || kill -KILL -- "-$leader" 2> /dev/null || true
-      chmod -R u+rwx "$scratch"
-      rm -rf "$scratch"
-    }
-    trap clean_up EXIT
-    trap 'exit 130' HUP INT TERM
-    mkdir "$scratch/trial"
-    copy="$scratch"/trial/{sample_name}
-    cp -a -- "$sample/." "$copy"
-    cd "$copy"
-
-    start() \{
-      # Descriptors that the caller left open would count against the open-file limit.
-      for open in /proc/self/fd/*; do
-        number=$\{open##*/}
-        [ "$number" -le 2 ] || exec \{number}>&-
-      done
-      umask {@without_variables.umask.to_radix(8, 4)}
-      exec {start}
-    }
-
-    # As in a trial, the command writes to pipes, and not to a terminal or a file.
-    exec 3> >(cat)
-    output_relay=$!
-    exec 4> >(cat >&2 3>&-)
-    error_relay=$!
-    start < /dev/null >&3 2>&4 &
-    leader=$!
-    exec 3>&- 4>&-
-    status=0
-    wait "$leader" || status=$?
-
-    # A straggler may hold the pipes open, so the wait for the last of the output is limited.
-    for _ in \{1..100}; do
-      kill -0 "$output_relay" 2> /dev/null || kill -0 "$error_relay" 2> /dev/null || break
-      sleep 0.02
-    done
-    exit "$status"
-
-    """
-}
-
-// The lines that set `place` to the folder that the copy is made in.
-fn Scratch.choice(self) -> Text {
-  (path, name) = match self {
-    :tmp => return "place=/tmp"
-    :plain(path) => (shlex.quote(path), "$place")
-    :hidden => ("$secret_scratch", "of --scratch")
-  }
-
-  """
-    place={path}
-    if [ ! -d "$place" ]; then
-      echo "The folder {name} isn't here, so the copy goes in /tmp." >&2
-      place=/tmp
-    fi
-    """
-}
-
-fn Outline.start_lines(self) -> List<Text> {
-  // As in a trial, the command has no terminal and a deadline.
-  deadline = @deadline.float_seconds().to_fixed(3)
-  var lines: List<Text> = ["setsid timeout --signal=KILL {deadline}"]
-  lines.push(launcher.prlimit)
-  lines += launcher.limit_options(@without_variables)
-  lines.push("-- {launcher.env} {launcher.reset_options(@without_variables).join(" ")}")
-
-  // A secret variable is unpacked by env's -S, so that it's never among a process's arguments.
-  var unpacked = "--", assignments = List<Text>()
-  for at, each in @assignments {
-    match each {
-      :plain(text) => assignments.push(shlex.quote(text))
-      :hidden => unpacked.add(" $\{secret_variable_{at}}")
-      :folder => assignments.push(`"PWD=$PWD"`)
-    }
-  }
-
-  lines.push("-S '{unpacked}'")
-  lines += assignments
-
-  var words = List<Text>()
-  for at, word in @command {
-    words.push(if word is some(text) { shlex.quote(text) } else { "\"$secret_word_{at}\"" })
-  }
-
-  lines + [words.join(" ")]
+// What all the lines of this kind begin with.
+pub fn Holder.line_start(self) -> Text {
+  (if @is_exported { "export " } else { "" }) + @prefix() + if @is_numbered { "" } else { "=" }
 }

@@ -1,11 +1,13 @@
-// Writes the shell script that applies a fix. It changes the launch that it's started in, and then
-// becomes the command. Any word that holds a secret goes in a second file, which the script reads.
+// Writes fix's script, which changes the launch that it's started in and then becomes the command.
 import shlex
 import ./launches as change { Change, Launches }
 import ./launch { Launch, Resource, Signal, Umask, bound_text }
 import ./launcher
-import ./script { Script, is_safe_copy, unless_secret }
+import ./script { Holder, Script, Word, is_safe_assignment, is_safe_copy }
 import ./secrets { Secrets }
+
+// With -p, bash takes no options, functions or file to run from the job's variables.
+pub const header = "#!/bin/bash -p\n{script.signature}"
 
 pub data Wrapper { launches: Launches, changes: List<Change> }
 
@@ -20,13 +22,23 @@ type Step =
   | umask(Umask)
   | signal(Signal, is_ignored: Bool)
 
-pub fn Wrapper.script(self, secrets: Secrets) -> Script {
-  claim result.text == text_of(@steps(secrets))
+// A step, and the word that had to be left out of it for the second file.
+data Planned { step: Step, left_out: Text? = none }
 
-  steps = @steps(secrets)
+pub fn Wrapper.script(self, secrets: Secrets) -> Script {
+  claim result.text == text_of(steps_of(@plan(secrets)))
+
+  plan = @plan(secrets)
+  var left_out = ""
+  for at, planned in plan {
+    if planned.left_out is some(word) { left_out.add(Holder.word.line(word, at)) }
+  }
+
   advice = "To apply it, start the command through the script"
-  Script { text: text_of(steps), secrets: @left_out_of(steps), advice }
+  Script { text: text_of(steps_of(plan)), secrets: left_out, advice }
 }
+
+fn steps_of(plan: [Planned]) -> List<Step> { plan.map(planned => planned.step) }
 
 // Says whether this step makes `change` and no other, and shows no secret.
 spec fn Step.makes(self, change: Change, launches: Launches, secrets: Secrets) -> Bool {
@@ -36,16 +48,12 @@ spec fn Step.makes(self, change: Change, launches: Launches, secrets: Secrets) -
       value = working.variables.get(name)
         else return self is :variable(:drop, word) and is_safe_copy(word, name, secrets)
       if name == "PWD" { return self == :folder }
-      self is :variable(:give, word)
-        and is_safe_copy(word, name + "=" + value, secrets)
-        and (word is none or value == "" or not secrets.names.has(name))
+      self is :variable(:give, word) and is_safe_assignment(word, name, value, secrets)
     }
     :in_front(name, chosen) => {
       if not (launches.front(name, chosen) returns _) { return false }
       front = launches.front(name, chosen)
-      self is :variable(:put_in_front, word)
-        and is_safe_copy(word, name + "=" + front, secrets)
-        and (word is none or front == "" or not secrets.names.has(name))
+      self is :variable(:put_in_front, word) and is_safe_assignment(word, name, front, secrets)
     }
     :whole(:limit(resource)) =>
       self == :limit(resource, working.limit(resource).soft, working.limit(resource).hard)
@@ -58,63 +66,51 @@ spec fn Step.makes(self, change: Change, launches: Launches, secrets: Secrets) -
   }
 }
 
-fn Wrapper.steps(self, secrets: Secrets) -> List<Step> {
+fn Wrapper.plan(self, secrets: Secrets) -> List<Planned> {
   // There's a step for each change, and no other.
   claim result.size == @changes.size
-    and every at, step in result { step.makes(@changes[at], @launches, secrets) }
+    and every at, planned in result { planned.step.makes(@changes[at], @launches, secrets) }
 
-  @changes.map(change => @step(change, secrets))
+  @changes.map(change => @plan_change(change, secrets))
 }
 
-fn Wrapper.step(self, change: Change, secrets: Secrets) -> Step {
-  claim result.makes(change, @launches, secrets)
+fn Wrapper.plan_change(self, change: Change, secrets: Secrets) -> Planned {
+  claim result.step.makes(change, @launches, secrets)
 
   working = @launches.working
-  match change {
+  step: Step = match change {
     :whole(:variable(name)) => {
-      value = working.variables.get(name) else return :variable(:drop, unless_secret(name, secrets))
-      if name == "PWD" { :folder } else { :variable(:give, assignment(name, value, secrets)) }
+      value = working.variables.get(name) else return plan_variable(:drop, Word(name, secrets))
+      if name != "PWD" {
+        return plan_variable(:give, script.assignment(name, value, secrets))
+      }
+
+      :folder
     }
-    :in_front(name, chosen) =>
-      :variable(:put_in_front, assignment(name, @launches.front(name, chosen), secrets))
+    :in_front(name, chosen) => {
+      front = @launches.front(name, chosen)
+      return plan_variable(:put_in_front, script.assignment(name, front, secrets))
+    }
     :whole(:limit(resource)) =>
       :limit(resource, working.limit(resource).soft, working.limit(resource).hard)
     :soft_bound(resource) => :limit(resource, @launches.capped_soft_bound(resource), none)
     :whole(:umask) => :umask(working.umask)
     :whole(:signal(signal)) => :signal(signal, working.ignored.has(signal))
   }
+
+  Planned { step }
 }
 
-fn assignment(name: Str, value: Str, secrets: Secrets) -> Text? {
-  if not secrets.mask_variable(name, value).is_whole() { return none }
-  unless_secret("{name}={value}", secrets)
-}
-
-// Returns the contents of the second file, which puts what was left out in shell variables.
-fn Wrapper.left_out_of(self, steps: [Step]) -> Text {
-  var text = ""
-  for at, change in @changes {
-    if steps[at] is not :variable(_, none) { continue }
-    name = change.setting().name()
-    word = if change is :in_front(_, chosen) {
-      "{name}={@launches.front(name, chosen)}"
-    } else if @launches.working.variables.get(name) is some(value) {
-      "{name}={value}"
-    } else {
-      name
-    }
-
-    text.add("secret_word_{at}={shlex.quote(word)}\n")
-  }
-
-  text
+fn plan_variable(action: Action, word: Word) -> Planned {
+  left_out: Text? = if word.is_secret { word.text } else { none }
+  Planned { step: :variable(action, word.shown()), left_out }
 }
 
 fn text_of(steps: [Step]) -> Text {
   has_secrets = steps.any(step => step is :variable(_, none))
   var lines = ""
   for at, step in steps { lines.add("{step.line(at)}\n") }
-  script.wrapper_header
+  header
     + opening
     + (if has_secrets { load_secrets } else { "" })
     + "\n# The changes.\n{lines}"
@@ -125,7 +121,7 @@ fn Step.line(self, at: Size) -> Text {
   match self {
     :variable(action, some(word)) => "{action.name} {shlex.quote(word)}"
     :variable(action, none) =>
-      "{action.name} \"$\{secret_word_{at}:?is missing from the file of secrets}\""
+      "{action.name} \"$\{{Holder.word.shell_name(at)}:?is missing from the file of secrets}\""
     :folder => `give "PWD=$PWD"`
     // prlimit leaves a bound alone if it isn't given.
     :limit(resource, soft, hard) =>
@@ -196,7 +192,7 @@ const load_secrets = """
   secrets=$0.secrets
   [[ -e $secrets ]] || secrets=$(readlink -f -- "$0").secrets
   [[ $secrets == /* ]] || secrets=./$secrets
-  unset "$\{!secret_word_@}"
+  unset "$\{!{Holder.word.prefix()}@}"
   . "$secrets" || stop "can't read $secrets"
 
   """

@@ -1,5 +1,6 @@
 // These read the script. test/apply.sh runs it.
 import ./launch { Launch, Limit }
+import ./saving { is_own }
 
 fn launch_of(variables: [(Text, Text)]) -> Launch { Launch { variables: Map.of_pairs(variables) } }
 
@@ -69,6 +70,6 @@ test "entries that only spell a secret once they're joined are kept out of the s
 
 test "both files are known as this program's own" {
   written = script_for(launch_of([("TOKEN", "x")]))
-  expect script.is_own(written.text) and script.is_own(written.secrets)
-  expect not script.is_own("#!/bin/bash -p\nmake\n")
+  expect is_own(written.text) and is_own(written.secrets)
+  expect not is_own("#!/bin/bash -p\nmake\n")
 }
