@@ -2,6 +2,7 @@
 // then env resets every signal and starts from no variables, so none of them is inherited. Each of
 // the two replaces itself with the next, so the exit status is the command's own.
 import ./launch { Launch, Resource, Signal }
+import ./lists
 
 // These are named in full, so that nobody's PATH chooses them.
 pub const prlimit = "/usr/bin/prlimit"
@@ -65,7 +66,7 @@ pub fn limit_options(under: Launch) -> List<Text> {
   Resource.all.map(resource => "--{resource.name}={under.limit(resource).text()}")
 }
 
-spec fn lists(numbers: [[u8]], signals: Set<Signal>) -> Bool {
+spec fn are_numbers_of(numbers: [[u8]], signals: Set<Signal>) -> Bool {
   (every signal in signals { numbers.has(signed_decimal(signal)) }) and every number in numbers {
     any signal in signals { number == signed_decimal(signal) }
   }
@@ -76,28 +77,21 @@ pub fn reset_options(under: Launch) -> List<Text> {
   claim result.size == if under.ignored.is_empty() { 2 } else { 3 }
   claim result[0] == "--ignore-environment" and result[1] == "--default-signal"
   claim if result.get(2) is some(option) {
-    option.strip_prefix("--ignore-signal=") is some(list) and lists(list.parts(','), under.ignored)
+    option.strip_prefix("--ignore-signal=") is some(list)
+      and are_numbers_of(list.parts(','), under.ignored)
   }
 
   var options: List<Text> = ["--ignore-environment", "--default-signal"]
   if not under.ignored.is_empty() {
     numbers = under.ignored.keys().sorted()
     signals = numbers.map(signal => "{signal}")
-    proof splits_back(signals)
+    proof lists.splits_back(signals, ',')
     prove every signal in under.ignored { numbers.has(signal) }
-    prove lists(signals, under.ignored)
+    prove are_numbers_of(signals, under.ignored)
     options.push("--ignore-signal={signals.join(",")}")
   }
 
   options
-}
-
-proof fn splits_back(numbers: [[u8]]) {
-  require numbers.size > 0, every number in numbers { not number.has(',') }
-  claim numbers.join(",").parts(',') == numbers
-
-  last = numbers.size - 1
-  if last > 0 { splits_back(numbers[..last]) }
 }
 
 // env would take a program whose name has an = for a variable, and a lone - for an option, so nice

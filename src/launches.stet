@@ -2,6 +2,7 @@
 // and fix's changes to the failing one.
 import error
 import ./launch { Launch, Limit, Resource, Setting }
+import ./lists
 
 pub data Launches { working: Launch, failing: Launch }
 
@@ -92,15 +93,8 @@ pub fn Launches.front(self, name: Str, chosen: Set<Text>) -> Text {
   }
 
   entries = @entries(name).filter(entry => chosen.has(entry))
-  proof splits_back(entries)
+  proof lists.splits_back(entries, ':')
   entries.join(":")
-}
-
-proof fn splits_back(entries: [[u8]]) {
-  require every entry in entries { not entry.has(':') }
-  claim entries.is_empty() or entries.join(":").parts(':') == entries
-
-  if entries.size > 1 { splits_back(entries[..entries.size - 1]) }
 }
 
 // The working soft bound, as far as the failing hard bound allows.

@@ -8,6 +8,14 @@ pub fn entries(list: Str) -> List<Text> {
   list.split(':').map(entry => "{entry}")
 }
 
+// Entries that are joined into a list are found again when it's split.
+pub proof fn splits_back(joined: [[u8]], separator: u8) {
+  require every entry in joined { not entry.has(separator) }
+  claim joined.is_empty() or joined.join([separator]).parts(separator) == joined
+
+  if joined.size > 1 { splits_back(joined[..joined.size - 1], separator) }
+}
+
 // An entry is given by its position, since it may have a secret in it.
 pub data Comparison {
   lacks: List<Size>,  // in the working list

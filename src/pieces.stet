@@ -1,7 +1,7 @@
 // Picks out the pieces of a line that could change by chance: numbers, IDs and temporary names. If
 // anything else changes, the command has said something else.
+import ./characters { alphanumerics, digits, name_symbols }
 import ./stretches { Stretch, fit, leave_out, mark, with_marks }
-import ./times { name_symbols }
 
 // A line and its pieces. Its shape has a mark for each of them.
 pub type Split {
@@ -37,9 +37,7 @@ const max_name_symbols = 6
 // Chance puts a symbol at a given place in about one name in 32.
 const max_symbol_share = 0.125
 
-const digits = ascii_set_where(byte => byte.is_digit())
 const hex_digits = ascii_set("0123456789abcdefABCDEF")
-const alphanumerics = ascii_set_where(byte => byte.is_letter() or byte.is_digit())
 const name_bytes = ascii_set_where(byte => alphanumerics.has(byte) or name_symbols.has(byte))
 const path_bytes = ascii_set_where(byte => name_bytes.has(byte) or byte is '.' | '$')
 

@@ -1,5 +1,6 @@
 // Finds the values of variables in a command's lines. Whether one is quoted there, or only turned
 // up by chance, is for the caller to say.
+import ./characters { alphanumerics }
 import ./stretches { Stretch, fit, leave_out, replaced }
 import ./times { marks_times, without_times }
 
@@ -9,7 +10,6 @@ const min_value_bytes = 3
 // This many letters and digits around a value make it part of an ID.
 const long_id_bytes = 8
 
-const alphanumerics = ascii_set_where(byte => byte.is_letter() or byte.is_digit())
 const number_bytes = ascii_set("0123456789abcdefABCDEFx.")
 
 // A variable that differs between the launches. Where it's unset its value is empty, which is how a

@@ -1,4 +1,5 @@
 // Finds the times in a line of output, down to the byte, so that what stands next to one is kept.
+import ./characters { alphanumerics, digits, letters, name_symbols }
 import ./stretches { Stretch, fit, leave_out, with_marks }
 
 // In a form, 9 is any digit, what's in [] is optional, and after_field says what % and a letter
@@ -52,11 +53,6 @@ const units = ["s", "ms", "sec", "secs", "seconds", "us", "ns"]
 // Seconds since 1970 have this many digits.
 const epoch_digits = 10
 
-// What a random name may have besides letters and digits.
-pub const name_symbols = ascii_set("_-+/")
-
-const digits = ascii_set_where(byte => byte.is_digit())
-const letters = ascii_set_where(byte => byte.is_letter())
 const city_letters = ascii_set_where(byte => byte.is_letter() or byte == '_')
 const blanks = ascii_set(" _")
 const signs = ascii_set("+-")
@@ -151,7 +147,7 @@ fn after_time(before: [u8], text: Str) -> Str? {
   }
 
   rest = try after_duration(before, text)
-  is_bare = text.bytes[..text.size - rest.size].all(is_alphanumeric)
+  is_bare = text.bytes[..text.size - rest.size].all(byte => alphanumerics.has(byte))
   is_joined = before.last() is some(byte) and name_symbols.has(byte)
   if is_bare and (is_joined or after_one(name_symbols, rest) is not none) { none } else { rest }
 }
@@ -338,7 +334,7 @@ fn after_epoch(text: Str) -> Str? {
 fn after_duration(before: [u8], text: Str) -> Str? {
   claim is_past_digit(text, result)
 
-  if before.last() is some(byte) and is_alphanumeric(byte) { return none }
+  if before.last() is some(byte) and alphanumerics.has(byte) { return none }
   var rest = try after_digits(text)
 
   // In other places, a comma is likelier to end a field than to be part of a number.
@@ -391,6 +387,4 @@ fn after_one(set: AsciiSet, text: Str) -> Str? {
 
 fn leading(set: AsciiSet, text: Str) -> Str { text[..text.bytes.skip(0, set)] }
 
-fn ends_word(rest: Str) -> Bool { rest.is_empty() or not is_alphanumeric(rest[0]) }
-
-fn is_alphanumeric(byte: u8) -> Bool { byte.is_letter() or byte.is_digit() }
+fn ends_word(rest: Str) -> Bool { rest.is_empty() or not alphanumerics.has(rest[0]) }
