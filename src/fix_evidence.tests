@@ -1,23 +1,30 @@
 import ./evidence { Repeats }
 
-fn launch_of(path: Str, umask: launch.Umask) -> Launch {
-  Launch { variables: Map.of_pairs<Text, Text>([("PATH", path)]), umask }
+import ./failure { Ending }
+import ./helpers { launch_of }
+
+fn trial_of(path: Str, umask: launch.Umask, ending: Ending) -> LaunchTrial {
+  Trial { under: Launch { ..launch_of([("PATH", "{path}")]), umask }, run: Run { ending } }
 }
 
 fn full_evidence() -> List<LaunchTrial> {
   round: List<LaunchTrial> = [
-    Trial { under: launch_of("/a:/b:/job", 0o022), run: Run { ending: :exited(0) } },
-    Trial { under: launch_of("/a:/b:/job", 0o077), run: Run { ending: :exited(1) } },
-    Trial { under: launch_of("/a:/job", 0o022), run: Run { ending: :killed(11) } },
-    Trial { under: launch_of("/b:/job", 0o022), run: Run { ending: :timed_out } },
-    Trial { under: launch_of("/job", 0o022), run: Run { ending: :exited(127) } },
+    trial_of("/a:/b:/job", 0o022, :exited(0)),
+    trial_of("/a:/b:/job", 0o077, :exited(1)),
+    trial_of("/a:/job", 0o022, :killed(11)),
+    trial_of("/b:/job", 0o022, :timed_out),
+    trial_of("/job", 0o022, :exited(127)),
   ]
 
   round + round
 }
 
 fn fix_from(trials: [LaunchTrial], repeats: Repeats = 2) -> Fix? {
-  both = Launches { working: launch_of("/a:/b:/c", 0o022), failing: launch_of("/job", 0o077) }
+  both = Launches {
+    working: launch_of([("PATH", "/a:/b:/c")]),
+    failing: Launch { ..launch_of([("PATH", "/job")]), umask: 0o077 },
+  }
+
   Fix.of(both, [:in_front("PATH", Set.of<Text>(["/a", "/b"])), :whole(:umask)], trials, repeats)
 }
 
@@ -47,7 +54,7 @@ test "a launch that both worked and failed is flaky" {
 }
 
 test "failures aren't compared, and the first one stands for a change" {
-  other = Trial { under: launch_of("/job", 0o022), run: Run { ending: :exited(9) } }
+  other = trial_of("/job", 0o022, :exited(9))
   fix = fix_from(full_evidence() + [other]) else panic("it isn't flaky")
   expect fix.run_without(0).ending == :exited(127) and fix.run_without(1).ending == :exited(1)
 }

@@ -1,11 +1,10 @@
 // These read the script. test/apply.sh runs it.
+import ./helpers { launch_of }
 import ./launch { Launch, Limit }
 import ./saving { is_own }
 
-fn launch_of(variables: [(Text, Text)]) -> Launch { Launch { variables: Map.of_pairs(variables) } }
-
 // Returns the script that changes every difference whole.
-fn script_for(working: Launch, failing: Launch = Launch {}) -> Script {
+fn wrapper_for(working: Launch, failing: Launch = Launch {}) -> Script {
   changes = launch.differences(working, failing).map(setting => Change.whole(setting))
   Wrapper { launches: Launches { working, failing }, changes }.script(
     Secrets([working, failing], [])
@@ -22,7 +21,7 @@ test "each change is one line, and a script with no secrets stands alone" {
   working.limits[Int(Resource.nofile)] = Limit { soft: 256, hard: 1024 }
   working.ignored.add(1)
   failing = Launch { ..launch_of([("DB_TOKEN", "hunter22")]), umask: 0o077, ignored: Set.of([13]) }
-  written = script_for(working, failing)
+  written = wrapper_for(working, failing)
   expect written.secrets == "" and not written.text.contains("secret")
   expect change_lines(written) == [
     "drop DB_TOKEN",
@@ -49,7 +48,7 @@ test "the script has just a list's added entries, and just a capped soft bound" 
 test "the script doesn't depend on a secret, even in a name or another value" (tail: Text) {
   texts = ["Zq7x{tail.trim()}", "swordfish"].map(secret => {
     working = launch_of([("TOKEN", copy secret), ("FLAGS", "-t {secret}"), ("a_{secret}", "1")])
-    written = script_for(working, launch_of([("b_{secret}", "1")]))
+    written = wrapper_for(working, launch_of([("b_{secret}", "1")]))
     words: List<Text> = ["FLAGS=-t {secret}", "TOKEN={secret}", "a_{secret}=1", "b_{secret}"]
     expect written.secrets
       == List.filled_by(4, at => "secret_word_{at}={shlex.quote(words[at])}\n").join("")
@@ -69,7 +68,7 @@ test "entries that only spell a secret once they're joined are kept out of the s
 }
 
 test "both files are known as this program's own" {
-  written = script_for(launch_of([("TOKEN", "x")]))
+  written = wrapper_for(launch_of([("TOKEN", "x")]))
   expect is_own(written.text) and is_own(written.secrets)
   expect not is_own("#!/bin/bash -p\nmake\n")
 }

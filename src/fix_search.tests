@@ -1,15 +1,12 @@
+import ./helpers { launch_of, no_space, works }
 import ./launch { Limit, Resource }
 
-const works = Run { ending: :exited(0) }
-const no_space = Run { ending: :exited(1), errors: "no space\n" }
-
 // Reads variables such as "A=1 B=2".
-fn launch_of(variables: Str, nofile: Limit = Limit { soft: 32, hard: 64 }) -> Launch {
-  var under = Launch {}
-  for word in variables.words() {
+fn parse_launch(words: Str, nofile: Limit = Limit { soft: 32, hard: 64 }) -> Launch {
+  var under = launch_of(words.words().map(word => {
     (name, value) = word.cut('=')
-    under.variables[name] = value else ""
-  }
+    ("{name}", "{value else ""}")
+  }))
 
   under.limits[Int(Resource.nofile)] = nofile
   under
@@ -33,8 +30,8 @@ fn in_front(name: Str, entries: [Text]) -> Change { :in_front(name, Set.of(entri
 
 test "four causes among eighty, each hiding the next, are found in one search" {
   causes: List<Text> = ["V17", "V3", "V40", "V79"]
-  failing = launch_of(List.filled_by(80, at => "V{at}=job").join(" "))
-  found = finding_for(launch_of(""), failing, under => {
+  failing = parse_launch(List.filled_by(80, at => "V{at}=job").join(" "))
+  found = finding_for(parse_launch(""), failing, under => {
     cause = causes.first_where(name => under.variables.has(name)) else return works
     Run { ending: :exited(1), errors: cause }
   })
@@ -46,7 +43,7 @@ test "four causes among eighty, each hiding the next, are found in one search" {
 }
 
 test "a list gets just the entries that it needs" {
-  changes = changes_for(launch_of("PATH=/a:/d::/c:/b:/d"), launch_of("PATH=/job"), under => {
+  changes = changes_for(parse_launch("PATH=/a:/d::/c:/b:/d"), parse_launch("PATH=/job"), under => {
     has_entry(under, "PATH", "/b") and has_entry(under, "PATH", "/d")
   })
 
@@ -54,17 +51,22 @@ test "a list gets just the entries that it needs" {
 }
 
 test "an entry that the failing value has may be needed in front" {
-  changes = changes_for(launch_of("PATH=/bin:/usr/bin"), launch_of("PATH=/usr/bin:/bin"), under => {
-    under.variables["PATH"].starts_with("/bin:")
-  })
+  changes = changes_for(
+    parse_launch("PATH=/bin:/usr/bin"),
+    parse_launch("PATH=/usr/bin:/bin"),
+    under => { under.variables["PATH"].starts_with("/bin:") },
+  )
 
   expect changes == [in_front("PATH", ["/bin"])]
 }
 
 test "a list is changed whole if entries in front don't help" {
-  working = launch_of(each("PATH=/new", "PATH=:", "PATH=", ""))
-  expect changes_for(working, launch_of("PATH=/old"), under => not has_entry(under, "PATH", "/old"))
-    == [:whole(:variable("PATH"))]
+  working = parse_launch(each("PATH=/new", "PATH=:", "PATH=", ""))
+  expect changes_for(
+    working,
+    parse_launch("PATH=/old"),
+    under => not has_entry(under, "PATH", "/old"),
+  ) == [:whole(:variable("PATH"))]
 }
 
 test "a variable is never split if it's no list, holds a secret or would get too long" {
@@ -79,7 +81,7 @@ test "a variable is never split if it's no list, holds a secret or would get too
   ]
 
   (name, good, bad) = cases[each(0..cases.size)]
-  changes = changes_for(launch_of("{name}={good}"), launch_of("{name}={bad}"), under => {
+  changes = changes_for(parse_launch("{name}={good}"), parse_launch("{name}={bad}"), under => {
     expect under.variables[name] == good or under.variables[name] == bad
     has_entry(under, name, "/b")
   })
@@ -91,16 +93,18 @@ type Entry = good | other | empty
 type Entries = List<Entry> where it.size <= 3
 
 // With no entries, the variable is unset.
-fn launch_with(entries: [Entry]) -> Launch {
+fn launch_with_entries(entries: [Entry]) -> Launch {
   value = entries.map(entry => if entry is :empty { "" } else { "/{entry.name}" }).join(":")
-  launch_of(if entries.is_empty() { "" } else { "OUT_PATH={value}" })
+  parse_launch(if entries.is_empty() { "" } else { "OUT_PATH={value}" })
 }
 
 test "no trial is given a list, unless a capture has one" (working: Entries, failing: Entries) {
   if not working.has(:good) or failing.has(:good) { return }
   has_list = working.size > 1 or failing.size > 1
-  changes = changes_for(launch_with(working), launch_with(failing), under => {
-    expect has_list or under == launch_with(working) or under == launch_with(failing)
+  changes = changes_for(launch_with_entries(working), launch_with_entries(failing), under => {
+    expect has_list
+      or under == launch_with_entries(working)
+      or under == launch_with_entries(failing)
     has_entry(under, "OUT_PATH", "/good")
   })
 
@@ -109,7 +113,7 @@ test "no trial is given a list, unless a capture has one" (working: Entries, fai
 }
 
 test "a change is dropped if the job's own entries make it needless" {
-  changes = changes_for(launch_of("PATH=/a:/b"), launch_of("BATCH=1 PATH=/job"), under => {
+  changes = changes_for(parse_launch("PATH=/a:/b"), parse_launch("BATCH=1 PATH=/job"), under => {
     has_entry(under, "PATH", "/b")
       and (has_entry(under, "PATH", "/job") or not under.variables.has("BATCH"))
   })
@@ -118,17 +122,17 @@ test "a change is dropped if the job's own entries make it needless" {
 }
 
 test "a hard bound is changed only if the soft one isn't enough" {
-  working = launch_of("", Limit { soft: 256, hard: 1024 })
+  working = parse_launch("", Limit { soft: 256, hard: 1024 })
   hard: u64 = each(32, 64, 100, 1024, 4096)
-  failing = launch_of("", Limit { soft: 32, hard })
+  failing = parse_launch("", Limit { soft: 32, hard })
   expected: Change = if hard < 100 { :whole(:limit(:nofile)) } else { :soft_bound(:nofile) }
   expect changes_for(working, failing, under => under.limit(:nofile).soft >= 100) == [expected]
 }
 
 test "there's nothing to fix if the working launch fails or the failing one works" {
-  expect finding_for(launch_of(""), launch_of("A=1"), _ => no_space)
+  expect finding_for(parse_launch(""), parse_launch("A=1"), _ => no_space)
     == :working_launch_fails(no_space)
-  expect finding_for(launch_of(""), launch_of("A=1"), _ => works) == :failing_launch_works(3)
+  expect finding_for(parse_launch(""), parse_launch("A=1"), _ => works) == :failing_launch_works(3)
 }
 
 test "one run that goes the other way is flaky, even if other changes led to its launch" {
@@ -136,7 +140,7 @@ test "one run that goes the other way is flaky, even if other changes led to its
   // from.
   odd = each(0..20)
   var runs = 0
-  found = finding_for(launch_of("PATH=/b:/c"), launch_of(""), under => {
+  found = finding_for(parse_launch("PATH=/b:/c"), parse_launch(""), under => {
     runs += 1
     has_both = has_entry(under, "PATH", "/b") and has_entry(under, "PATH", "/c")
     if has_both == (runs - 1 == odd) { no_space } else { works }
@@ -147,7 +151,7 @@ test "one run that goes the other way is flaky, even if other changes led to its
 
 test "a command that fails in a new way each time isn't flaky" {
   var runs = 0
-  found = finding_for(launch_of(""), launch_of("A=1"), under => {
+  found = finding_for(parse_launch(""), parse_launch("A=1"), under => {
     runs += 1
     Run { ending: :exited(if under.variables.has("A") { runs } else { 0 }) }
   })
@@ -181,8 +185,8 @@ fn traits_of(under: Launch) -> Int {
 test "whatever the command needs, its fix works and can't be made smaller" (
   is_enough: [Bool; 128],
 ) {
-  working = launch_of("MODE=1 PATH=/a::/b:/c:/a", Limit { soft: 256, hard: 1024 })
-  failing = launch_of("PATH=/job")
+  working = parse_launch("MODE=1 PATH=/a::/b:/c:/a", Limit { soft: 256, hard: 1024 })
+  failing = parse_launch("PATH=/job")
   var answers = is_enough
   answers[traits_of(working)] = true
   answers[traits_of(failing)] = false
@@ -200,9 +204,13 @@ test "whatever the command needs, its fix works and can't be made smaller" (
     ["/a:/b:/c:/job"]
   }
 
-  smaller += shorter.map(rest => launch.mix(fixed, launch_of("PATH={rest}"), [:variable("PATH")]))
+  smaller += shorter.map(rest => launch.mix(fixed, parse_launch("PATH={rest}"), [
+    :variable("PATH"),
+  ]))
   if fixed.limit(:nofile).hard > 64 {
-    smaller.push(launch.mix(fixed, launch_of("", Limit { soft: 64, hard: 64 }), [:limit(:nofile)]))
+    smaller.push(launch.mix(fixed, parse_launch("", Limit { soft: 64, hard: 64 }), [
+      :limit(:nofile),
+    ]))
   }
 
   expect smaller.all(under => not answers[traits_of(under)])

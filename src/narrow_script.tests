@@ -1,12 +1,13 @@
+import ./helpers { launch_of }
 import ./saving { is_own }
 
-fn script_for(
+fn reproduction_for(
   variables: [(Text, Text)],
   command: [Text],
   sample: Str = "/home/ann/sample",
   scratch: Text? = none,
 ) -> Script {
-  under = Launch { variables: Map.of_pairs(variables) }
+  under = launch_of(variables)
   Reproduction {
     under,
     blamed: [:umask],
@@ -19,7 +20,7 @@ fn script_for(
 }
 
 test "a script with no secrets stands alone" {
-  written = script_for([("NOTE", "it's $HOME"), ("PWD", ".")], ["make", "a b"])
+  written = reproduction_for([("NOTE", "it's $HOME"), ("PWD", ".")], ["make", "a b"])
   expect written.secrets == "" and not written.text.contains("secret")
   expect written.text.starts_with(header)
   lines = ["-S '--'", shlex.quote("NOTE=it's $HOME"), `"PWD=$PWD"`, "make 'a b'\n}\n"]
@@ -28,7 +29,8 @@ test "a script with no secrets stands alone" {
 
 test "a secret is kept out of the script, wherever it appears" (tail: Text) {
   token = "Zq7x{tail}"
-  written = script_for([("TOKEN", token), ("FLAGS", "-t {token}")], ["curl", "--token={token}"])
+  written =
+    reproduction_for([("TOKEN", token), ("FLAGS", "-t {token}")], ["curl", "--token={token}"])
   expect not written.text.contains("Zq7x")
   expect written.secrets.contains(shlex.quote("TOKEN={token}"))
 }
@@ -38,23 +40,28 @@ test "the script doesn't depend on a secret, even in a name or a folder's path" 
     variables: List<(Text, Text)> = [("TOKEN", copy secret), ("dir_{secret}", "1")]
 
     // This program's name is too short to hold a line of the secret.
-    script_for(variables, ["sh", "{secret}/in"], "/srv/{secret}/sample", "/mnt/{secret}/a").text
+    reproduction_for(
+      variables,
+      ["sh", "{secret}/in"],
+      "/srv/{secret}/sample",
+      "/mnt/{secret}/a",
+    ).text
   })
 
   expect texts[0] == texts[1]
 }
 
 test "a word that holds just one line of a secret is kept out of the script" {
-  written = script_for([("TOKEN", "Zq7xa\n./ru")], ["./run"])
+  written = reproduction_for([("TOKEN", "Zq7xa\n./ru")], ["./run"])
   expect not written.text.contains("./ru") and written.secrets.contains("secret_word_0=./run\n")
 }
 
 test "both files are known as this program's own, whichever secret comes first" {
   written = each(
-    script_for([("TOKEN", "acme")], ["make"], "/srv/acme"),
-    script_for([("TOKEN", "acme")], ["make"], scratch: "/mnt/acme"),
-    script_for([("TOKEN", "acme")], ["make"]),
-    script_for([], ["make", "--token=acme"]),
+    reproduction_for([("TOKEN", "acme")], ["make"], "/srv/acme"),
+    reproduction_for([("TOKEN", "acme")], ["make"], scratch: "/mnt/acme"),
+    reproduction_for([("TOKEN", "acme")], ["make"]),
+    reproduction_for([], ["make", "--token=acme"]),
   )
 
   expect is_own(written.text) and is_own(written.secrets)

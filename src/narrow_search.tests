@@ -1,9 +1,8 @@
 import sim
 import time
 import ./failure { Ending }
+import ./helpers { no_space, works }
 
-const works = Run { ending: :exited(0) }
-const no_space = Run { ending: :exited(1), errors: "no space\n" }
 const no_memory = Run { ending: :exited(1), errors: "no memory\n" }
 
 fn v(number: Int) -> Setting { :variable("V{number}") }

@@ -1,13 +1,13 @@
 import ./launches as change { Launches }
 import ./failure { Run }
 import ./fix_search
+import ./helpers { works }
 import ./launch { Launch, Limit, Resource, Setting }
 import ./narrow_search { Plan }
 import ./secrets { Secrets }
 import ./summary { Captures }
 
 const token = Setting.variable("TOKEN")
-const works = Run { ending: :exited(0) }
 
 fn captures_of(working: Launch, failing: Launch) -> Captures {
   Captures { launches: Launches { working, failing }, secrets: Secrets([working, failing], []) }
@@ -106,7 +106,7 @@ test "only what's unsafe to print is changed in a quoted line" (start: Start, re
 
 type Scene = explained | flaky_between | working_launch_fails | text_missing
 
-fn launch_with(secret: Str) -> Launch {
+fn launch_with_secret(secret: Str) -> Launch {
   Launch {
     variables: Map.of_pairs([("TOKEN", "{secret}"), ("dir_{secret}", "/srv/{secret}/out")]),
     umask: 0o077,
@@ -117,7 +117,7 @@ fn launch_with(secret: Str) -> Launch {
 fn report_with(secret: Str, scene: Scene) -> Text {
   other = Setting.variable("dir_{secret}")
   working = Launch {}
-  failing = launch_with(secret)
+  failing = launch_with_secret(secret)
 
   // No Tail has a tab, so no secret can supply this text, or lie across two copies of itself below.
   sought: Text? = if scene is :text_missing { "no\tspace" } else { none }
@@ -138,7 +138,7 @@ type Tail = Text where not it.has_controls() and it == it.trim()
 
 test "no kind of report depends on what a secret is" (tail: Tail) {
   // A tail such as TOKEN or _KEY= makes a secret of what's beside it, so both have to have it.
-  found = Secrets([launch_with("Zq7x{tail}")], [])
+  found = Secrets([launch_with_secret("Zq7x{tail}")], [])
   other = if found.texts.size > 1 { "swordfish{tail}" } else { "swordfish" }
   for scene in Scene.all {
     text = report_with("Zq7x{tail}", scene)
