@@ -1,20 +1,8 @@
 import sim
-import time
 import ./failure { Ending }
-import ./helpers { no_space, works }
+import ./helpers { explanation_of, no_space, plan_of, v, works }
 
 const no_memory = Run { ending: :exited(1), errors: "no memory\n" }
-
-fn v(number: Int) -> Setting { :variable("V{number}") }
-
-fn plan_of(size: Size) -> Plan {
-  Plan { differences: List.filled_by(size, at => v(at)), repeats: 3 }
-}
-
-fn explanation_of(finding: NarrowFinding) -> Explanation {
-  :explained(explanation) = finding else panic("nothing was blamed")
-  explanation
-}
 
 test "two of eighty that only fail together are found in a few dozen trials" {
   first = v(each(0, 17, 39))
@@ -133,131 +121,6 @@ test "whatever a steady command does, each blamed difference is needed" (command
   for at in 0..blamed.size {
     outcome = look_up(command, blamed[..at] + blamed[at + 1..])
     expect outcome != :same_failure and found.put_back[at].outcome == outcome
-  }
-}
-
-// Searches a command that V0 breaks. V1 makes its message `failing` in place of `working`.
-fn blamed_given(working: Str, failing: Str, variables: [DifferingVariable] = []) -> List<Setting> {
-  found = explanation_of(find_blame(Plan { ..plan_of(2), variables }, mixture => {
-    errors = if mixture.has(v(1)) { failing } else { working }
-    if mixture.has(v(0)) { Run { ending: :exited(1), errors } } else { works }
-  }))
-
-  copy found.blame.settings
-}
-
-type Token = word | path | space | opening | closing | opening_double | closing_double
-type Tokens = List<Token> where it.size <= 32
-
-table token_text(token: Token, is_curly: Bool) -> Str {
-  :word                              | _     => "cannot"
-  :path                              | _     => "missing/out"
-  :space                             | _     => " "
-  :opening or :closing               | false => "'"
-  :opening_double or :closing_double | false => "\""
-  :opening                           | true  => "‘"
-  :closing                           | true  => "’"
-  :opening_double                    | true  => "“"
-  :closing_double                    | true  => "”"
-}
-
-test "a difference that only changes quotation marks is never blamed" (
-  tokens: Tokens,
-  is_curly: Bool,
-  value: Tokens,
-) {
-  // The message also quotes V0, which may have such marks of its own.
-  quoted = value.map(token => token_text(token, true)).join("")
-  working = tokens.map(token => token_text(token, is_curly)).join("") + quoted
-  failing = tokens.map(token => token_text(token, not is_curly)).join("") + quoted
-  expect blamed_given(working, failing, [DifferingVariable { name: "V0", failing: quoted }])
-    == [v(0)]
-}
-
-test "single and double quotation marks still differ" {
-  expect blamed_given("no ‘out’", each("no “out”", "no \"out\"", "no out")) == [v(0), v(1)]
-}
-
-data Zone { name: Text, minutes: Int }
-
-const zones = [
-  Zone { name: "UTC", minutes: 0 },
-  Zone { name: "EST", minutes: -300 },
-  Zone { name: "NST", minutes: -210 },
-  Zone { name: "-03", minutes: -180 },
-  Zone { name: "-11", minutes: -660 },
-  Zone { name: "CEST", minutes: 120 },
-  Zone { name: "+0545", minutes: 345 },
-  Zone { name: "ChST", minutes: 600 },
-  Zone { name: "+14", minutes: 840 },
-]
-
-// These are the ticket's forms, as date would be given them.
-const stamp_forms: List<Text> = [
-  "%a %b %e %T %Z %Y", "%a %b %e %r %Z %Y", "%a %b %e %T %Y", "%a %b %e %r %Y",
-  "%a, %d %b %Y %T %z", "%b %e %T", "%d/%b/%Y:%T %z",
-  "%F %T", "%F %T %Z", "%F %T %z", "%F %T %:z", "%F %T%z", "%F %T%:z", "%F %T %z %Z",
-  "%F %T.250 %Z", "%F %T,250 %z",
-]
-
-fn stamp(form: Str, seconds: Int, zone: Zone) -> Text {
-  local = seconds + zone.minutes * 60
-  iso = time.format(Moment.from_seconds(local))
-  (year, month, day, clock) = (iso[..4], iso[5..7], iso[8..10], iso[11..19])
-  month_at = 3 * ((month.to_int() else panic("it's a number")) - 1)
-  weekday_at = 3 * (local / 86400 % 7)
-  hour = local / 3600 % 24
-  hours = "{if zone.minutes < 0 { "-" } else { "+" }}{(zone.minutes.abs() / 60).zero_pad(2)}"
-  minutes = (zone.minutes.abs() % 60).zero_pad(2)
-  form
-    .replace("%a", "ThuFriSatSunMonTueWed"[weekday_at..weekday_at + 3])
-    .replace("%b", "JanFebMarAprMayJunJulAugSepOctNovDec"[month_at..month_at + 3])
-    .replace("%d", day)
-    .replace("%e", day.trim_prefix("0").pad_start(2))
-    .replace("%Y", year)
-    .replace("%F", iso[..10])
-    .replace("%T", clock)
-    .replace(
-      "%r",
-      "{((hour + 11) % 12 + 1).zero_pad(2)}{clock[2..]} {if hour < 12 { "AM" } else { "PM" }}",
-    )
-    .replace("%z", "{hours}{minutes}")
-    .replace("%:z", "{hours}:{minutes}")
-    .replace("%Z", zone.name)
-}
-
-type Seconds = Int where 86400 <= it <= 20_000_000_000
-
-// At the turn of 2027 in UTC, two zones are on different days, months and years.
-const new_year = 1798761600
-
-test "a difference that only changes a stamp is never blamed" (seconds: Seconds) {
-  layout = sim.one_of(["STAMP: no password", "[STAMP] no password", `{"at":"STAMP"}`, "EIO STAMP"])
-  moment = sim.one_of([seconds, new_year])
-  (here, there) = (sim.one_of(zones), sim.one_of(zones))
-  variables = [DifferingVariable { name: "V1", working: here.name, failing: there.name }]
-  for form in stamp_forms {
-    working = layout.replace("STAMP", stamp(form, moment, here))
-    failing = layout.replace("STAMP", stamp(form, moment, there))
-    expect blamed_given(working, failing, variables) == [v(0)]
-  }
-}
-
-test "any other word or number beside a stamp counts" {
-  text = stamp(each(stamp_forms), new_year, each(zones))
-  layout = each("{text} WHY", "{text} WHY on write", "{text},WHY,write", "WHY {text}")
-  for (error, other) in [
-    ("EIO", "EPERM"),
-    ("ESTALE", "ESTRPIPE"),
-    ("GET", "PUT"),
-    ("1205", "1213"),
-    ("2002", "2013"),
-    ("24", "13"),
-    ("404", "500"),
-    ("-13", "-24"),
-    ("-1205", "-1213"),
-  ] {
-    expect blamed_given(layout.replace("WHY", error), layout.replace("WHY", other)) == [v(0), v(1)]
   }
 }
 

@@ -1,3 +1,8 @@
+import sim
+import time
+import ./helpers { blamed_given, v }
+import ./quotations { DifferingVariable }
+
 test without_times {
   "2027-01-06T01:46:40+00:00,ERROR,disk_full" => "#,ERROR,disk_full"
   "2027-01-06T01:46:40+00:00:24"              => "#:24"
@@ -47,4 +52,87 @@ test without_bare_times {
 test "a line without digits is kept" (line: Text) {
   words = line.words().filter(word => not word.bytes.any(byte => byte.is_digit())).join(" ")
   expect without_times(words) == words
+}
+
+data Zone { name: Text, minutes: Int }
+
+const zones = [
+  Zone { name: "UTC", minutes: 0 },
+  Zone { name: "EST", minutes: -300 },
+  Zone { name: "NST", minutes: -210 },
+  Zone { name: "-03", minutes: -180 },
+  Zone { name: "-11", minutes: -660 },
+  Zone { name: "CEST", minutes: 120 },
+  Zone { name: "+0545", minutes: 345 },
+  Zone { name: "ChST", minutes: 600 },
+  Zone { name: "+14", minutes: 840 },
+]
+
+// These are README.md's forms of stamps, as date would be given them.
+const stamp_forms: List<Text> = [
+  "%a %b %e %T %Z %Y", "%a %b %e %r %Z %Y", "%a %b %e %T %Y", "%a %b %e %r %Y",
+  "%a, %d %b %Y %T %z", "%b %e %T", "%d/%b/%Y:%T %z",
+  "%F %T", "%F %T %Z", "%F %T %z", "%F %T %:z", "%F %T%z", "%F %T%:z", "%F %T %z %Z",
+  "%F %T.250 %Z", "%F %T,250 %z",
+]
+
+fn stamp(form: Str, seconds: Int, zone: Zone) -> Text {
+  local = seconds + zone.minutes * 60
+  iso = time.format(Moment.from_seconds(local))
+  (year, month, day, clock) = (iso[..4], iso[5..7], iso[8..10], iso[11..19])
+  month_at = 3 * ((month.to_int() else panic("it's a number")) - 1)
+  weekday_at = 3 * (local / 86400 % 7)
+  hour = local / 3600 % 24
+  hours = "{if zone.minutes < 0 { "-" } else { "+" }}{(zone.minutes.abs() / 60).zero_pad(2)}"
+  minutes = (zone.minutes.abs() % 60).zero_pad(2)
+  form
+    .replace("%a", "ThuFriSatSunMonTueWed"[weekday_at..weekday_at + 3])
+    .replace("%b", "JanFebMarAprMayJunJulAugSepOctNovDec"[month_at..month_at + 3])
+    .replace("%d", day)
+    .replace("%e", day.trim_prefix("0").pad_start(2))
+    .replace("%Y", year)
+    .replace("%F", iso[..10])
+    .replace("%T", clock)
+    .replace(
+      "%r",
+      "{((hour + 11) % 12 + 1).zero_pad(2)}{clock[2..]} {if hour < 12 { "AM" } else { "PM" }}",
+    )
+    .replace("%z", "{hours}{minutes}")
+    .replace("%:z", "{hours}:{minutes}")
+    .replace("%Z", zone.name)
+}
+
+type Seconds = Int where 86400 <= it <= 20_000_000_000
+
+// At the turn of 2027 in UTC, two zones are on different days, months and years.
+const new_year = 1798761600
+
+test "a difference that only changes a stamp is never blamed" (seconds: Seconds) {
+  layout = sim.one_of(["STAMP: no password", "[STAMP] no password", `{"at":"STAMP"}`, "EIO STAMP"])
+  moment = sim.one_of([seconds, new_year])
+  (here, there) = (sim.one_of(zones), sim.one_of(zones))
+  variables = [DifferingVariable { name: "V1", working: here.name, failing: there.name }]
+  for form in stamp_forms {
+    working = layout.replace("STAMP", stamp(form, moment, here))
+    failing = layout.replace("STAMP", stamp(form, moment, there))
+    expect blamed_given(working, failing, variables) == [v(0)]
+  }
+}
+
+test "any other word or number beside a stamp counts" {
+  text = stamp(each(stamp_forms), new_year, each(zones))
+  layout = each("{text} WHY", "{text} WHY on write", "{text},WHY,write", "WHY {text}")
+  for (error, other) in [
+    ("EIO", "EPERM"),
+    ("ESTALE", "ESTRPIPE"),
+    ("GET", "PUT"),
+    ("1205", "1213"),
+    ("2002", "2013"),
+    ("24", "13"),
+    ("404", "500"),
+    ("-13", "-24"),
+    ("-1205", "-1213"),
+  ] {
+    expect blamed_given(layout.replace("WHY", error), layout.replace("WHY", other)) == [v(0), v(1)]
+  }
 }
