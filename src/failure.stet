@@ -125,7 +125,13 @@ fn strictest_matcher(
     reducer = Reducer(variables, texts, working.map(run => focus.text_of(run)))
     original = focus.symptom(reducer, failing[0])
     var matcher = Matcher { focus, reducer, original, harmless: Set() }
-    for run in working { matcher.learn_from(matcher.symptom(run)) }
+    for run in working {
+      invariant every line in matcher.harmless {
+        any done in working { matcher.is_cleared_by(line, done) }
+      }
+
+      matcher.learn_from(matcher.symptom(run))
+    }
 
     if failing.all(run => matcher.judge(run) is :same_failure) { return matcher }
 
