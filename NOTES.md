@@ -27,7 +27,6 @@
 - A killed run's unfinished last line counts, unless it follows other lines and may have been cut: the stream ends at a multiple of 4,096 bytes, or was written to in the second half of a run that the deadline, SIGKILL or SIGXCPU ended.
 - That comparison leaves out times, numbers and random names that varied between repeats of the failing launch, quoted values of the variables that differ, and lines that a run which worked also printed. The rest of a line counts, with or without spaces. For a line that only the working launch prints, its own repeats show what varies.
 - Besides README.md's stamps, a time is a date such as 2027-01-06, a clock with seconds, a duration such as 0.25s or 9 ms, or any number of ten digits or more, so errors 3221225477 and 3221225781 are one failure unless `--match` names one. A fraction, a zone or a date that's joined to a clock goes with it.
-- A unit that changes along with its number makes a command flaky if it's a word of its own, as in `980 ms` against `1.2 s`. That's a known limit, and `--match` is the way round it.
 - A number that reads as part of its neighbor goes with it: the 24 of `4982.24`, the 13 of `13:01:46:40`, the -11 of `2027-01-06 01:46:40 -11`, and the 404 of `01:46:40,404 gone`. Three digits after a clock and a comma count if another comma or the end of the line follows, unless they vary.
 - A name with no digit is taken for random if every repeat has a new one, of one size and in one place, and the names have mixed capitals, some have digits, or their path has "tmp" in it. With `--repeats 2`, two errors of one size can pass for such a name.
 - A number or a random name that changes between repeats is left out even where it has a variable's value in it. The value only counts as quoted there if every repeat has it in that same place, as in `job4711_$RANDOM`.
