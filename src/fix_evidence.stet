@@ -1,9 +1,9 @@
 // The trials that it takes to offer a fix. The search only proposes changes, and nothing can be
 // offered without a Fix from here.
-import ./launches as change { Change, Launches }
 import ./evidence { Repeats, Trial }
 import ./failure { Run }
 import ./launch { Launch }
+import ./launches { Change, Launches }
 
 // A trial is known by its launch, since different changes can lead to one launch.
 pub type LaunchTrial = Trial<Launch>

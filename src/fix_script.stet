@@ -1,8 +1,8 @@
 // Writes fix's script, which changes the launch that it's started in and then becomes the command.
 import shlex
-import ./launches as change { Change, Launches }
 import ./launch { Launch, Resource, Signal, Umask, bound_text }
 import ./launcher
+import ./launches { Change, Launches }
 import ./script { Holder, Script, Word, is_safe_assignment, is_safe_copy }
 import ./secrets { Secrets }
 

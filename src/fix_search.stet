@@ -1,11 +1,11 @@
 // Searches for changes that make the failing launch work. It starts no process itself: `run` is
 // given a launch, and returns what the command did.
 import system
-import ./launches as change { Change, Launches }
 import ./evidence { Repeats, Trial }
 import ./failure { Run }
 import ./fix_evidence { Fix, LaunchTrial, with_change }
 import ./launch { Launch }
+import ./launches { Change, Launches }
 import ./lists
 import ./paring
 import ./secrets { Secrets }

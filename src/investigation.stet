@@ -2,11 +2,11 @@
 import error
 import io
 import unix { ProcessControl, Terminal }
-import ./launches as change { Launches }
 import ./evidence { Repeats }
 import ./failure { Run }
 import ./fix_search { FixFinding }
 import ./launch { Launch, Resource, Setting }
+import ./launches { Launches }
 import ./narrow_search { NarrowFinding, Plan }
 import ./quotations { DifferingVariable }
 import ./secrets { Secrets }

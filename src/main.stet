@@ -3,18 +3,18 @@ import error
 import io
 import sockets { Signals }
 import ./capture
-import ./launches as change { Launches }
 import ./evidence { Repeats }
+import ./fix_script { Wrapper }
 import ./investigation { Job }
 import ./launch { Launch, Setting }
+import ./launches { Launches }
+import ./narrow_script { Reproduction }
 import ./narrow_search { NarrowFinding }
 import ./report
 import ./saving { save_script }
-import ./narrow_script { Reproduction }
 import ./script { Script }
 import ./secrets { Secrets, min_search_bytes }
 import ./summary { Captures, Summary }
-import ./fix_script { Wrapper }
 
 // Finds the differences between two launches of a command that make it fail.
 type Command =

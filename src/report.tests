@@ -1,8 +1,8 @@
-import ./launches as change { Launches }
 import ./failure { Run }
 import ./fix_search
 import ./helpers { works }
 import ./launch { Launch, Limit, Resource, Setting }
+import ./launches { Launches }
 import ./narrow_search { Plan }
 import ./secrets { Secrets }
 import ./summary { Captures }

@@ -1,11 +1,11 @@
 // Picks out what the report tells. Every text here is Masked, and the report is worded from nothing
 // else, so it has no way to reach a value, a name or a line of output as it really was.
-import ./launches as change { Change, Launches }
 import ./evidence { Repeats }
 import ./failure { Ending, Outcome, Run }
 import ./fix_evidence { Fix }
 import ./fix_search { FixFinding }
 import ./launch { Launch, Limit, Resource, Setting, Signal, Umask }
+import ./launches { Change, Launches }
 import ./lists
 import ./narrow_search { Explanation, NarrowFinding, Plan, Result }
 import ./secrets { Masked, Secrets }
