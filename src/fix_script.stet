@@ -38,7 +38,11 @@ pub fn Wrapper.script(self, secrets: Secrets) -> Script {
   Script { text: text_of(steps_of(plan)), secrets: left_out, advice }
 }
 
-fn steps_of(plan: [Planned]) -> List<Step> { plan.map(planned => planned.step) }
+fn steps_of(plan: [Planned]) -> List<Step> {
+  claim result.size == plan.size and every at, step in result { step == plan[at].step }
+
+  plan.map(planned => planned.step)
+}
 
 // Says whether this step makes `change` and no other, and shows no secret.
 spec fn Step.makes(self, change: Change, launches: Launches, secrets: Secrets) -> Bool {

@@ -225,6 +225,10 @@ pub fn Captures.fix_summary(self, found: FixFinding) -> Summary {
   claim (result is :flaky(_, _)) == (found is :flaky(_, _))
   claim (result is :fixed(_)) == (found is :fixed(_))
 
+  // It's told against the launches that the search had.
+  claim before Captures.remedy(_, tried, _, _) { identical(tried, @launches.as_tried()) }
+  claim before Captures.changed_launch(_, tried, _) { identical(tried, @launches.as_tried()) }
+
   // It has each change of the fix, and no other.
   claim if found is :fixed(offered) and result is :fixed(offer) {
     offer.remedies.size == offered.changes.size
